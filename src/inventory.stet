@@ -1,0 +1,68 @@
+// Every item that has been scanned and where it is, with running totals for each shop. Which moves
+// are allowed is up to the ledger.
+import ./names { Name, Price, Space, Tag }
+
+pub data Goods { category: Name, size: Space }
+
+pub type Fate = sold | auctioned | recycled | written_off
+
+pub type Place =
+  | holding_shelf
+  | side_shelf(value: Price?)
+  // From its scan until it's sold or comes back. The cage's stage says how far it has got.
+  | sent(shop: Name, cage: Int)
+  | gone(Fate)
+
+// `tried` has the shops that sent the item back unsold.
+pub data Item { goods: Goods, place: Place = :holding_shelf, tried: List<Name> = [] }
+
+pub spec fn space_taken(item: Item, shop: Name) -> Int {
+  if item.place is :sent(to, _) and to == shop { item.goods.size } else { 0 }
+}
+
+// No item is ever removed, so `items` is in the order of donation.
+pub type Inventory {
+  pub readonly items: Map<Tag, Item> = Map(),
+  loads: Map<Name, Int> = Map(),
+  stocks: Map<(Name, Name), Int> = Map(),
+}
+  // Goods count against a shop's space from the moment that they're scanned into its cage.
+  claim every shop: Name {
+    (@loads.get(shop) else 0) == @items.values().sum(item => space_taken(item, shop))
+  }
+
+pub fn Inventory.new() -> Inventory {
+  claim result.items.is_empty()
+
+  Inventory {}
+}
+
+// The space taken by all that's in this shop or heading there.
+pub fn Inventory.load(self, shop: Name) -> Int {
+  claim result == @items.values().sum(item => space_taken(item, shop))
+
+  @loads.get(shop) else 0
+}
+
+// How many items of a category are in this shop or heading there.
+pub fn Inventory.stock(self, shop: Name, category: Name) -> Int {
+  @stocks.get((shop, category)) else 0
+}
+
+// Adds an item, or replaces the one that has this tag.
+pub fn Inventory.put(edit self, tag: Tag, item: Item) {
+  claim @items.get(tag) == item
+  claim every other: Tag { other == tag or @items.get(other) == (old @items).get(other) }
+
+  if @items.get(tag) is some(was) and was.place is :sent(shop, _) {
+    @loads.get_or_insert(shop, 0) -= was.goods.size
+    @stocks.get_or_insert((shop, was.goods.category), 0) -= 1
+  }
+
+  if item.place is :sent(shop, _) {
+    @loads.get_or_insert(shop, 0) += item.goods.size
+    @stocks.get_or_insert((shop, item.goods.category), 0) += 1
+  }
+
+  @items[tag] = item
+}
