@@ -1,0 +1,88 @@
+// The cages, from when they're opened until they're delivered. A number stands for one journey, and
+// is never used again.
+import ./inventory { Goods }
+import ./names { Name, Tag }
+
+pub type Stage = open | sealed | loaded | delivered
+
+pub data Cage {
+  shop: Name,
+  stage: Stage = :open,
+  contents: Map<Tag, Goods> = Map(),
+  filled: Int = 0,
+  // When it was last given a first item.
+  started: Moment = Moment.epoch(),
+}
+
+// A cage may be delivered without anyone having said that it was loaded.
+table can_follow(from: Stage, to: Stage) -> Bool {
+  :open              | :sealed    => true
+  :sealed            | :loaded    => true
+  :sealed or :loaded | :delivered => true
+  _                  | _          => false
+}
+
+pub fn Cage.can_advance(self, to: Stage) -> Bool {
+  can_follow(@stage, to) and not @contents.is_empty()
+}
+
+// A cage that was started while the clock was far ahead is overdue too, or it could wait for years.
+pub fn Cage.is_overdue(self, now: Moment, max_wait: Duration) -> Bool {
+  not @contents.is_empty() and (now - @started >= max_wait or @started - now >= max_wait)
+}
+
+pub type Cages { pub readonly all: Map<Int, Cage> = Map(), pub readonly open: Set<Int> = Set() }
+  claim every number: Int { @all.has(number) == (1 <= number <= @all.size) }
+  claim every number: Int { @open.has(number) == (@all.get(number)?.stage == :open) }
+  claim every _, cage in @all {
+    cage.filled == cage.contents.values().sum(goods => Int(goods.size))
+  }
+
+  // Once a cage is sealed it's never reopened, and its list and its shop never change.
+  claim every method {
+    every number, was in old @all {
+      @all.get(number) is some(cage)
+        and cage.shop == was.shop
+        and (was.stage is :open
+          or (cage.stage is not :open and identical(cage.contents, was.contents)))
+    }
+  }
+
+pub fn Cages.new() -> Cages { Cages {} }
+
+pub fn Cages.open_for(self, shop: Name) -> Int? {
+  claim if result is some(number) { @open.has(number) and @all[number].shop == shop }
+
+  @open.keys().first_where(number => @all[number].shop == shop)
+}
+
+// The new cage's number is `all.size`.
+pub fn Cages.start(edit self, shop: Name) {
+  number = @all.size + 1
+  @all[number] = Cage { shop }
+  @open.add(number)
+}
+
+pub fn Cages.add(edit self, number: Int, tag: Tag, goods: Goods, now: Moment) {
+  require @open.has(number), not @all[number].contents.has(tag)
+
+  edit cage = @all[number]
+  if cage.contents.is_empty() { cage.started = now }
+  cage.contents[tag] = goods
+  cage.filled += goods.size
+}
+
+pub fn Cages.remove(edit self, number: Int, tag: Tag) {
+  require @open.has(number), @all[number].contents.has(tag)
+
+  edit cage = @all[number]
+  cage.filled -= cage.contents[tag].size
+  cage.contents.swap_remove(tag)
+}
+
+pub fn Cages.advance(edit self, number: Int, to: Stage) {
+  require @all.has(number), @all[number].can_advance(to)
+
+  @all[number].stage = to
+  @open.swap_remove(number)
+}
