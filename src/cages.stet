@@ -63,8 +63,27 @@ pub fn Cages.start(edit self, shop: Name) {
   @open.add(number)
 }
 
+// Apart from this one line of one list, the same goods are at the same stage of the same journeys.
+pub spec fn differ_only_in(
+  before: Map<Int, Cage>,
+  now: Map<Int, Cage>,
+  changed: Int,
+  tag: Tag,
+) -> Bool {
+  now.size == before.size and every number, was in before {
+    now.get(number) is some(cage)
+      and cage.shop == was.shop
+      and cage.stage == was.stage
+      and every other: Tag {
+        (number == changed and other == tag) or cage.contents.get(other) == was.contents.get(other)
+      }
+  }
+}
+
 pub fn Cages.add(edit self, number: Int, tag: Tag, goods: Goods, now: Moment) {
   require @open.has(number), not @all[number].contents.has(tag)
+  claim @all[number].contents.get(tag) == goods
+  claim differ_only_in(old @all, @all, number, tag)
 
   edit cage = @all[number]
   if cage.contents.is_empty() { cage.started = now }
@@ -74,6 +93,8 @@ pub fn Cages.add(edit self, number: Int, tag: Tag, goods: Goods, now: Moment) {
 
 pub fn Cages.remove(edit self, number: Int, tag: Tag) {
   require @open.has(number), @all[number].contents.has(tag)
+  claim not @all[number].contents.has(tag)
+  claim differ_only_in(old @all, @all, number, tag)
 
   edit cage = @all[number]
   cage.filled -= cage.contents[tag].size

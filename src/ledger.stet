@@ -1,0 +1,146 @@
+// The items and the cages together. They change only by an Event, and the ledger refuses one that
+// couldn't have happened. It doesn't read the config, so old events replay after that is edited.
+import ./cages { Cage, Cages, Stage }
+import ./inventory { Fate, Goods, Inventory, Item, Place }
+import ./names { Name, Price, Tag }
+
+pub type Event =
+  | received(Tag, Goods)
+  | packed(Tag, cage: Int)
+  | pulled(Tag)  // out of an open cage
+  | moved(Tag, Move)
+  | cage_opened(shop: Name)
+  | cage_advanced(cage: Int, Stage)
+
+// What can happen to an item that isn't in a cage.
+pub type Move =
+  | relabeled(Goods)
+  | set_aside
+  | valued(Price)
+  | fetched  // from the side shelf
+  | returned
+  | left(Fate)
+
+pub data Impossible {}
+
+pub type Ledger { pub readonly inventory: Inventory, pub readonly cages: Cages }
+  // An item that was scanned into a cage is on its list, and is new to the cage's shop.
+  claim every tag, item in @inventory.items {
+    if item.place is :sent(shop, number) {
+      @cages.all.get(number) is some(cage)
+        and cage.shop == shop
+        and cage.contents.get(tag) == item.goods
+        and not item.tried.has(shop)
+    }
+  }
+
+  // Everything on a cage's list is in that cage, at least until it's delivered.
+  claim every number, cage in @cages.all {
+    every tag, _ in cage.contents {
+      @inventory.items.get(tag) is some(item)
+        and (item.place == :sent(cage.shop, number) or has_moved_on(item, cage))
+    }
+  }
+
+  // An item is never put in a cage for a shop that has had it in another.
+  claim every method {
+    every tag, item in @inventory.items {
+      if item.place is :sent(shop, _) and (old @inventory.items).get(tag)?.place != item.place {
+        not has_been_packed_for(shop, tag, old @cages.all)
+      }
+    }
+  }
+
+  // An item that hasn't been valued can't leave the side shelf, unless it's written off.
+  claim every method {
+    every tag, was in old @inventory.items {
+      if was.place is :side_shelf(none) {
+        @inventory.items.get(tag)?.place is some(:side_shelf(_) | :gone(:written_off))
+      }
+    }
+  }
+
+spec fn has_moved_on(item: Item, cage: Cage) -> Bool {
+  cage.stage is :delivered and (item.place is :gone(_) or item.tried.has(cage.shop))
+}
+
+spec fn has_been_packed_for(shop: Name, tag: Tag, all: Map<Int, Cage>) -> Bool {
+  any _, cage in all { cage.shop == shop and cage.contents.has(tag) }
+}
+
+pub fn Ledger.new() -> Ledger { Ledger { inventory: Inventory.new(), cages: Cages.new() } }
+
+pub fn Ledger.item(self, tag: Tag) -> read Item? { @inventory.items.get(tag) }
+pub fn Ledger.cage(self, number: Int) -> read Cage? { @cages.all.get(number) }
+
+pub fn Ledger.apply(edit self, event: Event, now: Moment) {
+  claim if fails { identical(self, old self) }
+
+  match event {
+    :received(tag, goods) if @item(tag) is none => @inventory.put(tag, Item { goods })
+    :packed(tag, number) => @pack(tag, number, now)
+    :pulled(tag) => @pull(tag)
+    :moved(tag, move) => @move_item(tag, move)
+    :cage_opened(shop) if @cages.open_for(shop) is none => @cages.start(shop)
+    :cage_advanced(number, to) if @cage(number) is some(cage) and cage.can_advance(to) => {
+      @cages.advance(number, to)
+    }
+    else => fail Impossible {}
+  }
+}
+
+fn Ledger.pack(edit self, tag: Tag, number: Int, now: Moment) {
+  item = @inventory.items.get(tag) else fail Impossible {}
+  shop = @cages.all.get(number)?.shop else fail Impossible {}
+  if item.place is not :holding_shelf or item.tried.has(shop) or not @cages.open.has(number) {
+    fail Impossible {}
+  }
+
+  @cages.add(number, tag, item.goods, now)
+  @inventory.put(tag, Item { ..item, place: :sent(shop, number) })
+}
+
+fn Ledger.pull(edit self, tag: Tag) {
+  item = @inventory.items.get(tag) else fail Impossible {}
+  :sent(_, number) = item.place else fail Impossible {}
+  if not @cages.open.has(number) { fail Impossible {} }
+
+  @cages.remove(number, tag)
+  @inventory.put(tag, Item { ..item, place: :holding_shelf })
+}
+
+fn Ledger.move_item(edit self, tag: Tag, move: Move) {
+  item = @inventory.items.get(tag) else fail Impossible {}
+  if item.place is :sent(_, number) and @cages.all[number].stage is not :delivered {
+    fail Impossible {}
+  }
+
+  moved = after(item, move) else fail Impossible {}
+  @inventory.put(tag, moved)
+}
+
+// Returns the item as this move leaves it, or none if the move can't be made from where it is.
+fn after(item: Item, move: Move) -> Item? {
+  match (item.place, move) {
+    (:holding_shelf | :side_shelf(_), :relabeled(goods)) => Item { ..item, goods }
+    (:holding_shelf, :set_aside) => Item { ..item, place: :side_shelf(none) }
+    (:side_shelf(_), :valued(price)) => Item { ..item, place: :side_shelf(price) }
+    (:side_shelf(some(_)), :fetched) => Item { ..item, place: :holding_shelf }
+    (:sent(shop, _), :returned) => Item {
+      ..item,
+      place: :holding_shelf,
+      tried: item.tried + [shop],
+    }
+    (_, :left(fate)) if can_leave(item.place, fate) => Item { ..item, place: :gone(fate) }
+    else => none
+  }
+}
+
+fn can_leave(place: Place, fate: Fate) -> Bool {
+  match fate {
+    :sold => place is :sent(_, _)
+    :auctioned => place is :side_shelf(some(_))
+    :recycled => place is :holding_shelf
+    :written_off => place is not :gone(_)
+  }
+}
