@@ -1,0 +1,18 @@
+fn read(shops: Str, categories: Str, rest: Str = "") -> Config? {
+  json.try_decode<Config>(`{"shops":{` + shops + `},"categories":{` + categories + `}` + rest + `}`)
+}
+
+const north = `"north":{"space":9}`
+const books = `"books":{}`
+
+test "only the shops and the categories are required" {
+  config = read(north, books) else panic("it's valid")
+  expect config.shops["north"].space == 9 and config.categories["books"].size == 1
+  expect config.cage_wait() == 4h and config.chances == 3
+}
+
+test "a config that couldn't work is refused" {
+  expect read(each("", `"North":{"space":9}`, `"north":{"space":-1}`), books) is none
+  expect read(north, each("", `"books":{"size":0}`, `"sofas":{"size":61}`)) is none
+  expect read(north, books, each(`,"chances":0`, `,"auction_from":-1`)) is none
+}
