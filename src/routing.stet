@@ -1,0 +1,58 @@
+// Chooses the shop that is likeliest to sell an item.
+import ./config { Config }
+import ./inventory { Inventory, Item }
+import ./names { Name }
+import ./sales { Sales }
+
+// This is negative if the shop's space was cut after goods were sent to it.
+pub fn free_space(shop: Name, config: Config, inventory: Inventory) -> Int {
+  config.shops[shop].space - inventory.load(shop)
+}
+
+pub spec fn can_take(shop: Name, item: Item, config: Config, inventory: Inventory) -> Bool {
+  config.shops.get(shop) is some(found)
+    and not item.tried.has(shop)
+    and inventory.load(shop) + item.goods.size <= found.space
+}
+
+pub fn is_out_of_chances(item: Item, config: Config) -> Bool {
+  // A new donation always gets a chance.
+  claim if item.tried.is_empty() { not result }
+
+  item.tried.size >= config.chances or config.shops.all((shop, _) => item.tried.has(shop))
+}
+
+// A shop's recent sales for each like item that would compete with this one, times the share of its
+// space that's free. One sale is assumed, so that a shop with no history still gets a trial.
+fn prospect(recent_sales: Int, stock: Int, free: Int, space: Int) -> F64 {
+  // Dividing just once makes equal fractions tie exactly.
+  (F64(recent_sales + 1) * F64(free)) / (F64(stock + 1) * F64(space))
+}
+
+// A tie goes to the shop that's first in the config.
+pub fn best_shop(
+  item: Item,
+  config: Config,
+  inventory: Inventory,
+  sales: Sales,
+  now: Moment,
+) -> Name? {
+  claim if result is some(chosen) { can_take(chosen, item, config, inventory) }
+  claim if result is none {
+    every shop, _ in config.shops { not can_take(shop, item, config, inventory) }
+  }
+
+  category = item.goods.category
+  candidates = config.shops.keys().filter(shop => {
+    not item.tried.has(shop) and free_space(shop, config, inventory) >= item.goods.size
+  })
+
+  candidates.max_by(
+    shop => prospect(
+      sales.recent(shop, category, now, config.recent_days),
+      inventory.stock(shop, category),
+      free_space(shop, config, inventory),
+      config.shops[shop].space,
+    )
+  )
+}
