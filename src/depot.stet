@@ -1,0 +1,178 @@
+// The depot's policy: what to record for each thing that a person does. It uses no ports.
+import ./cages { Cage, Stage }
+import ./config { Config }
+import ./inventory { Goods, Inventory, Item, Place }
+import ./ledger { Event, Ledger, Move }
+import ./names { Name, Price, Tag }
+import ./records { Entry, Records }
+import ./routing
+
+// What a volunteer says about an item as they scan it.
+pub data Label { category: Name, may_be_valuable: Bool = false }
+
+pub type Refusal =
+  | unknown_item(Tag)
+  | unknown_category(Name)
+  | unknown_cage(Int)
+  | wrong_place(Tag)
+  | wrong_stage(cage: Int)
+
+pub type Depot { pub readonly config: Config, records: Records }
+  // Nothing is sent to a shop unless it fits beside all that is there, in cages and in vans.
+  claim every method {
+    every shop: Name {
+      @load(shop) <= old @load(shop)
+        or (@config.shops.get(shop) is some(found) and @load(shop) <= found.space)
+    }
+  }
+
+spec fn Depot.load(self, shop: Name) -> Int { @records.ledger.inventory.load(shop) }
+
+pub fn Depot.new(take config: Config, take records: Records) -> Depot { Depot { config, records } }
+
+pub fn Depot.ledger(self) -> read Ledger { @records.ledger }
+pub fn Depot.take_new_entries(edit self) -> List<Entry> { @records.take_new_entries() }
+
+pub fn Depot.item(self, tag: Tag) -> Item {
+  @records.ledger.item(tag) else fail Refusal.unknown_item(tag)
+}
+
+// Finds a place for a new donation, or for an item from one of the depot's shelves. Only a new one
+// needs a label.
+pub fn Depot.scan(edit self, tag: Tag, label: Label?, now: Moment) {
+  if label is some(given) { @label(tag, given, now) }
+  match @item(tag).place {
+    :side_shelf(none) => {}
+    :side_shelf(some(value)) if value >= @config.auction_from => @move(tag, :left(:auctioned), now)
+    :side_shelf(some(_)) => {
+      @move(tag, :fetched, now)
+      @route(tag, now)
+    }
+    :holding_shelf => @route(tag, now)
+    :sent(_, _) | :gone(_) => fail Refusal.wrong_place(tag)
+  }
+}
+
+pub fn Depot.take_back(edit self, tag: Tag, now: Moment) {
+  @move(tag, :returned, now)
+  @route(tag, now)
+}
+
+pub fn Depot.value(edit self, tag: Tag, price: Price, now: Moment) {
+  @move(tag, :valued(price), now)
+}
+
+pub fn Depot.sell(edit self, tag: Tag, now: Moment) { @move(tag, :left(:sold), now) }
+pub fn Depot.write_off(edit self, tag: Tag, now: Moment) { @move(tag, :left(:written_off), now) }
+
+pub fn Depot.pull(edit self, tag: Tag, now: Moment) {
+  @records.add(:pulled(tag), now) catch _ { fail @refusal_for(tag) }
+}
+
+pub fn Depot.advance(edit self, number: Int, to: Stage, now: Moment) {
+  if @records.ledger.cage(number) is none { fail Refusal.unknown_cage(number) }
+  @records.add(:cage_advanced(number, to), now) catch _ { fail Refusal.wrong_stage(number) }
+}
+
+pub fn Depot.seal_overdue(edit self, now: Moment) {
+  for number in @records.ledger.cages.open.keys().sorted() {
+    if @cage(number).is_overdue(now, @config.cage_wait()) { @seal(number, now) }
+  }
+}
+
+fn Depot.label(edit self, tag: Tag, label: Label, now: Moment) {
+  category =
+    @config.categories.get(label.category) else fail Refusal.unknown_category(label.category)
+  goods = Goods { category: label.category, size: category.size }
+  before = copy @records.ledger.item(tag)?.goods
+  if before is none {
+    record(edit @records, :received(tag, goods), now)
+  } else if before != goods {
+    @move(tag, :relabeled(goods), now)
+  }
+
+  // Repeating a ring's category mustn't send it to the appraiser a second time.
+  needs_appraisal =
+    label.may_be_valuable or (category.appraise and before?.category != label.category)
+  if needs_appraisal and @item(tag).place is :holding_shelf { @move(tag, :set_aside, now) }
+}
+
+// Sends an item on from the holding shelf. It stays there if no shop that's new to it has room.
+fn Depot.route(edit self, tag: Tag, now: Moment) {
+  claim if succeeds
+      and (old @records.ledger.inventory.items).get(tag) is some(was)
+      and was.place is :holding_shelf {
+    @records.ledger.inventory.items.get(tag) is some(routed)
+      and is_fair(routed.place, was, @config, old @records.ledger.inventory)
+  }
+
+  item = @item(tag)
+  if routing.is_out_of_chances(item, @config) {
+    @move(tag, :left(:recycled), now)
+    return
+  }
+
+  shop =
+    routing.best_shop(item, @config, @records.ledger.inventory, @records.sales, now) else return
+  number = @cage_with_room(shop, item.goods, now)
+  pack(edit @records, tag, number, now)
+  if @room_in(number) <= 0 { @seal(number, now) }
+}
+
+spec fn is_fair(destination: Place, item: Item, config: Config, inventory: Inventory) -> Bool {
+  if routing.is_out_of_chances(item, config) { return destination is :gone(:recycled) }
+  if destination is :sent(shop, _) { return routing.can_take(shop, item, config, inventory) }
+  destination is :holding_shelf
+    and every shop, _ in config.shops { not routing.can_take(shop, item, config, inventory) }
+}
+
+// A cage that the next item doesn't fit in is full, so it's sealed and another is opened.
+fn Depot.cage_with_room(edit self, shop: Name, goods: Goods, now: Moment) -> Int {
+  claim @records.ledger.cages.all.get(result)?.shop == shop
+  claim identical(@records.ledger.inventory, old @records.ledger.inventory)
+
+  if @records.ledger.cages.open_for(shop) is some(number) {
+    // An empty cage takes anything, since `cage_size` may have been cut since the item's first
+    // scan.
+    if goods.size <= @room_in(number) or @cage(number).contents.is_empty() { return number }
+    @seal(number, now)
+  }
+
+  record(edit @records, :cage_opened(shop), now)
+  @records.ledger.cages.all.size
+}
+
+fn Depot.cage(self, number: Int) -> read Cage { @records.ledger.cages.all[number] }
+fn Depot.room_in(self, number: Int) -> Int { @config.cage_size - @cage(number).filled }
+
+fn Depot.seal(edit self, number: Int, now: Moment) {
+  claim identical(@records.ledger.inventory, old @records.ledger.inventory)
+
+  record(edit @records, :cage_advanced(number, :sealed), now)
+}
+
+fn Depot.move(edit self, tag: Tag, move: Move, now: Moment) {
+  @records.add(:moved(tag, move), now) catch _ { fail @refusal_for(tag) }
+}
+
+fn Depot.refusal_for(self, tag: Tag) -> Refusal {
+  if @records.ledger.item(tag) is none { :unknown_item(tag) } else { :wrong_place(tag) }
+}
+
+fn pack(edit records: Records, tag: Tag, number: Int, now: Moment) {
+  claim (old records.ledger.inventory.items).get(tag) is some(was)
+    and (old records.ledger.cages.all).get(number) is some(cage)
+    and records.ledger.inventory.items.get(tag)?.place == :sent(cage.shop, number)
+    and every shop: Name {
+      records.ledger.inventory.load(shop)
+        == old records.ledger.inventory.load(shop)
+          + (if shop == cage.shop { was.goods.size } else { 0 })
+    }
+
+  record(edit records, :packed(tag, number), now)
+}
+
+// Records one of the depot's own decisions.
+fn record(edit records: Records, event: Event, now: Moment) {
+  records.add(event, now) catch _ { panic("the depot only decides on what's possible") }
+}

@@ -1,0 +1,129 @@
+import ./samples { monday, three_shops }
+
+fn new_depot() -> Depot { Depot.new(three_shops(), Records.new()) }
+
+fn only_west() -> Depot {
+  shops = three_shops().shops.filter((name, _) => name == "west")
+  Depot.new(Config { ..three_shops(), shops }, Records.new())
+}
+
+fn Depot.donate(edit self, tag: Tag, category: Name, may_be_valuable: Bool = false) -> Place {
+  @scan(tag, Label { category, may_be_valuable }, monday)
+  @item(tag).place
+}
+
+fn Depot.rescan(edit self, tag: Tag) -> Place {
+  @scan(tag, none, monday)
+  @item(tag).place
+}
+
+fn Depot.stage(self, number: Int) -> Stage? { @ledger().cage(number)?.stage }
+
+fn Depot.deliver(edit self, number: Int) {
+  if @stage(number) == :open { @advance(number, :sealed, monday) }
+  @advance(number, :delivered, monday)
+}
+
+test "an unsold item tries another shop, and is recycled after its last chance" {
+  var depot = new_depot()
+  expect depot.donate("A", "books") == :sent("north", 1)
+  depot.deliver(1)
+  depot.take_back("A", monday)
+  expect depot.item("A").place == :sent("south", 2)
+  expect depot.take_back("A", monday) fails :wrong_place("A")
+  depot.deliver(2)
+  depot.take_back("A", monday)
+  expect depot.item("A").place == :gone(:recycled)
+}
+
+test "a sale draws the next like item to that shop" {
+  var depot = new_depot()
+  expect depot.donate("A", "books") == :sent("north", 1)
+  expect depot.donate("B", "books") == :sent("south", 2)
+  depot.deliver(2)
+  depot.pull("A", monday)
+  depot.sell("B", monday)
+  expect depot.sell("B", monday) fails :wrong_place("B")
+  expect depot.rescan("A") == :sent("south", 3)
+}
+
+test "goods take a shop's space in the cage, in the van and on the shelf" {
+  var depot = only_west()
+  expect depot.donate("A", "coats") == :sent("west", 1)
+  expect depot.donate("B", "coats") == :holding_shelf
+  for stage in [Stage.sealed, Stage.loaded, Stage.delivered] {
+    depot.advance(1, stage, monday)
+    expect depot.rescan("B") == :holding_shelf
+  }
+
+  if each(true, false) { depot.sell("A", monday) } else { depot.write_off("A", monday) }
+  expect depot.rescan("B") == :sent("west", 2)
+}
+
+test "a cage is sealed as soon as it's full" {
+  var depot = only_west()
+  expect depot.donate("A", "coats") == :sent("west", 1) and depot.stage(1) == :open
+  expect depot.donate("B", "books") == :sent("west", 1) and depot.stage(1) == :sealed
+}
+
+test "a cage is sealed when the next item doesn't fit" {
+  var depot = new_depot()
+  for index in 0..3 { _ = depot.donate("T{index}", "coats") }
+  expect depot.donate("D", "coats") == :sent("north", 4)
+  expect depot.stage(1) == :sealed and depot.stage(2) == :open
+}
+
+test "an overdue cage is sealed, unless it's empty" {
+  var depot = new_depot()
+  for index in 0..2 { _ = depot.donate("T{index}", "books") }
+  depot.pull("T1", monday)
+  depot.seal_overdue(monday + 299s)
+  expect depot.stage(1) == :open
+  depot.seal_overdue(monday + 5m)
+  expect depot.stage(1) == :sealed and depot.stage(2) == :open
+}
+
+test "a possible valuable waits for its value, and then for a scan" {
+  var depot = new_depot()
+  expect depot.donate("A", "rings") == :side_shelf(none)
+  expect depot.donate("B", "books", may_be_valuable: true) == :side_shelf(none)
+  expect depot.rescan("A") == :side_shelf(none) and depot.donate("A", "books") == :side_shelf(none)
+
+  depot.value("A", 50.00, monday)
+  depot.value("B", 49.99, monday)
+  expect depot.stage(1) is none
+  expect depot.rescan("A") == :gone(:auctioned) and depot.rescan("B") == :sent("north", 1)
+}
+
+test "a cheap ring isn't appraised twice, but a book that's relabeled as a ring is appraised" {
+  var depot = new_depot()
+  _ = depot.donate("A", "books")
+  depot.pull("A", monday)
+  expect depot.donate("A", "rings") == :side_shelf(none)
+  depot.value("A", 2.00, monday)
+  expect depot.donate("A", "rings") == :sent("north", 1)
+  depot.pull("A", monday)
+  expect depot.donate("A", "rings") == :sent("north", 1)
+}
+
+test "a refusal records nothing" {
+  var depot = new_depot()
+  _ = depot.donate("A", "books")
+  _ = depot.take_new_entries()
+  expect depot.donate("A", each("books", "rings"), each(true, false)) fails :wrong_place("A")
+  expect depot.donate("B", "hats") fails :unknown_category("hats")
+  expect depot.rescan("B") fails :unknown_item("B")
+  expect depot.sell("A", monday) fails :wrong_place("A")
+  expect depot.advance(1, :delivered, monday) fails :wrong_stage(1)
+  expect depot.advance(2, :sealed, monday) fails :unknown_cage(2)
+  expect depot.take_new_entries().is_empty()
+}
+
+test "an item that has become too big for any cage travels alone" {
+  var depot = new_depot()
+  _ = depot.donate("A", "coats")
+  depot.pull("A", monday)
+  categories = depot.config.categories.filter((name, _) => name == "books")
+  depot = Depot.new(Config { ..depot.config, categories, cage_size: 2 }, depot.records)
+  expect depot.rescan("A") == :sent("north", 1) and depot.stage(1) == :sealed
+}

@@ -1,0 +1,30 @@
+// All that the depot knows, which follows from the events that it has recorded.
+import ./ledger { Event, Ledger }
+import ./sales { Sales }
+
+pub data Entry { at: Moment, event: Event }
+
+pub type Records {
+  pub readonly ledger: Ledger,
+  pub readonly sales: Sales,
+  new_entries: List<Entry> = [],
+}
+
+pub fn Records.new() -> Records { Records { ledger: Ledger.new(), sales: Sales.new() } }
+
+// Applies an event that is happening now, and keeps it for `take_new_entries`.
+pub fn Records.add(edit self, event: Event, now: Moment) {
+  entry = Entry { at: now, event }
+  @apply(entry)
+  @new_entries.push(entry)
+}
+
+pub fn Records.take_new_entries(edit self) -> List<Entry> { replace(edit @new_entries, []) }
+
+pub fn Records.apply(edit self, entry: Entry) {
+  sold = if entry.event is :moved(tag, :left(:sold)) { copy @ledger.item(tag) } else { none }
+  @ledger.apply(entry.event, entry.at)
+  if sold is some(item) and item.place is :sent(shop, _) {
+    @sales.add(shop, item.goods.category, entry.at)
+  }
+}
