@@ -26,6 +26,16 @@ pub type Depot { pub readonly config: Config, records: Records }
     }
   }
 
+  // Nothing is recycled while it still has a chance.
+  claim every method {
+    every tag, item in @records.ledger.inventory.items {
+      if item.place is :gone(:recycled) {
+        (old @records.ledger.inventory.items).get(tag) == item
+          or routing.has_had_every_chance(item.tried, @config)
+      }
+    }
+  }
+
 spec fn Depot.load(self, shop: Name) -> Int { @records.ledger.inventory.load(shop) }
 
 pub fn Depot.new(take config: Config, take records: Records) -> Depot { Depot { config, records } }
@@ -40,6 +50,14 @@ pub fn Depot.item(self, tag: Tag) -> Item {
 // Finds a place for a new donation, or for an item from one of the depot's shelves. Only a new one
 // needs a label.
 pub fn Depot.scan(edit self, tag: Tag, label: Label?, now: Moment) {
+  // A new donation that may be valuable goes to the side shelf.
+  claim if succeeds
+      and not (old @records.ledger.inventory.items).has(tag)
+      and label is some(said)
+      and (said.may_be_valuable or @config.categories.get(said.category)?.appraise == true) {
+    @records.ledger.inventory.items.get(tag)?.place == :side_shelf(none)
+  }
+
   if label is some(given) { @label(tag, given, now) }
   match @item(tag).place {
     :side_shelf(none) => {}
@@ -108,7 +126,7 @@ fn Depot.route(edit self, tag: Tag, now: Moment) {
 
   item = @item(tag)
   if routing.is_out_of_chances(item, @config) {
-    @move(tag, :left(:recycled), now)
+    record(edit @records, :moved(tag, :left(:recycled)), now)
     return
   }
 
@@ -152,6 +170,8 @@ fn Depot.seal(edit self, number: Int, now: Moment) {
 }
 
 fn Depot.move(edit self, tag: Tag, move: Move, now: Moment) {
+  require move is not :left(:recycled)
+
   @records.add(:moved(tag, move), now) catch _ { fail @refusal_for(tag) }
 }
 
@@ -168,6 +188,12 @@ fn pack(edit records: Records, tag: Tag, number: Int, now: Moment) {
         == old records.ledger.inventory.load(shop)
           + (if shop == cage.shop { was.goods.size } else { 0 })
     }
+
+  claim every other: Tag {
+    other == tag
+      or records.ledger.inventory.items.get(other)
+        == (old records.ledger.inventory.items).get(other)
+  }
 
   record(edit records, :packed(tag, number), now)
 }

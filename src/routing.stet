@@ -15,7 +15,13 @@ pub spec fn can_take(shop: Name, item: Item, config: Config, inventory: Inventor
     and inventory.load(shop) + item.goods.size <= found.space
 }
 
+pub spec fn has_had_every_chance(tried: [Name], config: Config) -> Bool {
+  tried.size >= config.chances or every shop, _ in config.shops { tried.has(shop) }
+}
+
 pub fn is_out_of_chances(item: Item, config: Config) -> Bool {
+  claim result == has_had_every_chance(item.tried, config)
+
   // A new donation always gets a chance.
   claim if item.tried.is_empty() { not result }
 
