@@ -1,0 +1,78 @@
+// The conversation with the volunteers. It uses no ports: it gathers what to save and what to
+// print, for the worker to take. A line that begins with ! is a refusal, and one with * is news.
+import ./depot { Depot, Refusal }
+import ./records { Entry }
+import ./requests { Request }
+import ./wording
+
+// `text` mustn't be printed until `entries` have been saved.
+pub data Batch { entries: List<Entry> = [], text: Text = "" }
+
+pub type Desk { pub readonly depot: Depot, batch: Batch = Batch {} }
+
+pub fn Desk.new(take depot: Depot) -> Desk { Desk { depot } }
+
+pub fn Desk.take_batch(edit self) -> Batch { replace(edit @batch, Batch {}) }
+
+pub fn Desk.answer(edit self, line: [u8], now: Moment) {
+  if line.trim().is_empty() { return }
+  request = requests.parse(line.utf8_lossy()) else {
+    @say("! not understood: type help to see what you can say")
+    return
+  }
+
+  reply = carry_out(request, edit @depot, now) catch reason {
+    "! not done: {wording.refusal(reason, @depot)}"
+  }
+
+  @say(reply)
+  @gather_entries()
+}
+
+pub fn Desk.seal_overdue(edit self, now: Moment) {
+  @depot.seal_overdue(now)
+  @gather_entries()
+}
+
+fn Desk.say(edit self, text: Str) { @batch.text.add("{text}\n") }
+
+// However a cage came to be sealed, this is where its list is printed.
+fn Desk.gather_entries(edit self) {
+  for entry in @depot.take_new_entries() {
+    if entry.event is :cage_advanced(number, :sealed) { @announce_cage(number) }
+    @batch.entries.push(entry)
+  }
+}
+
+fn Desk.announce_cage(edit self, number: Int) {
+  @say("* {wording.cage_list(number, @depot.ledger().cages.all[number])}")
+}
+
+fn carry_out(request: Request, edit depot: Depot, now: Moment) -> Text {
+  match request {
+    :scan(tag, label) => depot.scan(tag, label, now)
+    :take_back(tag) => depot.take_back(tag, now)
+    :pull(tag) => depot.pull(tag, now)
+    :value(tag, price) => depot.value(tag, price, now)
+    :sell(tag) => depot.sell(tag, now)
+    :write_off(tag) => depot.write_off(tag, now)
+    :advance(number, stage) => depot.advance(number, stage, now)
+    :locate(tag) => if depot.ledger().item(tag) is none { fail Refusal.unknown_item(tag) }
+    :list(number) => if depot.ledger().cage(number) is none { fail Refusal.unknown_cage(number) }
+    :status | :help => {}
+  }
+
+  reply_to(request, depot)
+}
+
+fn reply_to(request: Request, depot: Depot) -> Text {
+  ledger = depot.ledger()
+  match request {
+    :scan(tag, _) | :take_back(tag) | :pull(tag) => wording.destination(tag, ledger)
+    :value(tag, _) | :sell(tag) | :write_off(tag) | :locate(tag) => wording.whereabouts(tag, ledger)
+    :advance(number, _) => wording.cage_summary(number, ledger.cages.all[number])
+    :list(number) => wording.cage_list(number, ledger.cages.all[number])
+    :status => wording.status(depot)
+    :help => requests.help
+  }
+}

@@ -1,0 +1,106 @@
+import ./records { Records }
+import ./samples { monday, three_shops }
+
+fn new_desk() -> Desk { Desk.new(Depot.new(three_shops(), Records.new())) }
+
+// Types the lines that begin with "> ", and expects the rest to be printed.
+fn expect_dialogue(dialogue: Str) {
+  var desk = new_desk(), actual = ""
+  for line in dialogue.lines() {
+    typed = line.strip_prefix("> ") else continue
+    desk.answer(typed, monday)
+    actual += "{line}\n{desk.take_batch().text}"
+  }
+
+  expect actual == "{dialogue}\n"
+}
+
+test "a cage's journey, from its first scan to a sale and a return" {
+  expect_dialogue("""
+    > scan c coats
+    C -> cage 1 (north)
+    > scan d coats
+    D -> cage 2 (south)
+    > scan e coats
+    E -> cage 3 (west)
+    > scan b books
+    B -> cage 1 (north)
+    * cage 1 (north) is sealed, with 2 items
+        B  books
+        C  coats
+    > loaded 1
+    cage 1 (north) is on a van, with 2 items
+    > where b
+    B is in cage 1 (north), which is on a van
+    > delivered 1
+    cage 1 (north) is delivered, with 2 items
+    > sold c
+    C was sold
+    > return b
+    B -> cage 2 (south)
+    * cage 2 (south) is sealed, with 2 items
+        B  books
+        D  coats
+    > delivered 2
+    cage 2 (south) is delivered, with 2 items
+    > where b
+    B is on sale at south; unsold at north
+    > return b
+    B -> recycling
+    > list 1
+    cage 1 (north) is delivered, with 2 items
+        B  books
+        C  coats
+    > status
+    north: 0 of 10 space taken
+    south: 3 of 10 space taken
+    west: 3 of 4 space taken
+    cage 3 (west) is open, with 1 item
+    side shelf: 0 items
+    holding shelf: 0 items
+    """)
+}
+
+test "a refusal says how things stand" {
+  expect_dialogue("""
+    > scan a books
+    A -> cage 1 (north)
+    > scan a books
+    ! not done: A is in cage 1 (north), which is open
+    > scan b hats
+    ! not done: hats isn't a category; try books, coats, rings
+    > where b
+    ! not done: B has never been scanned with a category
+    > list 0
+    ! not done: there is no cage 0
+    > pull a
+    A -> holding shelf
+    > seal 1
+    ! not done: cage 1 (north) is open, with 0 items
+    > writeoff a
+    A was written off
+    > hello
+    ! not understood: type help to see what you can say
+    """)
+}
+
+test "a valuable goes to auction" {
+  expect_dialogue("""
+    > scan r rings
+    R -> side shelf
+    > where r
+    R is on the side shelf, waiting to be valued
+    > value r 120
+    R is on the side shelf, valued at 120.00
+    > scan r
+    R -> auction
+    > scan r
+    ! not done: R went to auction
+    """)
+}
+
+test "every line that isn't blank gets an answer" (line: List<u8>) {
+  var desk = new_desk()
+  desk.answer(line, monday)
+  expect desk.take_batch().text.is_empty() == line.trim().is_empty()
+}

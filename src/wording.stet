@@ -1,0 +1,90 @@
+// How the depot's state is put into words.
+import ./cages { Cage, Stage }
+import ./depot { Depot, Refusal }
+import ./inventory { Fate, Place }
+import ./ledger { Ledger }
+import ./names { Tag }
+
+table stage_text(stage: Stage) -> Str {
+  :open      => "open"
+  :sealed    => "sealed"
+  :loaded    => "on a van"
+  :delivered => "delivered"
+}
+
+table fate_text(fate: Fate) -> Str {
+  :sold        => "sold"
+  :auctioned   => "auction"
+  :recycled    => "recycling"
+  :written_off => "written off"
+}
+
+// The short answer that a volunteer reads with the item in their hand.
+pub fn destination(tag: Tag, ledger: Ledger) -> Text {
+  "{tag} -> " + match ledger.inventory.items[tag].place {
+    :holding_shelf => "holding shelf"
+    :side_shelf(_) => "side shelf"
+    :sent(shop, number) => "cage {number} ({shop})"
+    :gone(fate) => fate_text(fate)
+  }
+}
+
+pub fn whereabouts(tag: Tag, ledger: Ledger) -> Text {
+  item = ledger.inventory.items[tag]
+  history = if item.tried.is_empty() { "" } else { "; unsold at {item.tried.join(", ")}" }
+  "{tag} {place_text(item.place, ledger)}{history}"
+}
+
+fn place_text(place: Place, ledger: Ledger) -> Text {
+  match place {
+    :holding_shelf => "is on the holding shelf"
+    :side_shelf(none) => "is on the side shelf, waiting to be valued"
+    :side_shelf(some(value)) => "is on the side shelf, valued at {value}"
+    :sent(shop, number) => match ledger.cages.all[number].stage {
+      :delivered => "is on sale at {shop}"
+      stage => "is in cage {number} ({shop}), which is {stage_text(stage)}"
+    }
+    :gone(fate) if fate is :auctioned | :recycled => "went to {fate_text(fate)}"
+    :gone(fate) => "was {fate_text(fate)}"
+  }
+}
+
+pub fn cage_summary(number: Int, cage: Cage) -> Text {
+  "cage {number} ({cage.shop}) is {stage_text(cage.stage)}, with {items(cage.contents.size)}"
+}
+
+pub fn cage_list(number: Int, cage: Cage) -> Text {
+  rows = cage.contents.keys().sorted().map(tag => "\n    {tag}  {cage.contents[tag].category}")
+  cage_summary(number, cage) + rows.join("")
+}
+
+pub fn refusal(reason: Refusal, depot: Depot) -> Text {
+  match reason {
+    :unknown_item(tag) => "{tag} has never been scanned with a category"
+    :unknown_category(name) =>
+      "{name} isn't a category; try {depot.config.categories.keys().join(", ")}"
+    :unknown_cage(number) => "there is no cage {number}"
+    :wrong_place(tag) => whereabouts(tag, depot.ledger())
+    :wrong_stage(number) => cage_summary(number, depot.ledger().cages.all[number])
+  }
+}
+
+pub fn status(depot: Depot) -> Text {
+  inventory = depot.ledger().inventory
+  var lines = depot.config.shops.map(
+    (name, shop) => "{name}: {inventory.load(name)} of {shop.space} space taken"
+  )
+  for number, cage in depot.ledger().cages.all {
+    if cage.stage is not :delivered { lines.push(cage_summary(number, cage)) }
+  }
+
+  lines.push(
+    "side shelf: {items(inventory.items.count((_, item) => item.place is :side_shelf(_)))}"
+  )
+  lines.push(
+    "holding shelf: {items(inventory.items.count((_, item) => item.place is :holding_shelf))}"
+  )
+  lines.join("\n")
+}
+
+fn items(count: Int) -> Text { count.with_noun("item", "items") }
