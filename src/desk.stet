@@ -10,7 +10,14 @@ pub data Batch { entries: List<Entry> = [], text: Text = "" }
 
 pub type Desk { pub readonly depot: Depot, batch: Batch = Batch {} }
 
-pub fn Desk.new(take depot: Depot) -> Desk { Desk { depot } }
+// It begins with the cages that are waiting for a van, since the last run may have been cut off
+// between sealing one and printing its list.
+pub fn Desk.new(take depot: Depot) -> Desk {
+  var desk = Desk { depot }
+  sealed = desk.depot.ledger().cages.all.filter((_, cage) => cage.stage is :sealed)
+  for number, _ in sealed { desk.announce_cage(number) }
+  desk
+}
 
 pub fn Desk.take_batch(edit self) -> Batch { replace(edit @batch, Batch {}) }
 

@@ -1,30 +1,53 @@
-// sorter --config FILE
+// sorter --config FILE --data FOLDER
 //
 // Reads volunteers' scans from standard input, and tells them where each donation goes.
 import cli
+import error
 import io
 import settings
 import sockets
 import ./config { Config }
 import ./depot { Depot }
 import ./desk { Desk }
+import ./journal { Journal }
 import ./records { Records }
 import ./worker
 
 // Directs donations to the shops that are likeliest to sell them. Type help once it's running.
 data Options {
   config: cli.File,  // the shops and categories, as JSON
+  data: cli.File,    // where to keep the journal
 }
 
-Options is cli.Cli { config as "--config FILE" }
+Options is cli.Cli { config as "--config FILE", data as "--data FOLDER" }
 
-fn serve(options: Options) -> u8 {
-  config = settings.json_file<Config>(options.config.path()) catch e {
-    return io.report(2, "sorter: {e}")
+data MissingShop { shop: Text }
+
+fn serve(options: Options) {
+  config = settings.json_file<Config>(options.config.path())
+  var records = Records.new()
+  journal = Journal.open(options.data.path(), edit records)
+  check_shops(config, records)
+  worker.run(Desk.new(Depot.new(config, records)), journal)
+}
+
+// A renamed shop would look empty, and would be sent the goods that it had already tried.
+fn check_shops(config: Config, records: Records) {
+  for _, item in records.ledger.inventory.items {
+    if item.place is :sent(shop, _) and not config.shops.has(shop) { fail MissingShop { shop } }
   }
+}
 
-  worker.run(Desk.new(Depot.new(config, Records.new()))) catch e {
-    return io.report(1, "sorter: {e}")
+fn serve_or_report(options: Options) -> u8 {
+  serve(options) catch e {
+    return match e {
+      settings.Invalid(problem) => io.report(2, "sorter: {problem}")
+      MissingShop(missing) => {
+        io.report(2, "sorter: {missing.shop} still has goods, so the config has to list it")
+      }
+      error.Error(problem) => io.report(1, "sorter: {problem.detail()}")
+      else => io.report(1, "sorter: {e}")
+    }
   }
 
   0
@@ -32,7 +55,8 @@ fn serve(options: Options) -> u8 {
 
 fn main() -> u8 {
   options = cli.read<Options>("sorter") catch e { return cli.report(e) }
-  (exit_code, received) = sockets.until_signal([:int, :term, :hup], 5s, () => serve(options))
+  (exit_code, received) =
+    sockets.until_signal([:int, :term, :hup], 5s, () => serve_or_report(options))
   if received is some(signal) { Signals.exit_with_signal(signal) }
   exit_code
 }

@@ -1,10 +1,12 @@
 // These tests run the real main on a simulated machine.
 import server/scenarios {
-  CommandResult, HostProcess, becomes_true, run_command, start_command, wait, write_file,
+  CommandResult, HostProcess, becomes_true, run_command, set_disk_fault, start_command, wait,
+  write_file,
 }
 import ./samples
 
-const usual = "--config depot.json"
+const usual = "--config depot.json --data data"
+const new_journal = "journal: journal wasn't in data, so a new empty one was created there\n"
 
 fn at_depot(scene: fn()) {
   scenarios.run(main, autostart: false, files: [("depot.json", samples.config_text)], scene)
@@ -21,7 +23,7 @@ fn expect_answer(sorter: HostProcess, line: Str, answer: Str) {
 test "scans can be piped in, with any line endings" with scenarios {
   at_depot(() => {
     expect run_command(usual, input: "scan a books\r\n\nscan b books")
-      == CommandResult { stdout: "A -> cage 1 (north)\nB -> cage 2 (south)\n" }
+      == CommandResult { stdout: "A -> cage 1 (north)\nB -> cage 2 (south)\n", stderr: new_journal }
   })
 }
 
@@ -56,5 +58,70 @@ test "a mistake in the config is named" with scenarios {
     write_file("depot.json", samples.config_text.replace("chances", "chance"))
     refused = run_command(usual)
     expect refused.exit_code == 2 and refused.stderr.contains("chance")
+  })
+}
+
+test "a restart remembers everything, and prints the lists that are waiting for a van"
+    with scenarios {
+  at_depot(() => {
+    _ = run_command(usual, input: "scan a coats\nscan b books\nseal 1\nseal 2\ndelivered 2\nsold b")
+    expect run_command(usual, input: "delivered 1\nwriteoff a\nscan c books").stdout == """
+      * cage 1 (north) is sealed, with 1 item
+          A  coats
+      cage 1 (north) is delivered, with 1 item
+      A was written off
+      C -> cage 3 (south)
+
+      """
+  })
+}
+
+test "whatever fails, a return is saved whole, or else neither saved nor answered" with scenarios {
+  at_depot(() => {
+    _ = run_command(usual, input: "scan a books\nscan b coats\nscan c coats\nseal 1\ndelivered 1")
+    told = simulate(() => run_command(usual, input: "return a\n")).stdout
+    found = run_command(usual, input: "where a").stdout
+    if told == "" and found == "A is on sale at north\n" { return }
+    expect found == """
+      * cage 2 (south) is sealed, with 2 items
+          A  books
+          B  coats
+      A is in cage 2 (south), which is sealed; unsold at north
+
+      """
+  })
+}
+
+test "a scan that can't be saved gets no destination" with scenarios {
+  at_depot(() => {
+    sorter = start_command(usual)
+    expect_answer(sorter, "scan a books", "A -> cage 1 (north)")
+    set_disk_fault(:error)
+    sorter.type_text("scan b books\n")
+    expect sorter.wait_for_exit(1m) == 1 and sorter.stdout() == "A -> cage 1 (north)\n"
+  })
+}
+
+test "a second worker can't use the same journal" with scenarios {
+  at_depot(() => {
+    sorter = start_command(usual)
+    expect_answer(sorter, "scan a books", "A -> cage 1 (north)")
+    expect run_command(usual, input: "scan b coats").exit_code == 1
+    expect_answer(sorter, "scan b books", "B -> cage 2 (south)")
+  })
+}
+
+test "a shop that has goods can be closed, but not renamed" with scenarios {
+  at_depot(() => {
+    _ = run_command(usual, input: "scan a books")
+    write_file("depot.json", samples.config_text.replace("north", "northern"))
+    expect run_command(usual) == CommandResult {
+      exit_code: 2,
+      stderr: "sorter: north still has goods, so the config has to list it\n",
+    }
+
+    write_file("depot.json", samples.config_text.replace("10", "0"))
+    expect run_command(usual, input: "scan b coats\nscan c coats").stdout
+      == "B -> cage 2 (west)\nC -> holding shelf\n"
   })
 }

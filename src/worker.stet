@@ -5,15 +5,16 @@ import streams
 import system
 import tasks
 import ./desk { Desk }
+import ./journal { Journal }
 
 // How often it looks for work that nothing announces, such as an overdue cage.
 const tick = 1s
 
-type Worker { desk: Desk, lines: streams.LineReader, is_input_open: Bool = true }
+type Worker { desk: Desk, journal: Journal, lines: streams.LineReader, is_input_open: Bool = true }
 
 // Works until the input ends or the task is canceled.
-pub fn run(take desk: Desk) {
-  var worker = Worker { desk, lines: streams.LineReader.new(system.no_limit) }
+pub fn run(take desk: Desk, take journal: Journal) {
+  var worker = Worker { desk, journal, lines: streams.LineReader.new(system.no_limit) }
   var typed = List<u8>()
   loop {
     // A signal waits for the round, so that whatever was decided is also said.
@@ -30,8 +31,12 @@ fn Worker.round(edit self, edit typed: List<u8>) {
   @publish()
 }
 
+// If the save fails, the desk is ahead of the disk, so the failure has to end the worker.
 fn Worker.publish(edit self) {
+  claim before io.write_stdout(_) { Journal.save returned _ }
+
   batch = @desk.take_batch()
+  @journal.save(batch.entries)
   if not batch.text.is_empty() { io.write_stdout(batch.text) }
 }
 

@@ -25,7 +25,7 @@ ask() {
 }
 
 mkfifo scanner
-"$PROGRAM" --config depot.json > out < scanner &
+"$PROGRAM" --config depot.json --data data > out < scanner &
 sorter=$!
 trap 'kill $sorter 2> /dev/null || true' EXIT
 exec 3> scanner
@@ -34,5 +34,11 @@ ask 'scan a books' 'A -> cage 1 (north)'
 ask 'scan b books' '* cage 1 (north) is sealed, with 2 items'
 ask 'scan c books' 'C -> holding shelf'
 
-exec 3>&-
-wait $sorter
+# A second worker is turned away, and a killed one forgets nothing.
+code=0
+"$PROGRAM" --config depot.json --data data < /dev/null 2> err || code=$?
+[ $code = 1 ]
+kill -KILL $sorter
+wait $sorter || true
+echo 'where a' | "$PROGRAM" --config depot.json --data data > out
+await 'A is in cage 1 (north), which is sealed'
