@@ -1,5 +1,6 @@
 // The conversation with the volunteers. It uses no ports: it gathers what to save and what to
 // print, for the worker to take. A line that begins with ! is a refusal, and one with * is news.
+import ./appraiser { Outcome }
 import ./depot { Depot, Refusal }
 import ./records { Entry }
 import ./requests { Request }
@@ -39,6 +40,20 @@ pub fn Desk.answer(edit self, line: [u8], now: Moment) {
 pub fn Desk.seal_overdue(edit self, now: Moment) {
   @depot.seal_overdue(now)
   @gather_entries()
+}
+
+pub fn Desk.hear_appraiser(edit self, outcome: Outcome, now: Moment) {
+  match outcome {
+    :valued(tag, price) => {
+      @depot.value(tag, price, now) catch _ {
+        panic("the appraiser only reports on unvalued items")
+      }
+
+      @say("* {wording.whereabouts(tag, @depot.ledger())}")
+      @gather_entries()
+    }
+    :failed(tag, reason) => @say("* {tag} isn't valued yet: the appraiser {reason}")
+  }
 }
 
 fn Desk.say(edit self, text: Str) { @batch.text.add("{text}\n") }

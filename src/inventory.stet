@@ -20,12 +20,16 @@ pub spec fn space_taken(item: Item, shop: Name) -> Int {
   if item.place is :sent(to, _) and to == shop { item.goods.size } else { 0 }
 }
 
-// No item is ever removed, so `items` is in the order of donation.
 pub type Inventory {
   pub readonly items: Map<Tag, Item> = Map(),
+  pub readonly unvalued: Set<Tag> = Set(),
   loads: Map<Name, Int> = Map(),
   stocks: Map<(Name, Name), Int> = Map(),
 }
+  claim every tag: Tag {
+    @unvalued.has(tag) == (@items.get(tag)?.place is some(:side_shelf(none)))
+  }
+
   // Goods count against a shop's space from the moment that they're scanned into its cage.
   claim every shop: Name {
     (@loads.get(shop) else 0) == @items.values().sum(item => space_taken(item, shop))
@@ -49,6 +53,11 @@ pub fn Inventory.stock(self, shop: Name, category: Name) -> Int {
   @stocks.get((shop, category)) else 0
 }
 
+// How many items were donated before this one. That's its position, since none is ever removed.
+pub fn Inventory.arrival(self, tag: Tag) -> Int {
+  @items.position(tag) else panic("it has been scanned")
+}
+
 // Adds an item, or replaces the one that has this tag.
 pub fn Inventory.put(edit self, tag: Tag, item: Item) {
   claim @items.get(tag) == item
@@ -64,5 +73,6 @@ pub fn Inventory.put(edit self, tag: Tag, item: Item) {
     @stocks.get_or_insert((shop, item.goods.category), 0) += 1
   }
 
+  if item.place is :side_shelf(none) { @unvalued.add(tag) } else { @unvalued.swap_remove(tag) }
   @items[tag] = item
 }

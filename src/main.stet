@@ -1,4 +1,4 @@
-// sorter --config FILE --data FOLDER
+// sorter --config FILE --data FOLDER [--appraiser PROGRAM] [--appraisal-timeout DURATION]
 //
 // Reads volunteers' scans from standard input, and tells them where each donation goes.
 import cli
@@ -6,6 +6,7 @@ import error
 import io
 import settings
 import sockets
+import ./appraiser { Appraiser }
 import ./config { Config }
 import ./depot { Depot }
 import ./desk { Desk }
@@ -16,10 +17,19 @@ import ./worker
 // Directs donations to the shops that are likeliest to sell them. Type help once it's running.
 data Options {
   config: cli.File,  // the shops and categories, as JSON
-  data: cli.File,    // where to keep the journal
+  data: cli.File,  // where to keep the journal
+  appraiser: cli.Setting?,  // a program that's given a tag and a category, and prints a price
+  appraisal_timeout: Timeout = 10m,  // how long it may take over one item
 }
 
-Options is cli.Cli { config as "--config FILE", data as "--data FOLDER" }
+Options is cli.Cli {
+  config as "--config FILE",
+  data as "--data FOLDER",
+  appraiser as "--appraiser PROGRAM",
+  appraisal_timeout as "--appraisal-timeout DURATION"
+}
+
+type Timeout = Duration where it > 0s, "must be more than 0s"
 
 data MissingShop { shop: Text }
 
@@ -28,7 +38,8 @@ fn serve(options: Options) {
   var records = Records.new()
   journal = Journal.open(options.data.path(), edit records)
   check_shops(config, records)
-  worker.run(Desk.new(Depot.new(config, records)), journal)
+  appraiser = Appraiser.new(options.appraiser, options.appraisal_timeout)
+  worker.run(Desk.new(Depot.new(config, records)), journal, appraiser)
 }
 
 // A renamed shop would look empty, and would be sent the goods that it had already tried.

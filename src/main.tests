@@ -1,4 +1,5 @@
 // These tests run the real main on a simulated machine.
+import exec { Script }
 import server/scenarios {
   CommandResult, HostProcess, becomes_true, run_command, set_disk_fault, start_command, wait,
   write_file,
@@ -123,5 +124,76 @@ test "a shop that has goods can be closed, but not renamed" with scenarios {
     write_file("depot.json", samples.config_text.replace("10", "0"))
     expect run_command(usual, input: "scan b coats\nscan c coats").stdout
       == "B -> cage 2 (west)\nC -> holding shelf\n"
+  })
+}
+
+const with_appraiser = "{usual} --appraiser appraise --appraisal-timeout 1m"
+
+fn says_after(time: Duration, text: Str) -> Script {
+  Script { steps: [:sleep(time), :stdout(text)] }
+}
+
+fn expect_news(sorter: HostProcess, within: Duration, news: Str) {
+  expect becomes_true(within, () => sorter.stdout().contains("* {news}\n"))
+}
+
+test "scans are answered while the appraiser works through the side shelf in order" with scenarios {
+  at_depot(() => {
+    Exec.register("appraise", says_after(30s, "80\n"), ["R"])
+    Exec.register("appraise", says_after(30s, "2.50\n"), ["B"])
+    sorter = start_command(with_appraiser)
+    expect_answer(sorter, "scan r rings", "R -> side shelf")
+    expect_answer(sorter, "scan b books valuable", "B -> side shelf")
+    expect_answer(sorter, "scan a books", "A -> cage 1 (north)")
+    expect_news(sorter, 31s, "R is on the side shelf, valued at 80.00")
+    expect_answer(sorter, "scan r", "R -> auction")
+    expect_answer(sorter, "scan b", "B -> side shelf")
+    expect_news(sorter, 31s, "B is on the side shelf, valued at 2.50")
+    expect_answer(sorter, "scan b", "B -> cage 2 (south)")
+    expect Exec.calls == [["appraise", "R", "rings"], ["appraise", "B", "books"]]
+  })
+}
+
+test "a failed appraisal lets the next item go first, and is tried again later" with scenarios {
+  (script, reason) = each(
+    (Script { code: 3, steps: [:stdout("1")] }, "exited with code 3"),
+    (says_after(1s, "priceless"), "didn't print a price"),
+    (Script { steps: [:stdout("9".repeat(5000)), :sleep(1h)] }, "didn't print a price"),
+    (says_after(1h, "1"), "took too long"),
+    (Script { runnable: false }, "couldn't be run"),
+  )
+  at_depot(() => {
+    Exec.register("appraise", says_after(1s, "7"))
+    Exec.register_once("appraise", script, ["R"])
+    sorter = start_command(with_appraiser)
+    sorter.type_text("scan r rings\nscan s rings\n")
+    expect_news(sorter, 61s, "R isn't valued yet: the appraiser {reason}")
+    expect_news(sorter, 2s, "S is on the side shelf, valued at 7.00")
+    expect_answer(sorter, "scan r", "R -> side shelf")
+    expect_news(sorter, 302s, "R is on the side shelf, valued at 7.00")
+  })
+}
+
+test "a person's value isn't replaced by the program's" with scenarios {
+  at_depot(() => {
+    Exec.register("appraise", says_after(30s, "1"))
+    sorter = start_command(with_appraiser)
+    expect_answer(sorter, "scan r rings", "R -> side shelf")
+    sorter.type_text("value r 500\n")
+    wait(1m)
+    expect_answer(sorter, "scan r", "R -> auction")
+    expect not sorter.stdout().contains("appraiser")
+  })
+}
+
+test "an appraisal that a signal cut short is finished by the next run" with scenarios {
+  at_depot(() => {
+    Exec.register("appraise", says_after(30s, "9"))
+    sorter = start_command(with_appraiser)
+    expect_answer(sorter, "scan r rings", "R -> side shelf")
+    sorter.signal(:term)
+    expect sorter.wait_for_exit(1s) == 143
+    expect run_command(with_appraiser).stdout
+      .starts_with("* R is on the side shelf, valued at 9.00\n")
   })
 }

@@ -4,17 +4,24 @@ import io
 import streams
 import system
 import tasks
+import ./appraiser { Appraiser }
 import ./desk { Desk }
 import ./journal { Journal }
 
 // How often it looks for work that nothing announces, such as an overdue cage.
 const tick = 1s
 
-type Worker { desk: Desk, journal: Journal, lines: streams.LineReader, is_input_open: Bool = true }
+type Worker {
+  desk: Desk,
+  journal: Journal,
+  appraiser: Appraiser,
+  lines: streams.LineReader,
+  is_input_open: Bool = true,
+}
 
-// Works until the input ends or the task is canceled.
-pub fn run(take desk: Desk, take journal: Journal) {
-  var worker = Worker { desk, journal, lines: streams.LineReader.new(system.no_limit) }
+// Works until the task is canceled, or the input has ended and the background work is done.
+pub fn run(take desk: Desk, take journal: Journal, take appraiser: Appraiser) {
+  var worker = Worker { desk, journal, appraiser, lines: streams.LineReader.new(system.no_limit) }
   var typed = List<u8>()
   loop {
     // A signal waits for the round, so that whatever was decided is also said.
@@ -28,7 +35,12 @@ fn Worker.round(edit self, edit typed: List<u8>) {
   now = Clock.now()
   @desk.seal_overdue(now)
   while @lines.next_from_buffer(edit typed, not @is_input_open) { @desk.answer(@lines.line(), now) }
+  if @appraiser.collect(@desk.depot.ledger().inventory) is some(outcome) {
+    @desk.hear_appraiser(outcome, now)
+  }
+
   @publish()
+  @appraiser.keep_busy(@desk.depot.ledger().inventory)
 }
 
 // If the save fails, the desk is ahead of the disk, so the failure has to end the worker.
@@ -40,11 +52,13 @@ fn Worker.publish(edit self) {
   if not batch.text.is_empty() { io.write_stdout(batch.text) }
 }
 
-fn Worker.is_finished(self) -> Bool { not @is_input_open }
+fn Worker.is_finished(self) -> Bool { not @is_input_open and @appraiser.is_idle() }
 
 // Waits until there may be something to do, and returns whatever was typed.
 fn Worker.wait(edit self) -> List<u8> {
-  (input, _) = tasks.race(() => Stdin.read(4096), () => tasks.sleep(tick))
+  is_open = @is_input_open
+  (_, input, _) =
+    tasks.race(() => @appraiser.wait(), () => read_input(is_open), () => tasks.sleep(tick))
   match input {
     :ok(typed) => return typed
     :timed_out | :canceled => {}
@@ -53,4 +67,11 @@ fn Worker.wait(edit self) -> List<u8> {
   }
 
   []
+}
+
+// Input that has ended would win every race, so then this just waits to be canceled.
+fn read_input(is_open: Bool) -> Stdin.read {
+  if is_open { return Stdin.read(4096) }
+  _ = tasks.sleep(forever)
+  :canceled
 }
