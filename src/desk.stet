@@ -3,6 +3,7 @@
 import ./appraiser { Outcome }
 import ./depot { Depot, Refusal }
 import ./records { Entry }
+import ./report { Report }
 import ./requests { Request }
 import ./wording
 
@@ -54,6 +55,12 @@ pub fn Desk.hear_appraiser(edit self, outcome: Outcome, now: Moment) {
     }
     :failed(tag, reason) => @say("* {tag} isn't valued yet: the appraiser {reason}")
   }
+}
+
+pub fn Desk.read_report(edit self, edit report: Report, max_lines: Int, now: Moment) {
+  report.apply(max_lines, edit @depot, now)
+  if report.is_done() { @say("* {report.summary()}") }
+  @gather_entries()
 }
 
 fn Desk.say(edit self, text: Str) { @batch.text.add("{text}\n") }

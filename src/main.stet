@@ -10,6 +10,7 @@ import ./appraiser { Appraiser }
 import ./config { Config }
 import ./depot { Depot }
 import ./desk { Desk }
+import ./inbox { Inbox }
 import ./journal { Journal }
 import ./records { Records }
 import ./worker
@@ -17,7 +18,7 @@ import ./worker
 // Directs donations to the shops that are likeliest to sell them. Type help once it's running.
 data Options {
   config: cli.File,  // the shops and categories, as JSON
-  data: cli.File,  // where to keep the journal
+  data: cli.File,  // where to keep the journal and the shops' sales reports
   appraiser: cli.Setting?,  // a program that's given a tag and a category, and prints a price
   appraisal_timeout: Timeout = 10m,  // how long it may take over one item
 }
@@ -39,7 +40,8 @@ fn serve(options: Options) {
   journal = Journal.open(options.data.path(), edit records)
   check_shops(config, records)
   appraiser = Appraiser.new(options.appraiser, options.appraisal_timeout)
-  worker.run(Desk.new(Depot.new(config, records)), journal, appraiser)
+  inbox = Inbox.new("{options.data.path()}/sales")
+  worker.run(Desk.new(Depot.new(config, records)), journal, appraiser, inbox)
 }
 
 // A renamed shop would look empty, and would be sent the goods that it had already tried.

@@ -1,8 +1,8 @@
 // These tests run the real main on a simulated machine.
 import exec { Script }
 import server/scenarios {
-  CommandResult, HostProcess, becomes_true, run_command, set_disk_fault, start_command, wait,
-  write_file,
+  CommandResult, HostProcess, becomes_true, read_file, remove_file, run_command, set_disk_fault,
+  start_command, wait, write_file,
 }
 import ./samples
 
@@ -195,5 +195,82 @@ test "an appraisal that a signal cut short is finished by the next run" with sce
     expect sorter.wait_for_exit(1s) == 143
     expect run_command(with_appraiser).stdout
       .starts_with("* R is on the side shelf, valued at 9.00\n")
+  })
+}
+
+// A is on sale at north, and B is still in its cage.
+fn stock_north() {
+  _ = run_command(usual, input: "scan a books\nscan b books\nseal 1\ndelivered 1")
+}
+
+test "a report's refused lines are kept, and can be sent in again" with scenarios {
+  at_depot(() => {
+    stock_north()
+    write_file("data/sales/inbox/mon", "\u{feff}a\r\nA\n\n# from the till\nb\nA B")
+    expect run_command(usual)
+      == CommandResult { stdout: "* sales report mon: 1 sold, 1 already known, 2 refused\n" }
+    expect read_file("data/sales/inbox/mon") is none
+      and read_file("data/sales/done/mon") is not none
+    refused = "b  # B is in cage 2 (south), which is open\nA B  # this isn't a tag\n"
+    expect read_file("data/sales/refused/mon") == refused
+
+    write_file("data/sales/inbox/again", refused)
+    expect run_command(usual, input: "seal 2\ndelivered 2\n").stdout
+      .ends_with("* sales report again: 1 sold, 0 already known, 1 refused\n")
+  })
+}
+
+test "a report isn't read while it's growing or hidden" with scenarios {
+  at_depot(() => {
+    stock_north()
+    write_file("data/sales/inbox/.upload", "A")
+    sorter = start_command(usual)
+    for size in 0..8 {
+      write_file("data/sales/inbox/mon", "A" + "1".repeat(size))
+      wait(700ms)
+    }
+
+    expect_news(sorter, 3s, "sales report mon: 0 sold, 0 already known, 1 refused")
+    expect_answer(sorter, "where a", "A is on sale at north")
+  })
+}
+
+test "a new report doesn't replace an unfinished one of the same name" with scenarios {
+  at_depot(() => {
+    stock_north()
+    write_file("data/sales/working/till", "A")
+    write_file("data/sales/inbox/till", "B")
+    expect run_command(usual).stdout.lines() == [
+      "* sales report till: 1 sold, 0 already known, 0 refused",
+      "* sales report till: 0 sold, 0 already known, 1 refused",
+    ]
+  })
+}
+
+test "trouble with a report doesn't stop the scanning" with scenarios {
+  at_depot(() => {
+    stock_north()
+    write_file("data/sales/done", "a file in the folder's place")
+    write_file("data/sales/inbox/mon", "A")
+    sorter = start_command(usual)
+    expect becomes_true(3s, () => sorter.stderr().contains("will be tried again"))
+    expect_answer(sorter, "scan c books", "C -> cage 3 (north)")
+    remove_file("data/sales/done")
+    expect becomes_true(62s, () => read_file("data/sales/done/mon") == "A")
+  })
+}
+
+test "whatever fails, no line of a report is lost" with scenarios {
+  at_depot(() => {
+    stock_north()
+    write_file("data/sales/inbox/mon", "A\nB\n")
+    _ = simulate(() => run_command(usual))
+    _ = run_command(usual)
+
+    // A late power cut can undo the move to done/. The report is then read again, and sells
+    // nothing.
+    reread = "* sales report mon: 0 sold, 1 already known, 1 refused\n"
+    expect run_command(usual, input: "where a").stdout.replace(reread, "") == "A was sold\n"
+    expect read_file("data/sales/refused/mon") is some(refused) and refused.starts_with("B  # ")
   })
 }

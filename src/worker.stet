@@ -6,22 +6,30 @@ import system
 import tasks
 import ./appraiser { Appraiser }
 import ./desk { Desk }
+import ./inbox { Inbox }
 import ./journal { Journal }
+import ./report { Report }
 
 // How often it looks for work that nothing announces, such as an overdue cage.
 const tick = 1s
+
+// A long sales report is spread over many rounds, so that scans are answered in between.
+const sales_per_round = 500
 
 type Worker {
   desk: Desk,
   journal: Journal,
   appraiser: Appraiser,
+  inbox: Inbox,
+  report: Report? = none,
   lines: streams.LineReader,
   is_input_open: Bool = true,
 }
 
 // Works until the task is canceled, or the input has ended and the background work is done.
-pub fn run(take desk: Desk, take journal: Journal, take appraiser: Appraiser) {
-  var worker = Worker { desk, journal, appraiser, lines: streams.LineReader.new(system.no_limit) }
+pub fn run(take desk: Desk, take journal: Journal, take appraiser: Appraiser, take inbox: Inbox) {
+  lines = streams.LineReader.new(system.no_limit)
+  var worker = Worker { desk, journal, appraiser, inbox, lines }
   var typed = List<u8>()
   loop {
     // A signal waits for the round, so that whatever was decided is also said.
@@ -39,7 +47,15 @@ fn Worker.round(edit self, edit typed: List<u8>) {
     @desk.hear_appraiser(outcome, now)
   }
 
+  if @report is none { @report = @inbox.next() }
+  if edit @report is some(report) { @desk.read_report(edit report, sales_per_round, now) }
+
   @publish()
+  if @report is some(report) and report.is_done() {
+    @inbox.put_away(report)
+    @report = none
+  }
+
   @appraiser.keep_busy(@desk.depot.ledger().inventory)
 }
 
@@ -52,13 +68,16 @@ fn Worker.publish(edit self) {
   if not batch.text.is_empty() { io.write_stdout(batch.text) }
 }
 
-fn Worker.is_finished(self) -> Bool { not @is_input_open and @appraiser.is_idle() }
+fn Worker.is_finished(self) -> Bool {
+  not @is_input_open and @appraiser.is_idle() and @report is none and @inbox.is_empty()
+}
 
 // Waits until there may be something to do, and returns whatever was typed.
 fn Worker.wait(edit self) -> List<u8> {
   is_open = @is_input_open
+  pause = if @report is not none or @inbox.has_queue() { 1ms } else { tick }
   (_, input, _) =
-    tasks.race(() => @appraiser.wait(), () => read_input(is_open), () => tasks.sleep(tick))
+    tasks.race(() => @appraiser.wait(), () => read_input(is_open), () => tasks.sleep(pause))
   match input {
     :ok(typed) => return typed
     :timed_out | :canceled => {}

@@ -1,0 +1,96 @@
+// The folder that shops drop their sales reports into. A report goes from inbox/ to working/, and
+// to done/ once its sales are saved, so a crash can only make it be read again.
+import io
+import ./report { Report }
+
+const look_every = 1s
+const retry_delay = 1m
+
+pub type Inbox {
+  top: Path,
+  next_look: MonotonicTime,
+  // The files that were new or had changed at the last look, and so may still be being written.
+  unsettled: Map<Text, io.Stat> = Map(),
+  queue: Deque<Text> = Deque(),
+  // When to try a file again, after it couldn't be read or moved.
+  retry_at: Map<Text, MonotonicTime> = Map(),
+}
+
+pub fn Inbox.new(top: Path) -> Inbox { Inbox { top, next_look: Clock.monotonic() } }
+
+pub fn Inbox.has_queue(self) -> Bool { not @queue.is_empty() }
+pub fn Inbox.is_empty(self) -> Bool { @queue.is_empty() and @unsettled.is_empty() }
+
+// Trouble with reports is only logged, here and in `put_away`, since it mustn't stop the scanning.
+pub fn Inbox.next(edit self) -> Report? {
+  if @queue.is_empty() and Clock.monotonic() >= @next_look {
+    @look() catch e {
+      Log.line("can't look for sales reports: {e}")
+      @next_look = Clock.monotonic() + retry_delay
+    }
+  }
+
+  name = try @queue.pop_front()
+  @open(name) catch e {
+    @postpone(name, e)
+    return none
+  }
+}
+
+// Call this only once the report's sales have been saved.
+pub fn Inbox.put_away(edit self, report: Report) {
+  {
+    if not report.refused.is_empty() {
+      io.update(@file("refused", report.name), had => concat([
+        had else [],
+        report.refused.join(""),
+      ]))
+    }
+
+    io.rename(@file("working", report.name), @file("done", report.name))
+  } catch e {
+    @postpone(report.name, e)
+  }
+}
+
+fn Inbox.look(edit self) {
+  now = Clock.monotonic()
+  @next_look = now + look_every
+  @retry_at.retain((_, time) => time > now)
+  before = replace(edit @unsettled, Map())
+  for entry in @reports_in("working") { @queue.push_back(entry.name) }
+  for entry in @reports_in("inbox") {
+    if before.get(entry.name) == entry.stat {
+      @queue.push_back(entry.name)
+    } else {
+      @unsettled[entry.name] = entry.stat
+    }
+  }
+}
+
+fn Inbox.reports_in(self, stage: Str) -> List<io.Entry> {
+  io.list(@folder(stage)).filter(entry => {
+    entry.stat.kind is :file and not entry.name.starts_with(".") and not @retry_at.has(entry.name)
+  })
+}
+
+// An unfinished report goes before a newer one of the same name, which would replace it.
+fn Inbox.open(self, name: Str) -> Report {
+  working = @file("working", name)
+  if not io.exists(working) { io.rename(@file("inbox", name), working) }
+  Report.new(name, io.read(working))
+}
+
+fn Inbox.postpone(edit self, name: Str, cause: io.Error) {
+  Log.line("a sales report will be tried again: {cause}")
+  @retry_at[name] = Clock.monotonic() + retry_delay
+}
+
+// Makes the folder if need be, since someone may have tidied it away.
+fn Inbox.folder(self, stage: Str) -> Path {
+  path: Path = "{@top}/{stage}"
+  if not io.exists(path) { io.make_folders(path) }
+  path
+}
+
+fn Inbox.file(self, stage: Str, name: Str) -> Path { "{@folder(stage)}/{name}" }
