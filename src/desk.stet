@@ -2,15 +2,22 @@
 // print, for the worker to take. A line that begins with ! is a refusal, and one with * is news.
 import ./appraiser { Outcome }
 import ./depot { Depot, Refusal }
+import ./names { Tag }
 import ./records { Entry }
 import ./report { Report }
 import ./requests { Request }
+import ./routing
 import ./wording
 
 // `text` mustn't be printed until `entries` have been saved.
 pub data Batch { entries: List<Entry> = [], text: Text = "" }
 
-pub type Desk { pub readonly depot: Depot, batch: Batch = Batch {} }
+pub type Desk {
+  pub readonly depot: Depot,
+  batch: Batch = Batch {},
+  // The items that volunteers have already been asked to fetch.
+  called_for: Set<Tag> = Set(),
+}
 
 // It begins with the cages that are waiting for a van, since the last run may have been cut off
 // between sealing one and printing its list.
@@ -18,10 +25,14 @@ pub fn Desk.new(take depot: Depot) -> Desk {
   var desk = Desk { depot }
   sealed = desk.depot.ledger().cages.all.filter((_, cage) => cage.stage is :sealed)
   for number, _ in sealed { desk.announce_cage(number) }
+  desk.call_for_items()
   desk
 }
 
-pub fn Desk.take_batch(edit self) -> Batch { replace(edit @batch, Batch {}) }
+pub fn Desk.take_batch(edit self) -> Batch {
+  if not @batch.entries.is_empty() { @call_for_items() }
+  replace(edit @batch, Batch {})
+}
 
 pub fn Desk.answer(edit self, line: [u8], now: Moment) {
   if line.trim().is_empty() { return }
@@ -75,6 +86,15 @@ fn Desk.gather_entries(edit self) {
 
 fn Desk.announce_cage(edit self, number: Int) {
   @say("* {wording.cage_list(number, @depot.ledger().cages.all[number])}")
+}
+
+fn Desk.call_for_items(edit self) {
+  tags = routing.worth_fetching(@depot.config, @depot.ledger().inventory)
+  for tag in tags {
+    if not @called_for.has(tag) { @say("* {wording.call_for(tag, @depot.ledger())}") }
+  }
+
+  @called_for = Set.of(tags)
 }
 
 fn carry_out(request: Request, edit depot: Depot, now: Moment) -> Text {

@@ -75,6 +75,7 @@ test "a refusal says how things stand" {
     ! not done: there is no cage 0
     > pull a
     A -> holding shelf
+    * fetch A from the holding shelf, and scan it
     > seal 1
     ! not done: cage 1 (north) is open, with 0 items
     > writeoff a
@@ -92,6 +93,7 @@ test "a valuable goes to auction" {
     R is on the side shelf, waiting to be valued
     > value r 120
     R is on the side shelf, valued at 120.00
+    * fetch R from the side shelf, and scan it
     > scan r
     R -> auction
     > scan r
@@ -103,4 +105,20 @@ test "every line that isn't blank gets an answer" (line: List<u8>) {
   var desk = new_desk()
   desk.answer(line, monday)
   expect desk.take_batch().text.is_empty() == line.trim().is_empty()
+}
+
+test "freed space calls for the earliest items that fit, once in each run" {
+  var desk = new_desk()
+  for index in 1..=9 { desk.answer("scan c{index} coats", monday) }
+  for number in [1, 2, 4, 5] { desk.answer("delivered {number}", monday) }
+  expect desk.take_batch().text.count("holding shelf") == 2
+
+  call = "* fetch C8 from the holding shelf, and scan it\n"
+  desk.answer("sold c1", monday)
+  expect desk.take_batch().text == "C1 was sold\n{call}"
+  desk.answer("scan r rings", monday)
+  expect desk.take_batch().text == "R -> side shelf\n"
+
+  desk = Desk.new(desk.depot)
+  expect desk.take_batch().text == call
 }

@@ -23,11 +23,17 @@ pub spec fn space_taken(item: Item, shop: Name) -> Int {
 pub type Inventory {
   pub readonly items: Map<Tag, Item> = Map(),
   pub readonly unvalued: Set<Tag> = Set(),
+  pub readonly awaiting_scan: Set<Tag> = Set(),
   loads: Map<Name, Int> = Map(),
   stocks: Map<(Name, Name), Int> = Map(),
 }
   claim every tag: Tag {
     @unvalued.has(tag) == (@items.get(tag)?.place is some(:side_shelf(none)))
+  }
+
+  claim every tag: Tag {
+    @awaiting_scan.has(tag)
+      == (@items.get(tag)?.place is some(:holding_shelf | :side_shelf(some(_))))
   }
 
   // Goods count against a shop's space from the moment that they're scanned into its cage.
@@ -74,5 +80,11 @@ pub fn Inventory.put(edit self, tag: Tag, item: Item) {
   }
 
   if item.place is :side_shelf(none) { @unvalued.add(tag) } else { @unvalued.swap_remove(tag) }
+  if item.place is :holding_shelf | :side_shelf(some(_)) {
+    @awaiting_scan.add(tag)
+  } else {
+    @awaiting_scan.swap_remove(tag)
+  }
+
   @items[tag] = item
 }

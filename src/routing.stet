@@ -1,7 +1,7 @@
 // Chooses the shop that is likeliest to sell an item.
 import ./config { Config }
 import ./inventory { Inventory, Item }
-import ./names { Name }
+import ./names { Name, Tag }
 import ./sales { Sales }
 
 // This is negative if the shop's space was cut after goods were sent to it.
@@ -61,4 +61,25 @@ pub fn best_shop(
       config.shops[shop].space,
     )
   )
+}
+
+// The items on the depot's shelves that are worth scanning again, earliest donation first. Each
+// free space is promised to just one item from the holding shelf, so one sale doesn't call for all.
+pub fn worth_fetching(config: Config, inventory: Inventory) -> List<Tag> {
+  var free = Map.of(config.shops.keys(), shop => (shop, free_space(shop, config, inventory)))
+  shops = free.keys().filter(shop => free[shop] > 0)
+  var waiting = inventory.awaiting_scan.keys(), found = List<Tag>()
+  waiting.sort_by_int(tag => inventory.arrival(tag))
+  for tag in waiting {
+    item = inventory.items[tag]
+    if item.place is :holding_shelf and not is_out_of_chances(item, config) {
+      shop = shops.first_where(name => free[name] >= item.goods.size and not item.tried.has(name))
+        else continue
+      free[shop] -= item.goods.size
+    }
+
+    found.push(tag)
+  }
+
+  found
 }

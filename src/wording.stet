@@ -29,6 +29,11 @@ pub fn destination(tag: Tag, ledger: Ledger) -> Text {
   }
 }
 
+pub fn call_for(tag: Tag, ledger: Ledger) -> Text {
+  shelf = if ledger.inventory.items[tag].place is :side_shelf(_) { "side" } else { "holding" }
+  "fetch {tag} from the {shelf} shelf, and scan it"
+}
+
 pub fn whereabouts(tag: Tag, ledger: Ledger) -> Text {
   item = ledger.inventory.items[tag]
   history = if item.tried.is_empty() { "" } else { "; unsold at {item.tried.join(", ")}" }
