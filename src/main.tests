@@ -274,3 +274,19 @@ test "whatever fails, no line of a report is lost" with scenarios {
     expect read_file("data/sales/refused/mon") is some(refused) and refused.starts_with("B  # ")
   })
 }
+
+test "a scan is answered in the middle of a long report and an appraisal" with scenarios {
+  at_depot(() => {
+    stock_north()
+    Exec.register("appraise", says_after(30s, "9"))
+    write_file("data/sales/working/year", "A\n".repeat(150_000))
+    sorter = start_command(with_appraiser)
+    wait(100ms)
+    expect_answer(sorter, "scan r rings", "R -> side shelf")
+    expect_answer(sorter, "where a", "A was sold")
+    expect_answer(sorter, "scan c books", "C -> cage 3 (north)")
+    expect not sorter.stdout().contains("*")
+    expect_news(sorter, 1s, "sales report year: 1 sold, 149999 already known, 0 refused")
+    expect_news(sorter, 30s, "fetch R from the side shelf, and scan it")
+  })
+}
