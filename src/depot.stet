@@ -117,10 +117,10 @@ fn Depot.label(edit self, tag: Tag, label: Label, now: Moment) {
 
 // Sends an item on from the holding shelf. It stays there if no shop that's new to it has room.
 fn Depot.route(edit self, tag: Tag, now: Moment) {
-  claim if succeeds
-      and (old @records.ledger.inventory.items).get(tag) is some(was)
+  claim if (old @records.ledger.inventory.items).get(tag) is some(was)
       and was.place is :holding_shelf {
-    @records.ledger.inventory.items.get(tag) is some(routed)
+    succeeds
+      and @records.ledger.inventory.items.get(tag) is some(routed)
       and is_fair(routed.place, was, @config, old @records.ledger.inventory)
   }
 
@@ -179,6 +179,7 @@ fn Depot.refusal_for(self, tag: Tag) -> Refusal {
   if @records.ledger.item(tag) is none { :unknown_item(tag) } else { :wrong_place(tag) }
 }
 
+// This is apart from `route` so that its claims can say just what packing does to the shops.
 fn pack(edit records: Records, tag: Tag, number: Int, now: Moment) {
   claim (old records.ledger.inventory.items).get(tag) is some(was)
     and (old records.ledger.cages.all).get(number) is some(cage)

@@ -37,8 +37,7 @@ pub type Ledger { pub readonly inventory: Inventory, pub readonly cages: Cages }
   // Everything on a cage's list is in that cage, at least until it's delivered.
   claim every number, cage in @cages.all {
     every tag, _ in cage.contents {
-      @inventory.items.get(tag) is some(item)
-        and (item.place == :sent(cage.shop, number) or has_moved_on(item, cage))
+      @inventory.items.get(tag) is some(item) and is_accounted_for(item, number, cage)
     }
   }
 
@@ -60,8 +59,9 @@ pub type Ledger { pub readonly inventory: Inventory, pub readonly cages: Cages }
     }
   }
 
-spec fn has_moved_on(item: Item, cage: Cage) -> Bool {
-  cage.stage is :delivered and (item.place is :gone(_) or item.tried.has(cage.shop))
+spec fn is_accounted_for(item: Item, number: Int, cage: Cage) -> Bool {
+  item.place == :sent(cage.shop, number)
+    or (cage.stage is :delivered and (item.place is :gone(_) or item.tried.has(cage.shop)))
 }
 
 spec fn has_been_packed_for(shop: Name, tag: Tag, all: Map<Int, Cage>) -> Bool {
@@ -97,6 +97,16 @@ fn Ledger.pack(edit self, tag: Tag, number: Int, now: Moment) {
   }
 
   @cages.add(number, tag, item.goods, now)
+
+  // Every other line of every list was there before, so its item is still accounted for.
+  prove every listed_in, cage in @cages.all {
+    every listed, _ in cage.contents {
+      (listed_in == number and listed == tag)
+        or (@inventory.items.get(listed) is some(other)
+          and is_accounted_for(other, listed_in, cage))
+    }
+  }
+
   @inventory.put(tag, Item { ..item, place: :sent(shop, number) })
 }
 
@@ -106,6 +116,14 @@ fn Ledger.pull(edit self, tag: Tag) {
   if not @cages.open.has(number) { fail Impossible {} }
 
   @cages.remove(number, tag)
+
+  // Every line that's left was there before, so its item is still accounted for.
+  prove every listed_in, cage in @cages.all {
+    every listed, _ in cage.contents {
+      @inventory.items.get(listed) is some(other) and is_accounted_for(other, listed_in, cage)
+    }
+  }
+
   @inventory.put(tag, Item { ..item, place: :holding_shelf })
 }
 
