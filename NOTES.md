@@ -20,3 +20,25 @@ The brief leaves these open. Each has the answer that the program uses today.
 5. An item is recycled when it has had enough chances, and never before.
 6. A volunteer never waits for the appraiser, or for a long sales report.
 7. What a volunteer has been told is never forgotten, even if the power fails.
+
+## Other rules
+- Tags, shops and categories are ASCII letters, digits and hyphens. Case is ignored in what's typed.
+- A tag is never used for a second item, and a cage number is never used for a second journey.
+- Scanning an item that's in a cage, in a shop or gone changes nothing, and says where it is.
+- Scanning a shelved item with another category corrects it. Otherwise it keeps the size that it had.
+- A tie between shops goes to the first in the config.
+- A shop has one open cage. It's full when it has no room left, or none for the shop's next item.
+- An empty cage is never sealed. One that's dated far in the future counts as overdue.
+- `loaded` may be skipped, but nothing in a cage can be sold, returned or written off before `delivered`.
+- A sale is dated when the worker hears of it, by the day in UTC. A report that repeats one is harmless.
+- A value can be corrected until the item leaves the side shelf. The program never overrides a person.
+- A failed appraisal is reported once, and tried again every five minutes, after the other items.
+- Calling for an item doesn't reserve its space, so a scan in between may take it.
+- Each start prints the lists of the cages that are waiting for a van, and the items to fetch.
+- A shop is known by its name, so a renamed one counts as new. The worker won't start if the config
+  leaves out a shop that has goods. Cutting a shop's space recalls nothing.
+- Only plain files in the inbox are read. One that can't be read or moved is logged, and tried again a
+  minute later. In done/, a report replaces an earlier one of the same name.
+- Only one worker can use a data folder at a time.
+- The exit code is 2 for a bad option or config, and 1 if the journal, the input or the output fails.
+  A refused line doesn't change it.
