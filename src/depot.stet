@@ -10,6 +10,10 @@ import ./routing
 // What a volunteer says about an item as they scan it.
 pub data Label { category: Name, may_be_valuable: Bool = false }
 
+spec fn calls_for_appraisal(label: Label, config: Config) -> Bool {
+  label.may_be_valuable or config.categories.get(label.category)?.appraise == true
+}
+
 pub type Refusal =
   | unknown_item(Tag)
   | unknown_category(Name)
@@ -54,7 +58,7 @@ pub fn Depot.scan(edit self, tag: Tag, label: Label?, now: Moment) {
   claim if succeeds
       and not (old @records.ledger.inventory.items).has(tag)
       and label is some(said)
-      and (said.may_be_valuable or @config.categories.get(said.category)?.appraise == true) {
+      and calls_for_appraisal(said, @config) {
     @records.ledger.inventory.items.get(tag)?.place == :side_shelf(none)
   }
 
@@ -99,6 +103,14 @@ pub fn Depot.seal_overdue(edit self, now: Moment) {
 }
 
 fn Depot.label(edit self, tag: Tag, label: Label, now: Moment) {
+  claim if succeeds
+      and not (old @records.ledger.inventory.items).has(tag)
+      and calls_for_appraisal(label, @config) {
+    @records.ledger.inventory.items.get(tag)?.place == :side_shelf(none)
+  }
+
+  claim identical(@config, old @config)
+
   category =
     @config.categories.get(label.category) else fail Refusal.unknown_category(label.category)
   goods = Goods { category: label.category, size: category.size }

@@ -68,6 +68,12 @@ pub fn Inventory.arrival(self, tag: Tag) -> Int {
 pub fn Inventory.put(edit self, tag: Tag, item: Item) {
   claim @items.get(tag) == item
   claim every other: Tag { other == tag or @items.get(other) == (old @items).get(other) }
+  claim every shop: Name {
+    @load(shop)
+      == old @load(shop)
+        + space_taken(item, shop)
+        - if (old @items).get(tag) is some(replaced) { space_taken(replaced, shop) } else { 0 }
+  }
 
   if @items.get(tag) is some(was) and was.place is :sent(shop, _) {
     @loads.get_or_insert(shop, 0) -= was.goods.size
