@@ -18,7 +18,7 @@ const cage_size = 4
 pub type State = held | unvalued | valued(Int) | in_cage(Int) | ended(Text)
 
 pub data Thing { tag: Text, kind: Kind, state: State, tried: List<Shop> = [] }
-pub data Cage { shop: Shop, stage: Text = "open", tags: List<Text> = [], started: Moment }
+pub data Cage { shop: Shop, stage: Text = "open", lines: Map<Text, Kind> = Map(), started: Moment }
 data Sale { shop: Shop, kind: Kind, day: Int }
 
 pub data Model {
@@ -26,6 +26,10 @@ pub data Model {
   things: List<Thing> = [],
   cages: List<Cage> = [],
   sales: List<Sale> = [],
+  // What the worker should print in this round: an answer, and then the lists of these cages.
+  answer: Text = "",
+  just_sealed: List<Int> = [],
+  called_for: List<Text> = [],
 }
 
 pub fn Model.donate(edit self, tag: Str, kind: Kind, may_be_valuable: Bool) {
@@ -38,50 +42,82 @@ pub fn Model.scan(edit self, index: Int) {
   match @things[index].state {
     :valued(pounds) if pounds >= 50 => @things[index].state = :ended("went to auction")
     :valued(_) | :held => @route(index)
-    else => {}
+    :unvalued => {}
+    :in_cage(_) | :ended(_) => return @refuse(index)
   }
+
+  @direct(index)
 }
 
 pub fn Model.value(edit self, index: Int, pounds: Int) {
-  if @things[index].state is :unvalued | :valued(_) { @things[index].state = :valued(pounds) }
+  if @things[index].state is not (:unvalued | :valued(_)) { return @refuse(index) }
+  @things[index].state = :valued(pounds)
+  @locate(index)
 }
 
 pub fn Model.pull(edit self, index: Int) {
   thing = @things[index]
-  if thing.state is :in_cage(cage) and @cages[cage].stage == "open" {
-    @cages[cage].tags.retain(tag => tag != thing.tag)
-    @things[index].state = :held
-  }
+  :in_cage(cage) = thing.state else return @refuse(index)
+  if @cages[cage].stage != "open" { return @refuse(index) }
+  @cages[cage].lines.swap_remove(thing.tag)
+  @things[index].state = :held
+  @direct(index)
 }
 
 pub fn Model.sell(edit self, index: Int) {
-  shop = @on_sale_at(index) else return
+  shop = @on_sale_at(index) else return @refuse(index)
   @sales.push(Sale { shop, kind: @things[index].kind, day: @today() })
   @things[index].state = :ended("was sold")
+  @locate(index)
 }
 
 pub fn Model.take_back(edit self, index: Int) {
-  shop = @on_sale_at(index) else return
+  shop = @on_sale_at(index) else return @refuse(index)
   @things[index].tried.push(shop)
   @route(index)
+  @direct(index)
 }
 
 pub fn Model.write_off(edit self, index: Int) {
-  if @things[index].state is :held | :unvalued | :valued(_) or @on_sale_at(index) is not none {
-    @things[index].state = :ended("was written off")
-  }
+  is_shelved = @things[index].state is :held | :unvalued | :valued(_)
+  if not is_shelved and @on_sale_at(index) is none { return @refuse(index) }
+  @things[index].state = :ended("was written off")
+  @locate(index)
 }
 
 pub fn Model.advance(edit self, index: Int, from: [Text], to: Str) {
-  edit cage = @cages[index]
-  if from.has(cage.stage) and not cage.tags.is_empty() { cage.stage = to }
+  if not from.has(@cages[index].stage) or @cages[index].lines.is_empty() {
+    @answer = "! not done: {@summary(index)}\n"
+    return
+  }
+
+  if to == "sealed" { @seal(index) } else { @cages[index].stage = to }
+  @answer = "{@summary(index)}\n"
 }
 
 pub fn Model.wait(edit self, time: Duration) {
   @now = @now + time
   for index in 0..@cages.size {
-    if @now >= @cages[index].started + 5m { @advance(index, ["open"], "sealed") }
+    cage = @cages[index]
+    if cage.stage == "open" and not cage.lines.is_empty() and @now >= cage.started + 5m {
+      @seal(index)
+    }
   }
+}
+
+// Ends the round, and returns all that the worker should have printed in it.
+pub fn Model.take_printed(edit self) -> Text {
+  var printed = replace(edit @answer, "")
+  for cage in replace(edit @just_sealed, []) { printed += "* {@listing(cage)}" }
+
+  wanted = @worth_fetching()
+  for thing in wanted.filter(thing => not @called_for.has(thing.tag)) {
+    shelf = if thing.state is :held { "holding" } else { "side" }
+    printed += "* fetch {thing.tag} from the {shelf} shelf, and scan it\n"
+  }
+
+  @called_for = wanted.map(thing => thing.tag)
+  printed
 }
 
 // What `where` should say.
@@ -98,44 +134,119 @@ pub fn Model.describe(self, thing: Thing) -> Text {
   }
 
   tried = thing.tried.map(shop => shop.name).join(", ")
-  "{thing.tag} {place}" + if tried.is_empty() { "" } else { "; unsold at {tried}" }
+  "{thing.tag} {place}" + if tried.is_empty() { "\n" } else { "; unsold at {tried}\n" }
+}
+
+// What `list` should say.
+pub fn Model.listing(self, cage: Int) -> Text {
+  rows = @cages[cage].lines.map((tag, kind) => "    {tag}  {kind.name}\n")
+  "{@summary(cage)}\n" + rows.sorted().join("")
+}
+
+// What `status` should say.
+pub fn Model.status(self) -> Text {
+  var text = ""
+  for shop in Shop.all {
+    text += "{shop.name}: {shop.space - @free(shop)} of {shop.space} space taken\n"
+  }
+
+  for index, cage in @cages {
+    if cage.stage != "delivered" { text += "{@summary(index)}\n" }
+  }
+
+  text
+    + "side shelf: {items(@things.count(thing => thing.state is :unvalued | :valued(_)))}\n"
+    + "holding shelf: {items(@things.count(thing => thing.state is :held))}\n"
+}
+
+fn Model.summary(self, index: Int) -> Text {
+  cage = @cages[index]
+  "cage {index + 1} ({cage.shop.name}) is {cage.stage}, with {items(cage.lines.size)}"
+}
+
+fn items(count: Int) -> Text {
+  if count == 1 { "1 item" } else { "{count} items" }
+}
+
+fn Model.locate(edit self, index: Int) { @answer = @describe(@things[index]) }
+fn Model.refuse(edit self, index: Int) { @answer = "! not done: {@describe(@things[index])}" }
+
+fn Model.direct(edit self, index: Int) {
+  place: Text = match @things[index].state {
+    :held => "holding shelf"
+    :unvalued | :valued(_) => "side shelf"
+    :in_cage(cage) => "cage {cage + 1} ({@cages[cage].shop.name})"
+    :ended(how) => how.trim_prefix("went to ")
+  }
+
+  @answer = "{@things[index].tag} -> {place}\n"
 }
 
 fn Model.route(edit self, index: Int) {
   thing = @things[index]
-  @things[index].state = if thing.tried.size == 2 { :ended("went to recycling") } else { :held }
-  if thing.tried.size == 2 { return }
+  @things[index].state = if @is_spent(thing) { :ended("went to recycling") } else { :held }
+  if @is_spent(thing) { return }
 
   shop = @choose(thing) else return
-  if @open_cage(shop) is some(open) and @filled(open) + thing.kind.size > cage_size {
-    @cages[open].stage = "sealed"
-  }
-
+  if @open_cage(shop) is some(open) and @filled(open) + thing.kind.size > cage_size { @seal(open) }
   if @open_cage(shop) is none { @cages.push(Cage { shop, started: @now }) }
   cage = @open_cage(shop) else panic("one is open now")
-  if @cages[cage].tags.is_empty() { @cages[cage].started = @now }
-  @cages[cage].tags.push(thing.tag)
+  if @cages[cage].lines.is_empty() { @cages[cage].started = @now }
+  @cages[cage].lines[thing.tag] = thing.kind
   @things[index].state = :in_cage(cage)
-  if @filled(cage) == cage_size { @cages[cage].stage = "sealed" }
+  if @filled(cage) == cage_size { @seal(cage) }
+}
+
+fn Model.is_spent(self, thing: Thing) -> Bool { thing.tried.size == 2 }
+
+fn Model.seal(edit self, cage: Int) {
+  @cages[cage].stage = "sealed"
+  @just_sealed.push(cage)
+}
+
+// Each held item is promised the space of the first shop that could take it.
+fn Model.worth_fetching(self) -> List<Thing> {
+  var free = Shop.all.map(shop => @free(shop)), wanted = List<Thing>()
+  for thing in @things {
+    if thing.state is :valued(_) or (thing.state is :held and @is_spent(thing)) {
+      wanted.push(thing)
+    } else if thing.state is :held {
+      shop = Shop.all.first_where(
+        shop => free[Int(shop)] >= thing.kind.size and not thing.tried.has(shop)
+      ) else continue
+      free[Int(shop)] -= thing.kind.size
+      wanted.push(thing)
+    }
+  }
+
+  wanted
 }
 
 // Compares the shops' scores as exact fractions.
 fn Model.choose(self, thing: Thing) -> Shop? {
   var best: Shop? = none, best_top = 0, best_bottom = 1
   for shop in Shop.all {
-    there = @things.filter(other => other.state is :in_cage(cage) and @cages[cage].shop == shop)
-    free = shop.space - there.sum(other => other.kind.size)
+    free = @free(shop)
     if thing.tried.has(shop) or free < thing.kind.size { continue }
 
     sold = @sales.count(
       sale => sale.shop == shop and sale.kind == thing.kind and sale.day > @today() - 28
     )
     top = (sold + 1) * free
-    bottom = (there.count(other => other.kind == thing.kind) + 1) * shop.space
+    bottom =
+      (@things.count(other => @is_at(shop, other) and other.kind == thing.kind) + 1) * shop.space
     if top * best_bottom > best_top * bottom { (best, best_top, best_bottom) = (shop, top, bottom) }
   }
 
   best
+}
+
+fn Model.is_at(self, shop: Shop, thing: Thing) -> Bool {
+  thing.state is :in_cage(cage) and @cages[cage].shop == shop
+}
+
+fn Model.free(self, shop: Shop) -> Int {
+  shop.space - @things.sum(thing => if @is_at(shop, thing) { thing.kind.size } else { 0 })
 }
 
 fn Model.today(self) -> Int { @now.seconds() / 86_400 }
