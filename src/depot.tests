@@ -106,6 +106,26 @@ test "a cheap ring isn't appraised twice, but a book that's relabeled as a ring 
   expect depot.donate("A", "rings") == :sent("north", 1)
 }
 
+test "an item that was pulled or held is set aside if it's then scanned as valuable" {
+  var depot = only_west()
+  expect depot.donate("A", "coats") == :sent("west", 1)
+  expect depot.donate("B", "coats") == :holding_shelf
+  depot.pull("A", monday)
+  tag: Tag = each("A", "B")
+  expect depot.donate(tag, each("coats", "books"), may_be_valuable: true) == :side_shelf(none)
+  expect depot.rescan(tag) == :side_shelf(none)
+}
+
+test "a corrected item takes the space of its new category" {
+  var depot = only_west()
+  _ = depot.donate("A", "books")
+  depot.pull("A", monday)
+  expect depot.donate("A", "coats") == :sent("west", 1)
+  expect depot.ledger().inventory.load("west") == 3
+  expect depot.donate("B", "coats") == :holding_shelf
+  expect depot.donate("B", "books") == :sent("west", 1)
+}
+
 test "a refusal records nothing" {
   var depot = new_depot()
   _ = depot.donate("A", "books")

@@ -38,6 +38,18 @@ pub fn Model.donate(edit self, tag: Str, kind: Kind, may_be_valuable: Bool) {
   @scan(@things.size - 1)
 }
 
+// A scan with a category, of a tag that's already known.
+pub fn Model.relabel(edit self, index: Int, kind: Kind, may_be_valuable: Bool) {
+  edit thing = @things[index]
+  if thing.state is :held | :unvalued | :valued(_) {
+    has_become_a_ring = kind is :rings and thing.kind is not :rings
+    if thing.state is :held and (may_be_valuable or has_become_a_ring) { thing.state = :unvalued }
+    thing.kind = kind
+  }
+
+  @scan(index)
+}
+
 pub fn Model.scan(edit self, index: Int) {
   match @things[index].state {
     :valued(pounds) if pounds >= 50 => @things[index].state = :ended("went to auction")

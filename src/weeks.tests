@@ -2,7 +2,7 @@
 import random
 import ./depot { Depot }
 import ./desk { Desk }
-import ./model { Kind, Model }
+import ./model { Kind, Model, State }
 import ./records { Records }
 import ./samples { monday, three_shops }
 
@@ -13,40 +13,52 @@ fn round(edit desk: Desk, line: Str, now: Moment) -> Text {
   desk.take_batch().text
 }
 
-// Takes a random step in the model, and returns the line that asks the desk for the same. It favors
-// recent items and cages, so that many get to the end of their lives.
+// Half the time, picks one of the items in these states, if there is one. Otherwise it favors
+// recent items, so that many get to the end of their lives.
+fn pick(plain: Model, edit rng: random.Rng, suits: fn(State) -> Bool) -> Int {
+  all = List.filled_by(plain.things.size, index => index)
+  suited = all.filter(index => suits(plain.things[index].state))
+  if rng.below(2) == 0 and rng.choice(suited) is some(index) { return index }
+  plain.things.size - 1 - rng.below(1 + rng.below(plain.things.size))
+}
+
+// Takes a random step in the model, and returns the line that asks the desk for the same.
 fn random_step(edit plain: Model, edit rng: random.Rng) -> Text {
+  (kind, is_flagged) = (Kind.all[rng.below(3)], rng.below(6) == 0)
+  label = "{kind.name} {if is_flagged { "valuable" } else { "" }}"
   if plain.cages.is_empty() or rng.below(8) == 0 {
-    (tag, kind, is_flagged) = ("T{plain.things.size}", Kind.all[rng.below(3)], rng.below(9) == 0)
+    tag = "T{plain.things.size}"
     plain.donate(tag, kind, is_flagged)
-    return "scan {tag} {kind.name} {if is_flagged { "valuable" } else { "" }}"
+    return "scan {tag} {label}"
   }
 
-  thing = plain.things.size - 1 - rng.below(1 + rng.below(plain.things.size))
+  shelved = pick(plain, edit rng, state => state is :held | :unvalued | :valued(_))
+  sent = pick(plain, edit rng, state => state is :in_cage(_))
   cage = plain.cages.size - 1 - rng.below(min(plain.cages.size, 5))
-  match rng.below(16) {
+  match rng.below(17) {
     0 | 1 => {
-      plain.scan(thing)
-      "scan T{thing}"
+      plain.scan(shelved)
+      "scan T{shelved}"
     }
     2 | 3 => {
       pounds = 47 + rng.below(5)
-      plain.value(thing, pounds)
-      "value T{thing} {pounds}"
+      plain.value(shelved, pounds)
+      "value T{shelved} {pounds}"
     }
     4 => {
-      plain.pull(thing)
-      "pull T{thing}"
+      plain.pull(sent)
+      "pull T{sent}"
     }
     5 | 6 => {
-      plain.sell(thing)
-      "sold T{thing}"
+      plain.sell(sent)
+      "sold T{sent}"
     }
     7 | 8 | 9 => {
-      plain.take_back(thing)
-      "return T{thing}"
+      plain.take_back(sent)
+      "return T{sent}"
     }
     10 => {
+      thing = pick(plain, edit rng, state => state is not :ended(_))
       plain.write_off(thing)
       "writeoff T{thing}"
     }
@@ -61,6 +73,10 @@ fn random_step(edit plain: Model, edit rng: random.Rng) -> Text {
     13 | 14 => {
       plain.advance(cage, ["sealed", "on a van"], "delivered")
       "delivered {cage + 1}"
+    }
+    15 => {
+      plain.relabel(shelved, kind, is_flagged)
+      "scan T{shelved} {label}"
     }
     else => {
       plain.wait([1m, 4m, 7 * 24h][rng.below(3)])
