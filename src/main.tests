@@ -1,8 +1,8 @@
 // These tests run the real main on a simulated machine.
 import exec { Script }
 import server/scenarios {
-  CommandResult, HostProcess, becomes_true, read_file, remove_file, run_command, set_disk_fault,
-  start_command, wait, write_file,
+  CommandResult, HostProcess, becomes_true, move_clock, read_file, remove_file, run_command,
+  set_disk_fault, start_command, wait, write_file,
 }
 import ./samples
 
@@ -74,6 +74,30 @@ test "a restart remembers everything, and prints the lists that are waiting for 
       C -> cage 3 (south)
 
       """
+  })
+}
+
+test "a cage's wait runs on across a restart" with scenarios {
+  at_depot(() => {
+    _ = run_command(usual, input: "scan a books")
+    move_clock(4m)
+    expect run_command(usual).stdout == ""
+    move_clock(1m)
+    expect run_command(usual).stdout == "* cage 1 (north) is sealed, with 1 item\n    A  books\n"
+  })
+}
+
+test "a sale counts for the config's recent_days, and a restart doesn't renew it" with scenarios {
+  days = each(3, 28, 40)
+  (age, shop) = each((days - 1, "south"), (days, "north"))
+  at_depot(() => {
+    write_file(
+      "depot.json",
+      samples.config_text.replace(`"chances"`, `"recent_days": ` + "{days}" + `, "chances"`),
+    )
+    _ = run_command(usual, input: "scan a books\nscan b books\nseal 2\ndelivered 2\nsold b\npull a")
+    move_clock(age * 24h)
+    expect run_command(usual, input: "scan a").stdout.ends_with(" ({shop})\n")
   })
 }
 

@@ -28,7 +28,7 @@ pub data Model {
   sales: List<Sale> = [],
   // What the worker should print in this round: an answer, and then the lists of these cages.
   answer: Text = "",
-  just_sealed: List<Int> = [],
+  to_print: List<Int> = [],
   called_for: List<Text> = [],
 }
 
@@ -117,10 +117,22 @@ pub fn Model.wait(edit self, time: Duration) {
   }
 }
 
+// Returns what the worker should print as it starts.
+pub fn Model.start(edit self) -> Text {
+  for index, cage in @cages {
+    if cage.stage == "sealed" { @to_print.push(index) }
+  }
+
+  @called_for = []
+  reminders = @take_printed()
+  @wait(0s)
+  reminders + @take_printed()
+}
+
 // Ends the round, and returns all that the worker should have printed in it.
 pub fn Model.take_printed(edit self) -> Text {
   var printed = replace(edit @answer, "")
-  for cage in replace(edit @just_sealed, []) { printed += "* {@listing(cage)}" }
+  for cage in replace(edit @to_print, []) { printed += "* {@listing(cage)}" }
 
   wanted = @worth_fetching()
   for thing in wanted.filter(thing => not @called_for.has(thing.tag)) {
@@ -213,7 +225,7 @@ fn Model.is_spent(self, thing: Thing) -> Bool { thing.tried.size == 2 }
 
 fn Model.seal(edit self, cage: Int) {
   @cages[cage].stage = "sealed"
-  @just_sealed.push(cage)
+  @to_print.push(cage)
 }
 
 // Each held item is promised the space of the first shop that could take it.

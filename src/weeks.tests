@@ -1,16 +1,38 @@
-// Random weeks at the desk, in which all that it prints is compared with a plain model.
+// Random weeks with the real main on a simulated machine, in which all that it prints is compared
+// with a plain model.
 import random
-import ./depot { Depot }
-import ./desk { Desk }
+import sim
+import server/scenarios { HostProcess, move_clock, power_loss, start_command, wait }
+import ./main
 import ./model { Kind, Model, State }
-import ./records { Records }
-import ./samples { monday, three_shops }
+import ./samples { config_text, monday }
 
-// Does what the worker does in a round, and returns what it would print.
-fn round(edit desk: Desk, line: Str, now: Moment) -> Text {
-  desk.seal_overdue(now)
-  desk.answer(line, now)
-  desk.take_batch().text
+// Does something at just this time, and returns what the worker printed in reply.
+fn reply(sorter: HostProcess, line: Str, now: Moment) -> Text {
+  from = sorter.stdout().size
+  move_clock(now - Clock.now())
+  sorter.type_text("{line}\n")
+  wait(1ms)
+  sorter.stdout()[from..]
+}
+
+fn start_sorter(edit plain: Model) -> HostProcess {
+  move_clock(plain.now - Clock.now())
+  sorter = start_command("--config depot.json --data data")
+  wait(50ms)
+  expect sorter.stdout() == plain.start()
+  sorter
+}
+
+fn stop_sorter(sorter: HostProcess, edit rng: random.Rng) {
+  match rng.below(4) {
+    0 => sorter.close_input()
+    1 => sorter.signal(:term)
+    2 => sorter.signal(:kill)
+    else => power_loss()
+  }
+
+  expect sorter.wait_for_exit(1s) is not none
 }
 
 // Half the time, picks one of the items in these states, if there is one. Otherwise it favors
@@ -85,23 +107,35 @@ fn random_step(edit plain: Model, edit rng: random.Rng) -> Text {
   }
 }
 
-fn expect_same_records(edit desk: Desk, plain: Model) {
-  expect round(edit desk, "status", plain.now) == plain.status()
+fn expect_same_records(sorter: HostProcess, plain: Model) {
+  var questions = "status", answers = plain.status()
   for thing in plain.things {
-    expect round(edit desk, "where {thing.tag}", plain.now) == plain.describe(thing)
+    questions += "\nwhere {thing.tag}"
+    answers += plain.describe(thing)
   }
 
   for cage in 0..plain.cages.size {
-    expect round(edit desk, "list {cage + 1}", plain.now) == plain.listing(cage)
+    questions += "\nlist {cage + 1}"
+    answers += plain.listing(cage)
   }
+
+  expect reply(sorter, questions, plain.now).lines() == answers.lines()
 }
 
-test "weeks at the desk agree with a plain model" (seed: u32) {
-  var desk = Desk.new(Depot.new(three_shops(), Records.new()))
-  var plain = Model { now: monday }, rng = random.new(seed)
-  for step in 1..=400 {
-    line = random_step(edit plain, edit rng)
-    expect (line, round(edit desk, line, plain.now)) == (line, plain.take_printed())
-    if step % 50 == 0 { expect_same_records(edit desk, plain) }
-  }
+test "weeks at the depot agree with a plain model" (seed: u32) with scenarios {
+  sim.set_max_delay(0ms)  // Cages fall due at exact times.
+  scenarios.run(main.main, autostart: false, files: [("depot.json", config_text)], () => {
+    var plain = Model { now: monday }, rng = random.new(seed)
+    for _ in 0..8 {
+      sorter = start_sorter(edit plain)
+      for _ in 0..50 {
+        line = random_step(edit plain, edit rng)
+        expect (line, reply(sorter, line, plain.now)) == (line, plain.take_printed())
+      }
+
+      expect_same_records(sorter, plain)
+      stop_sorter(sorter, edit rng)
+      plain.now = plain.now + [0m, 1m, 4m, 7 * 24h][rng.below(4)]
+    }
+  })
 }
