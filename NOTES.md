@@ -11,6 +11,8 @@ The brief leaves these open. Each has the answer that the program uses today.
 - **How do sales arrive?** By tag, typed in or in files from the shops. Goods that a shop got from
   elsewhere aren't known, so a shop's `space` is what it sets aside for the depot's goods.
 - **Who decides that an item hasn't sold?** The shop, by sending it back. Nothing is recalled.
+- **What if a category's size is edited?** An item keeps the size that it had until it's next scanned
+  with a category, even the same one. That's the only way to make a shelved item count at its true size.
 
 ## Rules that must always hold
 1. An unsold item never goes back to a shop that has already tried it.
@@ -25,7 +27,7 @@ The brief leaves these open. Each has the answer that the program uses today.
 - Tags, shops and categories are ASCII letters, digits and hyphens. Case is ignored in what's typed.
 - A tag is never used for a second item, and a cage number is never used for a second journey.
 - Scanning an item that's in a cage, in a shop or gone changes nothing, and says where it is.
-- Scanning a shelved item with another category corrects it. Otherwise it keeps the size that it had.
+- Scanning a shelved item with a category corrects its category and its size. With none, it keeps both.
 - A tie between shops goes to the first in the config.
 - A shop has one open cage. It's full when it has no room left, or none for the shop's next item.
 - An empty cage is never sealed. One that's dated far in the future counts as overdue.

@@ -1,28 +1,44 @@
-// A slow, plain depot, written from README.md for the charity in samples.tests. It keeps no totals,
-// and calls none of the program's code.
+// A slow, plain depot, written from README.md and NOTES.md. It keeps no totals, and calls none of
+// the program's code.
 
-pub table Kind | size: Int {
-  books        | 1
-  coats        | 3
-  rings        | 1
+pub type Kind = books | coats | rings
+pub type Shop = north | south | west
+
+pub data Charity {
+  spaces: Map<Shop, Int> = Map.of_pairs([(Shop.north, 10), (Shop.south, 10), (Shop.west, 4)]),
+  sizes: Map<Kind, Int> = Map.of_pairs([(Kind.books, 1), (Kind.coats, 3), (Kind.rings, 1)]),
+  cage_size: Int = 4,
+  cage_wait_minutes: Int = 5,
+  chances: Int = 2,
+  recent_days: Int = 28,
 }
 
-pub table Shop | space: Int {
-  north        | 10
-  south        | 10
-  west         | 4
+pub fn Charity.config_text(self) -> Text {
+  shops = @spaces.map((shop, space) => "\"{shop.name}\": \{ \"space\": {space} }")
+  categories = @sizes.map(
+    (kind, size) => "\"{kind.name}\": \{ \"size\": {size}, \"appraise\": {kind is :rings} }"
+  )
+  """
+    \{
+      "shops": \{ {shops.join(", ")} },
+      "categories": \{ {categories.join(", ")} },
+      "cage_size": {@cage_size},
+      "cage_wait_minutes": {@cage_wait_minutes},
+      "chances": {@chances},
+      "recent_days": {@recent_days}
+    }
+    """
 }
-
-const cage_size = 4
 
 pub type State = held | unvalued | valued(Int) | in_cage(Int) | ended(Text)
 
-pub data Thing { tag: Text, kind: Kind, state: State, tried: List<Shop> = [] }
+pub data Thing { tag: Text, kind: Kind, size: Int, state: State, tried: List<Shop> = [] }
 pub data Cage { shop: Shop, stage: Text = "open", lines: Map<Text, Kind> = Map(), started: Moment }
 data Sale { shop: Shop, kind: Kind, day: Int }
 
 pub data Model {
   now: Moment,
+  charity: Charity = Charity {},
   things: List<Thing> = [],
   cages: List<Cage> = [],
   sales: List<Sale> = [],
@@ -34,7 +50,7 @@ pub data Model {
 
 pub fn Model.donate(edit self, tag: Str, kind: Kind, may_be_valuable: Bool) {
   state: State = if may_be_valuable or kind is :rings { :unvalued } else { :held }
-  @things.push(Thing { tag, kind, state })
+  @things.push(Thing { tag, kind, size: @charity.sizes[kind], state })
   @scan(@things.size - 1)
 }
 
@@ -45,6 +61,7 @@ pub fn Model.relabel(edit self, index: Int, kind: Kind, may_be_valuable: Bool) {
     has_become_a_ring = kind is :rings and thing.kind is not :rings
     if thing.state is :held and (may_be_valuable or has_become_a_ring) { thing.state = :unvalued }
     thing.kind = kind
+    thing.size = @charity.sizes[kind]
   }
 
   @scan(index)
@@ -111,9 +128,8 @@ pub fn Model.wait(edit self, time: Duration) {
   @now = @now + time
   for index in 0..@cages.size {
     cage = @cages[index]
-    if cage.stage == "open" and not cage.lines.is_empty() and @now >= cage.started + 5m {
-      @seal(index)
-    }
+    is_due = @now >= cage.started + @charity.cage_wait_minutes * 1m
+    if cage.stage == "open" and not cage.lines.is_empty() and is_due { @seal(index) }
   }
 }
 
@@ -170,8 +186,8 @@ pub fn Model.listing(self, cage: Int) -> Text {
 // What `status` should say.
 pub fn Model.status(self) -> Text {
   var text = ""
-  for shop in Shop.all {
-    text += "{shop.name}: {shop.space - @free(shop)} of {shop.space} space taken\n"
+  for shop, space in @charity.spaces {
+    text += "{shop.name}: {@load(shop)} of {space} space taken\n"
   }
 
   for index, cage in @cages {
@@ -212,16 +228,23 @@ fn Model.route(edit self, index: Int) {
   if @is_spent(thing) { return }
 
   shop = @choose(thing) else return
-  if @open_cage(shop) is some(open) and @filled(open) + thing.kind.size > cage_size { @seal(open) }
+  if @open_cage(shop) is some(open)
+      and @filled(open) > 0
+      and @filled(open) + thing.size > @charity.cage_size {
+    @seal(open)
+  }
+
   if @open_cage(shop) is none { @cages.push(Cage { shop, started: @now }) }
   cage = @open_cage(shop) else panic("one is open now")
   if @cages[cage].lines.is_empty() { @cages[cage].started = @now }
   @cages[cage].lines[thing.tag] = thing.kind
   @things[index].state = :in_cage(cage)
-  if @filled(cage) == cage_size { @seal(cage) }
+  if @filled(cage) >= @charity.cage_size { @seal(cage) }
 }
 
-fn Model.is_spent(self, thing: Thing) -> Bool { thing.tried.size == 2 }
+fn Model.is_spent(self, thing: Thing) -> Bool {
+  thing.tried.size >= @charity.chances or @charity.spaces.all((shop, _) => thing.tried.has(shop))
+}
 
 fn Model.seal(edit self, cage: Int) {
   @cages[cage].stage = "sealed"
@@ -230,15 +253,14 @@ fn Model.seal(edit self, cage: Int) {
 
 // Each held item is promised the space of the first shop that could take it.
 fn Model.worth_fetching(self) -> List<Thing> {
-  var free = Shop.all.map(shop => @free(shop)), wanted = List<Thing>()
+  var free = Map.of(@charity.spaces.keys(), shop => (shop, @free(shop))), wanted = List<Thing>()
   for thing in @things {
     if thing.state is :valued(_) or (thing.state is :held and @is_spent(thing)) {
       wanted.push(thing)
     } else if thing.state is :held {
-      shop = Shop.all.first_where(
-        shop => free[Int(shop)] >= thing.kind.size and not thing.tried.has(shop)
-      ) else continue
-      free[Int(shop)] -= thing.kind.size
+      shop = free.keys().first_where(shop => free[shop] >= thing.size and not thing.tried.has(shop))
+        else continue
+      free[shop] -= thing.size
       wanted.push(thing)
     }
   }
@@ -249,16 +271,17 @@ fn Model.worth_fetching(self) -> List<Thing> {
 // Compares the shops' scores as exact fractions.
 fn Model.choose(self, thing: Thing) -> Shop? {
   var best: Shop? = none, best_top = 0, best_bottom = 1
-  for shop in Shop.all {
+  for shop, space in @charity.spaces {
     free = @free(shop)
-    if thing.tried.has(shop) or free < thing.kind.size { continue }
+    if thing.tried.has(shop) or free < thing.size { continue }
 
     sold = @sales.count(
-      sale => sale.shop == shop and sale.kind == thing.kind and sale.day > @today() - 28
+      sale => sale.shop == shop
+        and sale.kind == thing.kind
+        and sale.day > @today() - @charity.recent_days
     )
     top = (sold + 1) * free
-    bottom =
-      (@things.count(other => @is_at(shop, other) and other.kind == thing.kind) + 1) * shop.space
+    bottom = (@things.count(other => @is_at(shop, other) and other.kind == thing.kind) + 1) * space
     if top * best_bottom > best_top * bottom { (best, best_top, best_bottom) = (shop, top, bottom) }
   }
 
@@ -269,9 +292,11 @@ fn Model.is_at(self, shop: Shop, thing: Thing) -> Bool {
   thing.state is :in_cage(cage) and @cages[cage].shop == shop
 }
 
-fn Model.free(self, shop: Shop) -> Int {
-  shop.space - @things.sum(thing => if @is_at(shop, thing) { thing.kind.size } else { 0 })
+pub fn Model.load(self, shop: Shop) -> Int {
+  @things.sum(thing => if @is_at(shop, thing) { thing.size } else { 0 })
 }
+
+fn Model.free(self, shop: Shop) -> Int { @charity.spaces[shop] - @load(shop) }
 
 fn Model.today(self) -> Int { @now.seconds() / 86_400 }
 
@@ -280,7 +305,7 @@ fn Model.open_cage(self, shop: Shop) -> Int? {
 }
 
 fn Model.filled(self, cage: Int) -> Int {
-  @things.filter(thing => thing.state == :in_cage(cage)).sum(thing => thing.kind.size)
+  @things.filter(thing => thing.state == :in_cage(cage)).sum(thing => thing.size)
 }
 
 fn Model.on_sale_at(self, index: Int) -> Shop? {

@@ -2,10 +2,10 @@
 // with a plain model.
 import random
 import sim
-import server/scenarios { HostProcess, move_clock, power_loss, start_command, wait }
+import server/scenarios { HostProcess, move_clock, power_loss, start_command, wait, write_file }
 import ./main
-import ./model { Kind, Model, State }
-import ./samples { config_text, monday }
+import ./model { Charity, Kind, Model, Shop, State }
+import ./samples { monday }
 
 // Does something at just this time, and returns what the worker printed in reply.
 fn reply(sorter: HostProcess, line: Str, now: Moment) -> Text {
@@ -17,6 +17,7 @@ fn reply(sorter: HostProcess, line: Str, now: Moment) -> Text {
 }
 
 fn start_sorter(edit plain: Model) -> HostProcess {
+  write_file("depot.json", plain.charity.config_text())
   move_clock(plain.now - Clock.now())
   sorter = start_command("--config depot.json --data data")
   wait(50ms)
@@ -107,6 +108,23 @@ fn random_step(edit plain: Model, edit rng: random.Rng) -> Text {
   }
 }
 
+// The shops come in any order, and one that has no goods may be left out.
+fn random_charity(plain: Model, edit rng: random.Rng) -> Charity {
+  var shops: List<Shop> = Shop.all
+  rng.shuffle(edit shops)
+  if plain.load(shops[2]) == 0 { shops.truncate(2) }
+
+  cage_size = 2 + rng.below(5)
+  Charity {
+    spaces: Map.of(shops, shop => (shop, [0, 2, 4, 10, 10, 25][rng.below(6)])),
+    sizes: Map.of(Kind.all, kind => (kind, 1 + rng.below(min(cage_size, 4)))),
+    cage_size,
+    cage_wait_minutes: [1, 5, 600][rng.below(3)],
+    chances: 1 + rng.below(4),
+    recent_days: [1, 7, 8, 60][rng.below(4)],
+  }
+}
+
 fn expect_same_records(sorter: HostProcess, plain: Model) {
   var questions = "status", answers = plain.status()
   for thing in plain.things {
@@ -124,7 +142,7 @@ fn expect_same_records(sorter: HostProcess, plain: Model) {
 
 test "weeks at the depot agree with a plain model" (seed: u32) with scenarios {
   sim.set_max_delay(0ms)  // Cages fall due at exact times.
-  scenarios.run(main.main, autostart: false, files: [("depot.json", config_text)], () => {
+  scenarios.run(main.main, autostart: false, () => {
     var plain = Model { now: monday }, rng = random.new(seed)
     for _ in 0..8 {
       sorter = start_sorter(edit plain)
@@ -135,6 +153,7 @@ test "weeks at the depot agree with a plain model" (seed: u32) with scenarios {
 
       expect_same_records(sorter, plain)
       stop_sorter(sorter, edit rng)
+      if rng.below(3) > 0 { plain.charity = random_charity(plain, edit rng) }
       plain.now = plain.now + [0m, 1m, 4m, 7 * 24h][rng.below(4)]
     }
   })
