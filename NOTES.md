@@ -11,6 +11,8 @@ The brief leaves these open. Each has the answer that the program uses today.
 - **How do sales arrive?** By tag, typed in or in files from the shops. Goods that a shop got from
   elsewhere aren't known, so a shop's `space` is what it sets aside for the depot's goods.
 - **Who decides that an item hasn't sold?** The shop, by sending it back. Nothing is recalled.
+- **Do edits to `appraise` and `auction_from` cover older items?** Yes, when one is next scanned from a
+  shelf or returned, and that comes before recycling it. Nothing is taken out of a cage or a shop.
 - **What if a category's size is edited?** An item keeps the size that it had until it's next scanned
   with a category, even the same one. That's the only way to make a shelved item count at its true size.
 
@@ -34,6 +36,8 @@ The brief leaves these open. Each has the answer that the program uses today.
 - `loaded` may be skipped, but nothing in a cage can be sold, returned or written off before `delivered`.
 - A sale is dated when the worker hears of it, by the day in UTC. A report that repeats one is harmless.
 - A value can be corrected until the item leaves the side shelf. The program never overrides a person.
+- An item that's scanned from the holding shelf as `valuable`, or as another category that's always
+  appraised, is valued afresh. On the side shelf, its value stands even if its category is corrected.
 - A failed appraisal is reported once, and tried again every five minutes, after the other items.
 - Calling for an item doesn't reserve its space, so a scan in between may take it.
 - Each start prints the lists of the cages that are waiting for a van, and the items to fetch.

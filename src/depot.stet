@@ -14,6 +14,14 @@ spec fn calls_for_appraisal(label: Label, config: Config) -> Bool {
   label.may_be_valuable or config.categories.get(label.category)?.appraise == true
 }
 
+spec fn is_precious(item: Item, config: Config) -> Bool {
+  item.value is some(value) and value >= config.auction_from
+}
+
+spec fn lacks_value(item: Item, config: Config) -> Bool {
+  item.value is none and config.categories.get(item.goods.category)?.appraise == true
+}
+
 pub type Refusal =
   | unknown_item(Tag)
   | unknown_category(Name)
@@ -59,14 +67,13 @@ pub fn Depot.scan(edit self, tag: Tag, label: Label?, now: Moment) {
       and not (old @records.ledger.inventory.items).has(tag)
       and label is some(said)
       and calls_for_appraisal(said, @config) {
-    @records.ledger.inventory.items.get(tag)?.place == :side_shelf(none)
+    @records.ledger.inventory.items.get(tag) is some(item) and item.is_unvalued()
   }
 
   if label is some(given) { @label(tag, given, now) }
   match @item(tag).place {
-    :side_shelf(none) => {}
-    :side_shelf(some(value)) if value >= @config.auction_from => @move(tag, :left(:auctioned), now)
-    :side_shelf(some(_)) => {
+    :side_shelf if @item(tag).is_unvalued() => {}
+    :side_shelf => {
       @move(tag, :fetched, now)
       @route(tag, now)
     }
@@ -106,7 +113,7 @@ fn Depot.label(edit self, tag: Tag, label: Label, now: Moment) {
   claim if succeeds
       and not (old @records.ledger.inventory.items).has(tag)
       and calls_for_appraisal(label, @config) {
-    @records.ledger.inventory.items.get(tag)?.place == :side_shelf(none)
+    @records.ledger.inventory.items.get(tag) is some(item) and item.is_unvalued()
   }
 
   claim identical(@config, old @config)
@@ -137,9 +144,11 @@ fn Depot.route(edit self, tag: Tag, now: Moment) {
   }
 
   item = @item(tag)
-  if routing.is_out_of_chances(item, @config) {
-    record(edit @records, :moved(tag, :left(:recycled)), now)
-    return
+  match routing.course(item, @config) {
+    :appraise => return record(edit @records, :moved(tag, :set_aside), now)
+    :auction => return record(edit @records, :moved(tag, :left(:auctioned)), now)
+    :recycle => return record(edit @records, :moved(tag, :left(:recycled)), now)
+    :sell => {}
   }
 
   shop =
@@ -150,6 +159,8 @@ fn Depot.route(edit self, tag: Tag, now: Moment) {
 }
 
 spec fn is_fair(destination: Place, item: Item, config: Config, inventory: Inventory) -> Bool {
+  if is_precious(item, config) { return destination is :gone(:auctioned) }
+  if lacks_value(item, config) { return destination is :side_shelf }
   if routing.is_out_of_chances(item, config) { return destination is :gone(:recycled) }
   if destination is :sent(shop, _) { return routing.can_take(shop, item, config, inventory) }
   destination is :holding_shelf

@@ -7,15 +7,18 @@ fn only_west() -> Depot {
   Depot.new(Config { ..three_shops(), shops }, Records.new())
 }
 
-fn Depot.donate(edit self, tag: Tag, category: Name, may_be_valuable: Bool = false) -> Place {
-  @scan(tag, Label { category, may_be_valuable }, monday)
+// A scan never leaves an item on the side shelf once it has a value.
+fn Depot.after_scan(edit self, tag: Tag, label: Label?) -> Place {
+  @scan(tag, label, monday)
+  expect @item(tag).place is not :side_shelf or @item(tag).value is none
   @item(tag).place
 }
 
-fn Depot.rescan(edit self, tag: Tag) -> Place {
-  @scan(tag, none, monday)
-  @item(tag).place
+fn Depot.donate(edit self, tag: Tag, category: Name, may_be_valuable: Bool = false) -> Place {
+  @after_scan(tag, Label { category, may_be_valuable })
 }
+
+fn Depot.rescan(edit self, tag: Tag) -> Place { @after_scan(tag, none) }
 
 fn Depot.stage(self, number: Int) -> Stage? { @ledger().cage(number)?.stage }
 
@@ -85,9 +88,9 @@ test "an overdue cage is sealed, unless it's empty" {
 
 test "a possible valuable waits for its value, and then for a scan" {
   var depot = new_depot()
-  expect depot.donate("A", "rings") == :side_shelf(none)
-  expect depot.donate("B", "books", may_be_valuable: true) == :side_shelf(none)
-  expect depot.rescan("A") == :side_shelf(none) and depot.donate("A", "books") == :side_shelf(none)
+  expect depot.donate("A", "rings") == :side_shelf
+  expect depot.donate("B", "books", may_be_valuable: true) == :side_shelf
+  expect depot.rescan("A") == :side_shelf and depot.donate("A", "books") == :side_shelf
 
   depot.value("A", 50.00, monday)
   depot.value("B", 49.99, monday)
@@ -99,7 +102,7 @@ test "a cheap ring isn't appraised twice, but a book that's relabeled as a ring 
   var depot = new_depot()
   _ = depot.donate("A", "books")
   depot.pull("A", monday)
-  expect depot.donate("A", "rings") == :side_shelf(none)
+  expect depot.donate("A", "rings") == :side_shelf
   depot.value("A", 2.00, monday)
   expect depot.donate("A", "rings") == :sent("north", 1)
   depot.pull("A", monday)
@@ -112,8 +115,8 @@ test "an item that was pulled or held is set aside if it's then scanned as valua
   expect depot.donate("B", "coats") == :holding_shelf
   depot.pull("A", monday)
   tag: Tag = each("A", "B")
-  expect depot.donate(tag, each("coats", "books"), may_be_valuable: true) == :side_shelf(none)
-  expect depot.rescan(tag) == :side_shelf(none)
+  expect depot.donate(tag, each("coats", "books"), may_be_valuable: true) == :side_shelf
+  expect depot.rescan(tag) == :side_shelf
 }
 
 test "a corrected item takes the space of its new category" {
@@ -146,4 +149,39 @@ test "an item that has become too big for any cage travels alone" {
   categories = depot.config.categories.filter((name, _) => name == "books")
   depot = Depot.new(Config { ..depot.config, categories, cage_size: 2 }, depot.records)
   expect depot.rescan("A") == :sent("north", 1) and depot.stage(1) == :sealed
+}
+
+fn Depot.restarted(self, take config: Config) -> Depot { Depot.new(config, @records) }
+
+// A is on the holding shelf, or on sale at north.
+fn Depot.pull_or_deliver(edit self) {
+  if each(true, false) { @pull("A", monday) } else { @deliver(1) }
+}
+
+fn Depot.scan_or_take_back(edit self, category: Name) -> Place {
+  if @item("A").place is :sent(_, _) {
+    @take_back("A", monday)
+    return @item("A").place
+  }
+
+  if each(true, false) { @rescan("A") } else { @donate("A", category) }
+}
+
+test "once a category calls for appraisal, its older items are valued before they move on" {
+  var depot = new_depot(), config = Config { ..three_shops(), chances: each(1, 2) }
+  _ = depot.donate("A", "books")
+  depot.pull_or_deliver()
+  config.categories["books"].appraise = true
+  depot = depot.restarted(config)
+  expect depot.scan_or_take_back("books") == :side_shelf
+}
+
+test "once auction_from is cut to an item's value, it goes to no other shop" {
+  var depot = new_depot()
+  _ = depot.donate("A", "rings")
+  depot.value("A", 40.00, monday)
+  expect depot.rescan("A") == :sent("north", 1)
+  depot.pull_or_deliver()
+  depot = depot.restarted(Config { ..three_shops(), auction_from: 40.00, chances: each(1, 2) })
+  expect depot.scan_or_take_back("rings") == :gone(:auctioned)
 }

@@ -8,13 +8,25 @@ pub type Fate = sold | auctioned | recycled | written_off
 
 pub type Place =
   | holding_shelf
-  | side_shelf(value: Price?)
+  | side_shelf
   // From its scan until it's sold or comes back. The cage's stage says how far it has got.
   | sent(shop: Name, cage: Int)
   | gone(Fate)
 
-// `tried` has the shops that sent the item back unsold.
-pub data Item { goods: Goods, place: Place = :holding_shelf, tried: List<Name> = [] }
+pub data Item {
+  goods: Goods,
+  place: Place = :holding_shelf,
+  // The shops that sent it back unsold.
+  tried: List<Name> = [],
+  // What it was valued at when it was last on the side shelf.
+  value: Price? = none,
+}
+
+pub fn Item.is_unvalued(self) -> Bool { @place is :side_shelf and @value is none }
+
+pub fn Item.awaits_scan(self) -> Bool {
+  @place is :holding_shelf or (@place is :side_shelf and @value is not none)
+}
 
 pub spec fn space_taken(item: Item, shop: Name) -> Int {
   if item.place is :sent(to, _) and to == shop { item.goods.size } else { 0 }
@@ -28,12 +40,11 @@ pub type Inventory {
   stocks: Map<(Name, Name), Int> = Map(),
 }
   claim every tag: Tag {
-    @unvalued.has(tag) == (@items.get(tag)?.place is some(:side_shelf(none)))
+    @unvalued.has(tag) == (@items.get(tag) is some(item) and item.is_unvalued())
   }
 
   claim every tag: Tag {
-    @awaiting_scan.has(tag)
-      == (@items.get(tag)?.place is some(:holding_shelf | :side_shelf(some(_))))
+    @awaiting_scan.has(tag) == (@items.get(tag) is some(item) and item.awaits_scan())
   }
 
   // Goods count against a shop's space from the moment that they're scanned into its cage.
@@ -85,12 +96,7 @@ pub fn Inventory.put(edit self, tag: Tag, item: Item) {
     @stocks.get_or_insert((shop, item.goods.category), 0) += 1
   }
 
-  if item.place is :side_shelf(none) { @unvalued.add(tag) } else { @unvalued.swap_remove(tag) }
-  if item.place is :holding_shelf | :side_shelf(some(_)) {
-    @awaiting_scan.add(tag)
-  } else {
-    @awaiting_scan.swap_remove(tag)
-  }
-
+  if item.is_unvalued() { @unvalued.add(tag) } else { @unvalued.swap_remove(tag) }
+  if item.awaits_scan() { @awaiting_scan.add(tag) } else { @awaiting_scan.swap_remove(tag) }
   @items[tag] = item
 }

@@ -1,7 +1,7 @@
 // The items and the cages together. They change only by an Event, and the ledger refuses one that
 // couldn't have happened. It doesn't read the config, so old events replay after that is edited.
 import ./cages { Cage, Cages, Stage }
-import ./inventory { Fate, Goods, Inventory, Item, Place }
+import ./inventory { Fate, Goods, Inventory, Item }
 import ./names { Name, Price, Tag }
 
 pub type Event =
@@ -53,8 +53,8 @@ pub type Ledger { pub readonly inventory: Inventory, pub readonly cages: Cages }
   // An item that hasn't been valued can't leave the side shelf, unless it's written off.
   claim every method {
     every tag, was in old @inventory.items {
-      if was.place is :side_shelf(none) {
-        @inventory.items.get(tag)?.place is some(:side_shelf(_) | :gone(:written_off))
+      if was.is_unvalued() {
+        @inventory.items.get(tag)?.place is some(:side_shelf | :gone(:written_off))
       }
     }
   }
@@ -140,25 +140,25 @@ fn Ledger.move_item(edit self, tag: Tag, move: Move) {
 // Returns the item as this move leaves it, or none if the move can't be made from where it is.
 fn after(item: Item, move: Move) -> Item? {
   match (item.place, move) {
-    (:holding_shelf | :side_shelf(_), :relabeled(goods)) => Item { ..item, goods }
-    (:holding_shelf, :set_aside) => Item { ..item, place: :side_shelf(none) }
-    (:side_shelf(_), :valued(price)) => Item { ..item, place: :side_shelf(price) }
-    (:side_shelf(some(_)), :fetched) => Item { ..item, place: :holding_shelf }
+    (:holding_shelf | :side_shelf, :relabeled(goods)) => Item { ..item, goods }
+    (:holding_shelf, :set_aside) => Item { ..item, place: :side_shelf, value: none }
+    (:side_shelf, :valued(price)) => Item { ..item, value: price }
+    (:side_shelf, :fetched) if item.value is not none => Item { ..item, place: :holding_shelf }
     (:sent(shop, _), :returned) => Item {
       ..item,
       place: :holding_shelf,
       tried: item.tried + [shop],
     }
-    (_, :left(fate)) if can_leave(item.place, fate) => Item { ..item, place: :gone(fate) }
+    (_, :left(fate)) if can_leave(item, fate) => Item { ..item, place: :gone(fate) }
     else => none
   }
 }
 
-fn can_leave(place: Place, fate: Fate) -> Bool {
+fn can_leave(item: Item, fate: Fate) -> Bool {
   match fate {
-    :sold => place is :sent(_, _)
-    :auctioned => place is :side_shelf(some(_))
-    :recycled => place is :holding_shelf
-    :written_off => place is not :gone(_)
+    :sold => item.place is :sent(_, _)
+    :auctioned => item.awaits_scan() and item.value is not none
+    :recycled => item.place is :holding_shelf
+    :written_off => item.place is not :gone(_)
   }
 }

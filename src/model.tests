@@ -7,16 +7,18 @@ pub type Shop = north | south | west
 pub data Charity {
   spaces: Map<Shop, Int> = Map.of_pairs([(Shop.north, 10), (Shop.south, 10), (Shop.west, 4)]),
   sizes: Map<Kind, Int> = Map.of_pairs([(Kind.books, 1), (Kind.coats, 3), (Kind.rings, 1)]),
+  appraised: List<Kind> = [:rings],
   cage_size: Int = 4,
   cage_wait_minutes: Int = 5,
   chances: Int = 2,
   recent_days: Int = 28,
+  auction_from: Int = 50,
 }
 
 pub fn Charity.config_text(self) -> Text {
   shops = @spaces.map((shop, space) => "\"{shop.name}\": \{ \"space\": {space} }")
   categories = @sizes.map(
-    (kind, size) => "\"{kind.name}\": \{ \"size\": {size}, \"appraise\": {kind is :rings} }"
+    (kind, size) => "\"{kind.name}\": \{ \"size\": {size}, \"appraise\": {@appraised.has(kind)} }"
   )
   """
     \{
@@ -25,14 +27,23 @@ pub fn Charity.config_text(self) -> Text {
       "cage_size": {@cage_size},
       "cage_wait_minutes": {@cage_wait_minutes},
       "chances": {@chances},
-      "recent_days": {@recent_days}
+      "recent_days": {@recent_days},
+      "auction_from": {@auction_from}
     }
     """
 }
 
 pub type State = held | unvalued | valued(Int) | in_cage(Int) | ended(Text)
 
-pub data Thing { tag: Text, kind: Kind, size: Int, state: State, tried: List<Shop> = [] }
+pub data Thing {
+  tag: Text,
+  kind: Kind,
+  size: Int,
+  state: State,
+  tried: List<Shop> = [],
+  worth: Int? = none,
+}
+
 pub data Cage { shop: Shop, stage: Text = "open", lines: Map<Text, Kind> = Map(), started: Moment }
 data Sale { shop: Shop, kind: Kind, day: Int }
 
@@ -49,7 +60,7 @@ pub data Model {
 }
 
 pub fn Model.donate(edit self, tag: Str, kind: Kind, may_be_valuable: Bool) {
-  state: State = if may_be_valuable or kind is :rings { :unvalued } else { :held }
+  state: State = if may_be_valuable or @charity.appraised.has(kind) { :unvalued } else { :held }
   @things.push(Thing { tag, kind, size: @charity.sizes[kind], state })
   @scan(@things.size - 1)
 }
@@ -58,8 +69,8 @@ pub fn Model.donate(edit self, tag: Str, kind: Kind, may_be_valuable: Bool) {
 pub fn Model.relabel(edit self, index: Int, kind: Kind, may_be_valuable: Bool) {
   edit thing = @things[index]
   if thing.state is :held | :unvalued | :valued(_) {
-    has_become_a_ring = kind is :rings and thing.kind is not :rings
-    if thing.state is :held and (may_be_valuable or has_become_a_ring) { thing.state = :unvalued }
+    is_newly_suspect = @charity.appraised.has(kind) and thing.kind != kind
+    if thing.state is :held and (may_be_valuable or is_newly_suspect) { thing.state = :unvalued }
     thing.kind = kind
     thing.size = @charity.sizes[kind]
   }
@@ -69,7 +80,6 @@ pub fn Model.relabel(edit self, index: Int, kind: Kind, may_be_valuable: Bool) {
 
 pub fn Model.scan(edit self, index: Int) {
   match @things[index].state {
-    :valued(pounds) if pounds >= 50 => @things[index].state = :ended("went to auction")
     :valued(_) | :held => @route(index)
     :unvalued => {}
     :in_cage(_) | :ended(_) => return @refuse(index)
@@ -81,6 +91,7 @@ pub fn Model.scan(edit self, index: Int) {
 pub fn Model.value(edit self, index: Int, pounds: Int) {
   if @things[index].state is not (:unvalued | :valued(_)) { return @refuse(index) }
   @things[index].state = :valued(pounds)
+  @things[index].worth = pounds
   @locate(index)
 }
 
@@ -224,8 +235,8 @@ fn Model.direct(edit self, index: Int) {
 
 fn Model.route(edit self, index: Int) {
   thing = @things[index]
-  @things[index].state = if @is_spent(thing) { :ended("went to recycling") } else { :held }
-  if @is_spent(thing) { return }
+  @things[index].state = @diversion(thing) else :held
+  if @diversion(thing) is not none { return }
 
   shop = @choose(thing) else return
   if @open_cage(shop) is some(open)
@@ -242,8 +253,16 @@ fn Model.route(edit self, index: Int) {
   if @filled(cage) >= @charity.cage_size { @seal(cage) }
 }
 
-fn Model.is_spent(self, thing: Thing) -> Bool {
-  thing.tried.size >= @charity.chances or @charity.spaces.all((shop, _) => thing.tried.has(shop))
+// Where an item has to go in place of a shop.
+fn Model.diversion(self, thing: Thing) -> State? {
+  if thing.worth is some(pounds) and pounds >= @charity.auction_from {
+    return :ended("went to auction")
+  }
+
+  if thing.worth is none and @charity.appraised.has(thing.kind) { return :unvalued }
+  untried = @charity.spaces.count((shop, _) => not thing.tried.has(shop))
+  if thing.tried.size >= @charity.chances or untried == 0 { return :ended("went to recycling") }
+  none
 }
 
 fn Model.seal(edit self, cage: Int) {
@@ -255,7 +274,7 @@ fn Model.seal(edit self, cage: Int) {
 fn Model.worth_fetching(self) -> List<Thing> {
   var free = Map.of(@charity.spaces.keys(), shop => (shop, @free(shop))), wanted = List<Thing>()
   for thing in @things {
-    if thing.state is :valued(_) or (thing.state is :held and @is_spent(thing)) {
+    if thing.state is :valued(_) or (thing.state is :held and @diversion(thing) is not none) {
       wanted.push(thing)
     } else if thing.state is :held {
       shop = free.keys().first_where(shop => free[shop] >= thing.size and not thing.tried.has(shop))

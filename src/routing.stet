@@ -1,4 +1,4 @@
-// Chooses the shop that is likeliest to sell an item.
+// Decides whether an item is for a shop, and chooses the one that is likeliest to sell it.
 import ./config { Config }
 import ./inventory { Inventory, Item }
 import ./names { Name, Tag }
@@ -26,6 +26,18 @@ pub fn is_out_of_chances(item: Item, config: Config) -> Bool {
   claim if item.tried.is_empty() { not result }
 
   item.tried.size >= config.chances or config.shops.all((shop, _) => item.tried.has(shop))
+}
+
+pub type Course = appraise | auction | recycle | sell
+
+// This is asked each time that an item is sent on, since the config may have been edited since the
+// last. Nothing is recycled that may be worth more.
+pub fn course(item: Item, config: Config) -> Course {
+  match item.value {
+    some(value) if value >= config.auction_from => :auction
+    none if config.categories.get(item.goods.category)?.appraise == true => :appraise
+    else => if is_out_of_chances(item, config) { :recycle } else { :sell }
+  }
 }
 
 // A shop's recent sales for each like item that would compete with this one, times the share of its
@@ -72,7 +84,7 @@ pub fn worth_fetching(config: Config, inventory: Inventory) -> List<Tag> {
   waiting.sort_by_int(tag => inventory.arrival(tag))
   for tag in waiting {
     item = inventory.items[tag]
-    if item.place is :holding_shelf and not is_out_of_chances(item, config) {
+    if item.place is :holding_shelf and course(item, config) is :sell {
       shop = shops.first_where(name => free[name] >= item.goods.size and not item.tried.has(name))
         else continue
       free[shop] -= item.goods.size

@@ -118,10 +118,12 @@ fn random_charity(plain: Model, edit rng: random.Rng) -> Charity {
   Charity {
     spaces: Map.of(shops, shop => (shop, [0, 2, 4, 10, 10, 25][rng.below(6)])),
     sizes: Map.of(Kind.all, kind => (kind, 1 + rng.below(min(cage_size, 4)))),
+    appraised: Kind.all.filter(_ => rng.below(3) == 0),
     cage_size,
     cage_wait_minutes: [1, 5, 600][rng.below(3)],
     chances: 1 + rng.below(4),
     recent_days: [1, 7, 8, 60][rng.below(4)],
+    auction_from: 48 + rng.below(5),
   }
 }
 

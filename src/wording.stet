@@ -1,7 +1,7 @@
 // How the depot's state is put into words.
 import ./cages { Cage, Stage }
 import ./depot { Depot, Refusal }
-import ./inventory { Fate, Place }
+import ./inventory { Fate, Item }
 import ./ledger { Ledger }
 import ./names { Tag }
 
@@ -23,28 +23,28 @@ table fate_text(fate: Fate) -> Str {
 pub fn destination(tag: Tag, ledger: Ledger) -> Text {
   "{tag} -> " + match ledger.inventory.items[tag].place {
     :holding_shelf => "holding shelf"
-    :side_shelf(_) => "side shelf"
+    :side_shelf => "side shelf"
     :sent(shop, number) => "cage {number} ({shop})"
     :gone(fate) => fate_text(fate)
   }
 }
 
 pub fn call_for(tag: Tag, ledger: Ledger) -> Text {
-  shelf = if ledger.inventory.items[tag].place is :side_shelf(_) { "side" } else { "holding" }
+  shelf = if ledger.inventory.items[tag].place is :side_shelf { "side" } else { "holding" }
   "fetch {tag} from the {shelf} shelf, and scan it"
 }
 
 pub fn whereabouts(tag: Tag, ledger: Ledger) -> Text {
   item = ledger.inventory.items[tag]
   history = if item.tried.is_empty() { "" } else { "; unsold at {item.tried.join(", ")}" }
-  "{tag} {place_text(item.place, ledger)}{history}"
+  "{tag} {place_text(item, ledger)}{history}"
 }
 
-fn place_text(place: Place, ledger: Ledger) -> Text {
-  match place {
+fn place_text(item: Item, ledger: Ledger) -> Text {
+  match item.place {
     :holding_shelf => "is on the holding shelf"
-    :side_shelf(none) => "is on the side shelf, waiting to be valued"
-    :side_shelf(some(value)) => "is on the side shelf, valued at {value}"
+    :side_shelf if item.value is some(value) => "is on the side shelf, valued at {value}"
+    :side_shelf => "is on the side shelf, waiting to be valued"
     :sent(shop, number) => match ledger.cages.all[number].stage {
       :delivered => "is on sale at {shop}"
       stage => "is in cage {number} ({shop}), which is {stage_text(stage)}"
@@ -83,9 +83,7 @@ pub fn status(depot: Depot) -> Text {
     if cage.stage is not :delivered { lines.push(cage_summary(number, cage)) }
   }
 
-  lines.push(
-    "side shelf: {items(inventory.items.count((_, item) => item.place is :side_shelf(_)))}"
-  )
+  lines.push("side shelf: {items(inventory.items.count((_, item) => item.place is :side_shelf))}")
   lines.push(
     "holding shelf: {items(inventory.items.count((_, item) => item.place is :holding_shelf))}"
   )
