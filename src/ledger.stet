@@ -41,6 +41,28 @@ pub type Ledger { pub readonly inventory: Inventory, pub readonly cages: Cages }
     }
   }
 
+  // No shop uses up more than one of an item's chances.
+  claim every _, item in @inventory.items { has_no_repeats(item.tried) }
+
+  // `tried` starts empty, gains a shop each time that one sends the item back, and nothing else.
+  claim every method {
+    every tag, item in @inventory.items {
+      was = (old @inventory.items).get(tag) else Item { goods: item.goods }
+      if returned_by(was, item, old @cages.all) is some(shop) {
+        item.tried == was.tried + [shop]
+      } else {
+        item.tried == was.tried
+      }
+    }
+  }
+
+  // No item is forgotten, and one that's gone stays as it was.
+  claim every method {
+    every tag, was in old @inventory.items {
+      @inventory.items.get(tag) is some(item) and (was.place is not :gone(_) or item == was)
+    }
+  }
+
   // An item is never put in a cage for a shop that has had it in another.
   claim every method {
     every tag, item in @inventory.items {
@@ -64,6 +86,19 @@ spec fn is_accounted_for(item: Item, number: Int, cage: Cage) -> Bool {
     or (cage.stage is :delivered and (item.place is :gone(_) or item.tried.has(cage.shop)))
 }
 
+spec fn has_no_repeats(shops: [Name]) -> Bool {
+  every later in 0..shops.size {
+    every earlier in 0..later { shops[earlier] != shops[later] }
+  }
+}
+
+// The shop that had the item on sale, if it has since left there without being sold or lost.
+spec fn returned_by(was: Item, item: Item, all: Map<Int, Cage>) -> Name? {
+  :sent(shop, number) = was.place else return none
+  has_left = item.place != was.place and item.place is not :gone(:sold | :written_off)
+  if has_left and all.get(number)?.stage == :delivered { shop } else { none }
+}
+
 spec fn has_been_packed_for(shop: Name, tag: Tag, all: Map<Int, Cage>) -> Bool {
   any _, cage in all { cage.shop == shop and cage.contents.has(tag) }
 }
@@ -76,6 +111,15 @@ pub fn Ledger.cage(self, number: Int) -> read Cage? { @cages.all.get(number) }
 pub fn Ledger.apply(edit self, event: Event, now: Moment) {
   claim if fails { identical(self, old self) }
 
+  // An item's category and size are the last that it was given, and so is its value.
+  claim if succeeds {
+    every tag, item in @inventory.items {
+      was = (old @inventory.items).get(tag)
+      goods_after(event, tag, was?.goods) == item.goods
+        and value_after(event, tag, was?.value) == item.value
+    }
+  }
+
   match event {
     :received(tag, goods) if @item(tag) is none => @inventory.put(tag, Item { goods })
     :packed(tag, number) => @pack(tag, number, now)
@@ -86,6 +130,21 @@ pub fn Ledger.apply(edit self, event: Event, now: Moment) {
       @cages.advance(number, to)
     }
     else => fail Impossible {}
+  }
+}
+
+spec fn goods_after(event: Event, tag: Tag, before: Goods?) -> Goods? {
+  match event {
+    :received(named, goods) | :moved(named, :relabeled(goods)) if named == tag => goods
+    else => before
+  }
+}
+
+spec fn value_after(event: Event, tag: Tag, before: Price?) -> Price? {
+  match event {
+    :moved(named, :valued(price)) if named == tag => price
+    :moved(named, :set_aside) if named == tag => none
+    else => before
   }
 }
 
