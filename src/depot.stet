@@ -10,8 +10,18 @@ import ./routing
 // What a volunteer says about an item as they scan it.
 pub data Label { category: Name, may_be_valuable: Bool = false }
 
-spec fn calls_for_appraisal(label: Label, config: Config) -> Bool {
-  label.may_be_valuable or config.categories.get(label.category)?.appraise == true
+// `before` is none for a new donation.
+spec fn calls_for_appraisal(label: Label, before: Item?, config: Config) -> Bool {
+  is_suspect = config.categories.get(label.category)?.appraise == true
+  was = before else return label.may_be_valuable or is_suspect
+  was.place is :holding_shelf
+    and (label.may_be_valuable or (is_suspect and was.goods.category != label.category))
+}
+
+spec fn is_labeled(item: Item, label: Label, config: Config) -> Bool {
+  config.categories.get(label.category) is some(category)
+    and item.goods.category == label.category
+    and item.goods.size == category.size
 }
 
 spec fn is_precious(item: Item, config: Config) -> Bool {
@@ -48,6 +58,23 @@ pub type Depot { pub readonly config: Config, records: Records }
     }
   }
 
+  // Nothing that's worth auctioning, or that should have been valued first, is put in a cage or
+  // recycled. Nothing goes to auction for less than the config says.
+  claim every method {
+    every tag, item in @records.ledger.inventory.items {
+      if (old @find(tag))?.place != item.place {
+        match item.place {
+          :sent(_, _) | :gone(:recycled) => {
+            not is_precious(item, @config) and not lacks_value(item, @config)
+          }
+          :gone(:auctioned) => is_precious(item, @config)
+          else => true
+        }
+      }
+    }
+  }
+
+spec fn Depot.find(self, tag: Tag) -> Item? { @records.ledger.inventory.items.get(tag) }
 spec fn Depot.load(self, shop: Name) -> Int { @records.ledger.inventory.load(shop) }
 
 pub fn Depot.new(take config: Config, take records: Records) -> Depot { Depot { config, records } }
@@ -62,13 +89,18 @@ pub fn Depot.item(self, tag: Tag) -> Item {
 // Finds a place for a new donation, or for an item from one of the depot's shelves. Only a new one
 // needs a label.
 pub fn Depot.scan(edit self, tag: Tag, label: Label?, now: Moment) {
-  // A new donation that may be valuable goes to the side shelf.
-  claim if succeeds
-      and not (old @records.ledger.inventory.items).has(tag)
-      and label is some(said)
-      and calls_for_appraisal(said, @config) {
-    @records.ledger.inventory.items.get(tag) is some(item) and item.is_unvalued()
+  // An item that may be valuable goes to the side shelf, whether it's new, pulled or held.
+  claim if succeeds and label is some(said) and calls_for_appraisal(said, old @find(tag), @config) {
+    @find(tag) is some(item) and item.is_unvalued()
   }
+
+  // It takes up the space of the category that it's scanned as.
+  claim if succeeds and label is some(said) {
+    @find(tag) is some(item) and is_labeled(item, said, @config)
+  }
+
+  // No other item is touched, so a cage's list gains only what was scanned.
+  claim every other: Tag { other == tag or @find(other) == old @find(other) }
 
   if label is some(given) { @label(tag, given, now) }
   match @item(tag).place {
@@ -110,13 +142,16 @@ pub fn Depot.seal_overdue(edit self, now: Moment) {
 }
 
 fn Depot.label(edit self, tag: Tag, label: Label, now: Moment) {
-  claim if succeeds
-      and not (old @records.ledger.inventory.items).has(tag)
-      and calls_for_appraisal(label, @config) {
-    @records.ledger.inventory.items.get(tag) is some(item) and item.is_unvalued()
+  claim if succeeds and calls_for_appraisal(label, old @find(tag), @config) {
+    @find(tag) is some(item) and item.is_unvalued()
+  }
+
+  claim if succeeds {
+    @find(tag) is some(item) and is_labeled(item, label, @config)
   }
 
   claim identical(@config, old @config)
+  claim every other: Tag { other == tag or @find(other) == old @find(other) }
 
   category =
     @config.categories.get(label.category) else fail Refusal.unknown_category(label.category)
@@ -141,6 +176,11 @@ fn Depot.route(edit self, tag: Tag, now: Moment) {
     succeeds
       and @records.ledger.inventory.items.get(tag) is some(routed)
       and is_fair(routed.place, was, @config, old @records.ledger.inventory)
+  }
+
+  claim every other: Tag { other == tag or @find(other) == old @find(other) }
+  claim if old @find(tag) is some(was) {
+    @find(tag) is some(routed) and routed == Item { ..was, place: routed.place }
   }
 
   item = @item(tag)
@@ -193,7 +233,8 @@ fn Depot.seal(edit self, number: Int, now: Moment) {
 }
 
 fn Depot.move(edit self, tag: Tag, move: Move, now: Moment) {
-  require move is not :left(:recycled)
+  require move is not :left(:recycled | :auctioned)
+  claim every other: Tag { other == tag or @find(other) == old @find(other) }
 
   @records.add(:moved(tag, move), now) catch _ { fail @refusal_for(tag) }
 }
@@ -206,7 +247,7 @@ fn Depot.refusal_for(self, tag: Tag) -> Refusal {
 fn pack(edit records: Records, tag: Tag, number: Int, now: Moment) {
   claim (old records.ledger.inventory.items).get(tag) is some(was)
     and (old records.ledger.cages.all).get(number) is some(cage)
-    and records.ledger.inventory.items.get(tag)?.place == :sent(cage.shop, number)
+    and records.ledger.inventory.items.get(tag) == Item { ..was, place: :sent(cage.shop, number) }
     and every shop: Name {
       records.ledger.inventory.load(shop)
         == old records.ledger.inventory.load(shop)
