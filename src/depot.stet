@@ -18,6 +18,12 @@ spec fn calls_for_appraisal(label: Label, before: Item?, config: Config) -> Bool
     and (label.may_be_valuable or (is_suspect and was.goods.category != label.category))
 }
 
+spec fn can_scan(before: Item?, label: Label?, config: Config) -> Bool {
+  if label is some(said) and not config.categories.has(said.category) { return false }
+  was = before else return label is not none
+  was.place is :holding_shelf | :side_shelf
+}
+
 spec fn is_labeled(item: Item, label: Label, config: Config) -> Bool {
   config.categories.get(label.category) is some(category)
     and item.goods.category == label.category
@@ -77,6 +83,11 @@ pub type Depot { pub readonly config: Config, records: Records }
 spec fn Depot.find(self, tag: Tag) -> Item? { @records.ledger.inventory.items.get(tag) }
 spec fn Depot.load(self, shop: Name) -> Int { @records.ledger.inventory.load(shop) }
 
+spec fn Depot.is_on_sale(self, tag: Tag) -> Bool {
+  @find(tag)?.place is some(:sent(_, number))
+    and @records.ledger.cages.all.get(number)?.stage == :delivered
+}
+
 pub fn Depot.new(take config: Config, take records: Records) -> Depot { Depot { config, records } }
 
 pub fn Depot.ledger(self) -> read Ledger { @records.ledger }
@@ -89,6 +100,14 @@ pub fn Depot.item(self, tag: Tag) -> Item {
 // Finds a place for a new donation, or for an item from one of the depot's shelves. Only a new one
 // needs a label.
 pub fn Depot.scan(edit self, tag: Tag, label: Label?, now: Moment) {
+  claim succeeds == can_scan(old @find(tag), label, @config)
+
+  // Unless it has to wait for a value, it's sent on as the rules say.
+  claim if succeeds {
+    @find(tag) is some(item)
+      and (item.is_unvalued() or is_fair(item.place, item, @config, old @records.ledger.inventory))
+  }
+
   // An item that may be valuable goes to the side shelf, whether it's new, pulled or held.
   claim if succeeds and label is some(said) and calls_for_appraisal(said, old @find(tag), @config) {
     @find(tag) is some(item) and item.is_unvalued()
@@ -97,6 +116,12 @@ pub fn Depot.scan(edit self, tag: Tag, label: Label?, now: Moment) {
   // It takes up the space of the category that it's scanned as.
   claim if succeeds and label is some(said) {
     @find(tag) is some(item) and is_labeled(item, said, @config)
+  }
+
+  // A scan never makes up a value or uses up a chance.
+  claim if @find(tag) is some(item) {
+    was = old @find(tag) else Item { goods: item.goods }
+    item.tried == was.tried and (item.value == was.value or item.is_unvalued())
   }
 
   // No other item is touched, so a cage's list gains only what was scanned.
@@ -115,11 +140,25 @@ pub fn Depot.scan(edit self, tag: Tag, label: Label?, now: Moment) {
 }
 
 pub fn Depot.take_back(edit self, tag: Tag, now: Moment) {
+  claim succeeds == old @is_on_sale(tag)
+
+  // The shop has used up one of its chances, and it's sent on as the rules say.
+  claim if succeeds and old @find(tag) is some(was) and was.place is :sent(shop, _) {
+    @find(tag) is some(item)
+      and item.tried == was.tried + [shop]
+      and is_fair(item.place, item, @config, old @records.ledger.inventory)
+  }
+
   @move(tag, :returned, now)
   @route(tag, now)
 }
 
 pub fn Depot.value(edit self, tag: Tag, price: Price, now: Moment) {
+  claim succeeds == ((old @find(tag))?.place == :side_shelf)
+  claim if succeeds {
+    @find(tag) is some(item) and item.place is :side_shelf and item.value == price
+  }
+
   @move(tag, :valued(price), now)
 }
 
@@ -235,6 +274,7 @@ fn Depot.seal(edit self, number: Int, now: Moment) {
 fn Depot.move(edit self, tag: Tag, move: Move, now: Moment) {
   require move is not :left(:recycled | :auctioned)
   claim every other: Tag { other == tag or @find(other) == old @find(other) }
+  claim if move is :returned { succeeds == old @is_on_sale(tag) }
 
   @records.add(:moved(tag, move), now) catch _ { fail @refusal_for(tag) }
 }
