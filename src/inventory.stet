@@ -32,6 +32,10 @@ pub spec fn space_taken(item: Item, shop: Name) -> Int {
   if item.place is :sent(to, _) and to == shop { item.goods.size } else { 0 }
 }
 
+pub spec fn is_stock(item: Item, shop: Name, category: Name) -> Bool {
+  item.place is :sent(to, _) and to == shop and item.goods.category == category
+}
+
 pub type Inventory {
   pub readonly items: Map<Tag, Item> = Map(),
   pub readonly unvalued: Set<Tag> = Set(),
@@ -52,6 +56,13 @@ pub type Inventory {
     (@loads.get(shop) else 0) == @items.values().sum(item => space_taken(item, shop))
   }
 
+  claim every shop: Name {
+    every category: Name {
+      (@stocks.get((shop, category)) else 0)
+        == @items.values().count(item => is_stock(item, shop, category))
+    }
+  }
+
 pub fn Inventory.new() -> Inventory {
   claim result.items.is_empty()
 
@@ -67,6 +78,8 @@ pub fn Inventory.load(self, shop: Name) -> Int {
 
 // How many items of a category are in this shop or heading there.
 pub fn Inventory.stock(self, shop: Name, category: Name) -> Int {
+  claim result == @items.values().count(item => is_stock(item, shop, category))
+
   @stocks.get((shop, category)) else 0
 }
 

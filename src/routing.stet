@@ -40,11 +40,39 @@ pub fn course(item: Item, config: Config) -> Course {
   }
 }
 
+// The formula in README.md.
+spec fn score(
+  shop: Name,
+  category: Name,
+  config: Config,
+  inventory: Inventory,
+  sales: Sales,
+  now: Moment,
+) -> F64 {
+  found = config.shops.get(shop) else return 0.0
+  sold = sales.recent(shop, category, now, config.recent_days)
+  (F64(sold + 1) * F64(found.space - inventory.load(shop)))
+    / (F64(inventory.stock(shop, category) + 1) * F64(found.space))
+}
+
 // A shop's recent sales for each like item that would compete with this one, times the share of its
 // space that's free. One sale is assumed, so that a shop with no history still gets a trial.
-fn prospect(recent_sales: Int, stock: Int, free: Int, space: Int) -> F64 {
+fn prospect(
+  shop: Name,
+  category: Name,
+  config: Config,
+  inventory: Inventory,
+  sales: Sales,
+  now: Moment,
+) -> F64 {
+  claim identical(result, score(shop, category, config, inventory, sales, now))
+
+  recent_sales = sales.recent(shop, category, now, config.recent_days)
+  stock = inventory.stock(shop, category)
+  free = free_space(shop, config, inventory)
+
   // Dividing just once makes equal fractions tie exactly.
-  (F64(recent_sales + 1) * F64(free)) / (F64(stock + 1) * F64(space))
+  (F64(recent_sales + 1) * F64(free)) / (F64(stock + 1) * F64(config.shops[shop].space))
 }
 
 // A tie goes to the shop that's first in the config.
@@ -60,29 +88,68 @@ pub fn best_shop(
     every shop, _ in config.shops { not can_take(shop, item, config, inventory) }
   }
 
+  // No shop that could take it has a higher score.
+  claim if result is some(chosen) {
+    every shop, _ in config.shops {
+      if can_take(shop, item, config, inventory) {
+        not (prospect(shop, item.goods.category, config, inventory, sales, now)
+          > prospect(chosen, item.goods.category, config, inventory, sales, now))
+      }
+    }
+  }
+
   category = item.goods.category
   candidates = config.shops.keys().filter(shop => {
     not item.tried.has(shop) and free_space(shop, config, inventory) >= item.goods.size
   })
 
-  candidates.max_by(
-    shop => prospect(
-      sales.recent(shop, category, now, config.recent_days),
-      inventory.stock(shop, category),
-      free_space(shop, config, inventory),
-      config.shops[shop].space,
-    )
-  )
+  candidates.max_by(shop => prospect(shop, category, config, inventory, sales, now))
+}
+
+spec fn waits_for_space(item: Item, config: Config) -> Bool {
+  item.place is :holding_shelf and course(item, config) is :sell
+}
+
+spec fn can_move_on(item: Item, config: Config, inventory: Inventory) -> Bool {
+  item.awaits_scan()
+    and (not waits_for_space(item, config)
+      or any shop, _ in config.shops { can_take(shop, item, config, inventory) })
 }
 
 // The items on the depot's shelves that are worth scanning again, earliest donation first. Each
 // free space is promised to just one item from the holding shelf, so one sale doesn't call for all.
 pub fn worth_fetching(config: Config, inventory: Inventory) -> List<Tag> {
+  // Nobody is sent for an item that could only go back on its shelf.
+  claim every tag in result {
+    inventory.items.get(tag) is some(item) and can_move_on(item, config, inventory)
+  }
+
+  // An item that needs no shop's space is always called for, and so is a valued one.
+  claim every tag, item in inventory.items {
+    if item.awaits_scan() and not waits_for_space(item, config) { result.has(tag) }
+  }
+
   var free = Map.of(config.shops.keys(), shop => (shop, free_space(shop, config, inventory)))
   shops = free.keys().filter(shop => free[shop] > 0)
   var waiting = inventory.awaiting_scan.keys(), found = List<Tag>()
   waiting.sort_by_int(tag => inventory.arrival(tag))
-  for tag in waiting {
+  for at, tag in waiting {
+    invariant every shop in shops {
+      config.shops.has(shop)
+        and free.has(shop)
+        and free[shop] <= config.shops[shop].space - inventory.load(shop)
+    }
+
+    invariant every called in found {
+      inventory.items.get(called) is some(item) and can_move_on(item, config, inventory)
+    }
+
+    invariant every seen in waiting[..at] {
+      if inventory.items.get(seen) is some(item) and not waits_for_space(item, config) {
+        found.has(seen)
+      }
+    }
+
     item = inventory.items[tag]
     if item.place is :holding_shelf and course(item, config) is :sell {
       shop = shops.first_where(name => free[name] >= item.goods.size and not item.tried.has(name))

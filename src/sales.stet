@@ -11,12 +11,26 @@ pub fn Sales.add(edit self, shop: Name, category: Name, now: Moment) {
   @by_day.get_or_insert((shop, category), Map()).increment(time.date(now))
 }
 
+spec fn count_recent(counts: [MapEntry<time.Date, Int>], today: time.Date, days: Int) -> Int {
+  counts.sum(sold => if 0 <= time.days_between(sold.key, today) < days { sold.value } else { 0 })
+}
+
 // Today is the last of the `days`.
 pub fn Sales.recent(self, shop: Name, category: Name, now: Moment, days: Int) -> Int {
+  claim result
+    == if @by_day.get((shop, category)) is some(sold) {
+      count_recent(sold.entry_list(), time.date(now), days)
+    } else {
+      0
+    }
+
   counts = @by_day.get((shop, category)) else return 0
   today = time.date(now)
   var total = 0
   for day, count in counts {
+    invariant total + count_recent(_rest.entry_list(), today, days)
+      == count_recent(counts.entry_list(), today, days)
+
     if 0 <= time.days_between(day, today) < days { total += count }
   }
 
