@@ -16,6 +16,9 @@ pub fn Journal.open(folder: Path, edit records: Records) -> Journal {
 }
 
 fn replay(saved: [u8], edit records: Records) -> Bool {
+  // An entry keeps the time that it was saved with.
+  claim never uses Clock
+
   round = bytes.try_decode<Round>(saved) else return false
   for entry in round.entries {
     records.apply(entry) catch _ { return false }
@@ -26,5 +29,7 @@ fn replay(saved: [u8], edit records: Records) -> Bool {
 
 // Returns once the entries would survive a power cut.
 pub fn Journal.save(edit self, take entries: List<Entry>) {
+  claim if succeeds and not (old entries).is_empty() { wal.BlockingLog.append returned _ }
+
   if not entries.is_empty() { @log.append(bytes.encode(Round { entries })) }
 }

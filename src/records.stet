@@ -14,12 +14,19 @@ pub fn Records.new() -> Records { Records { ledger: Ledger.new(), sales: Sales.n
 
 // Applies an event that is happening now, and keeps it for `take_new_entries`.
 pub fn Records.add(edit self, event: Event, now: Moment) {
+  claim @new_entries
+    == if succeeds { old @new_entries + [Entry { at: now, event }] } else { old @new_entries }
+
   entry = Entry { at: now, event }
   @apply(entry)
   @new_entries.push(entry)
 }
 
-pub fn Records.take_new_entries(edit self) -> List<Entry> { replace(edit @new_entries, []) }
+pub fn Records.take_new_entries(edit self) -> List<Entry> {
+  claim result == old @new_entries and @new_entries.is_empty()
+
+  replace(edit @new_entries, [])
+}
 
 pub fn Records.apply(edit self, entry: Entry) {
   sold = if entry.event is :moved(tag, :left(:sold)) { copy @ledger.item(tag) } else { none }

@@ -8,6 +8,7 @@ import ./appraiser { Appraiser }
 import ./desk { Desk }
 import ./inbox { Inbox }
 import ./journal { Journal }
+import ./records { Records }
 import ./report { Report }
 
 // How often it looks for work that nothing announces, such as an overdue cage.
@@ -28,6 +29,10 @@ type Worker {
 
 // Works until the task is canceled, or the input has ended and the background work is done.
 pub fn run(take desk: Desk, take journal: Journal, take appraiser: Appraiser, take inbox: Inbox) {
+  // Nothing is printed before it's saved, and no event goes around the journal.
+  claim never uses Stdout except [Worker.publish]
+  claim never uses Records.apply except [Records.add]
+
   lines = streams.LineReader.new(system.no_limit)
   var worker = Worker { desk, journal, appraiser, inbox, lines }
   var typed = List<u8>()
@@ -40,6 +45,10 @@ pub fn run(take desk: Desk, take journal: Journal, take appraiser: Appraiser, ta
 }
 
 fn Worker.round(edit self, edit typed: List<u8>) {
+  // A report is only put away once its sales are saved.
+  claim before Inbox.put_away(_, _) { Worker.publish returned _ }
+  claim if succeeds { Worker.publish never failed }
+
   now = Clock.now()
   @desk.seal_overdue(now)
   while @lines.next_from_buffer(edit typed, not @is_input_open) { @desk.answer(@lines.line(), now) }
@@ -61,7 +70,12 @@ fn Worker.round(edit self, edit typed: List<u8>) {
 
 // If the save fails, the desk is ahead of the disk, so the failure has to end the worker.
 fn Worker.publish(edit self) {
-  claim before io.write_stdout(_) { Journal.save returned _ }
+  claim before io.write_stdout(_) {
+    last Desk.take_batch returned taken and Journal.save(_, taken.entries) returned _
+  }
+
+  claim never uses Stdout except [io.write_stdout]
+  claim if succeeds { Journal.save returned _ }
 
   batch = @desk.take_batch()
   @journal.save(batch.entries)
