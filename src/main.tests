@@ -1,8 +1,8 @@
 // These tests run the real main on a simulated machine.
 import exec { Script }
 import server/scenarios {
-  CommandResult, HostProcess, becomes_true, move_clock, read_file, remove_file, run_command,
-  set_disk_fault, start_command, wait, write_file,
+  CommandResult, HostProcess, becomes_true, move_clock, power_loss, read_file, remove_file,
+  run_command, set_disk_fault, start_command, wait, write_file,
 }
 import ./samples
 
@@ -114,6 +114,49 @@ test "whatever fails, a return is saved whole, or else neither saved nor answere
       A is in cage 2 (south), which is sealed; unsold at north
 
       """
+  })
+}
+
+const fetch_r = "* fetch R from the side shelf, and scan it\n"
+
+fn unknown(tag: Str) -> Text { "! not done: {tag} has never been scanned with a category\n" }
+
+test "whatever fails, no answer is forgotten, even one that the next run gave" with scenarios {
+  lines = ["scan a books", "scan r rings", "value r 9"]
+  answers = [
+    "A -> cage 1 (north)\n",
+    "R -> side shelf\n",
+    "R is on the side shelf, valued at 9.00\n{fetch_r}",
+  ]
+
+  // What `where` says after each number of those lines.
+  in_cage = "A is in cage 1 (north), which is open\n"
+  states = [
+    "{unknown("A")}{unknown("R")}",
+    "{in_cage}{unknown("R")}",
+    "{in_cage}R is on the side shelf, waiting to be valued\n",
+    "{fetch_r}{in_cage}R is on the side shelf, valued at 9.00\n",
+  ]
+
+  at_depot(() => {
+    told = simulate(() => {
+      sorter = start_command(usual)
+      for line in lines {
+        wait(100ms)
+        sorter.type_text("{line}\n")
+      }
+
+      sorter.close_input()
+      _ = sorter.wait_for_exit(2m)
+      sorter.stdout()
+    })
+
+    answered = [0, 1, 2, 3].first_where(count => told == answers[..count].join(""))
+      else panic("it said {told}")
+    found = run_command(usual, input: "where a\nwhere r\n").stdout
+    expect states[answered..].has(found)
+    power_loss()
+    expect run_command(usual, input: "where a\nwhere r\n").stdout == found
   })
 }
 

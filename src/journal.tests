@@ -1,0 +1,51 @@
+import system { FakeDisk }
+import ./inventory { Goods }
+import ./ledger { Event }
+import ./samples { monday }
+
+with Fs, Disk, FileInfo, FileControl = FakeDisk.new()
+
+const book = Goods { category: "books", size: 1 }
+
+// A is on sale at north.
+const first_journey: List<Event> = [
+  :received("A", book),
+  :cage_opened("north"),
+  :packed("A", 1),
+  :cage_advanced(1, :sealed),
+  :cage_advanced(1, :delivered),
+]
+
+fn round_of(events: [Event]) -> List<u8> {
+  bytes.encode(Round { entries: events.map(event => Entry { at: monday, event }) })
+}
+
+fn reopened_with(last_round: [u8]) -> Records {
+  var records = Records.new()
+  var journal = Journal.open("data", edit records)
+  journal.log.append(round_of(first_journey))
+  journal.log.append(last_round)
+  wal.ended(journal.log)
+  _ = Journal.open("data", edit records)
+  records
+}
+
+test "entries are replayed with the times that they were saved with" {
+  records = reopened_with(round_of([:moved("A", :left(:sold))]))
+  expect records.ledger.cages.all[1].started == monday
+  expect records.sales.recent("north", "books", monday, 1) == 1
+}
+
+test "a journal that breaks a rule, or can't be read, is refused" {
+  last_round = each(
+    round_of([:moved("A", :returned), :cage_opened("north"), :packed("A", 2)]),
+    round_of([:received("B", book), :packed("B", 1)]),
+    round_of([:received("B", book), :moved("B", :left(:auctioned))]),
+    round_of([:received("B", book), :packed("B", 2)]),
+    round_of([:cage_opened("north"), :packed("B", 2)]),
+    round_of([:cage_opened("north"), :cage_opened("north")]),
+    round_of([:pulled("B")]),
+    copy "not a round".bytes,
+  )
+  expect reopened_with(last_round) fails _
+}
