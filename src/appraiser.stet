@@ -36,6 +36,7 @@ pub fn Appraiser.wait(edit self) { @child.wait() }
 
 // Starts on the next item, or gives up on one that someone has valued or written off meanwhile.
 pub fn Appraiser.keep_busy(edit self, inventory: Inventory) {
+  @setbacks.retain((tag, _) => inventory.unvalued.has(tag))
   if @current is some(tag) {
     if not inventory.unvalued.has(tag) { @child.stop(tag) }
     return
@@ -88,8 +89,6 @@ fn Appraiser.finish(
     count = @failures(tag) + 1
     @setbacks[tag] = Setback { count, retry_at: Clock.monotonic() + retry_delay }
     if count > 1 { return none }
-  } else {
-    @setbacks.swap_remove(tag)
   }
 
   outcome

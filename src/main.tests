@@ -227,6 +227,8 @@ test "a failed appraisal lets the next item go first, and is tried again later" 
     (says_after(1s, "priceless"), "didn't print a price"),
     (Script { steps: [:stdout("9".repeat(5000)), :sleep(1h)] }, "didn't print a price"),
     (says_after(1h, "1"), "took too long"),
+    (Script { steps: [:stdout("1"), :sleep(1h)] }, "took too long"),
+    (Script { steps: [:stdout("1" + " ".repeat(5000)), :sleep(1h)] }, "didn't print a price"),
     (Script { runnable: false }, "couldn't be run"),
   )
   at_depot(() => {
@@ -238,6 +240,59 @@ test "a failed appraisal lets the next item go first, and is tried again later" 
     expect_news(sorter, 2s, "S is on the side shelf, valued at 7.00")
     expect_answer(sorter, "scan r", "R -> side shelf")
     expect_news(sorter, 302s, "R is on the side shelf, valued at 7.00")
+  })
+}
+
+fn tags_in(calls: [List<Text>]) -> Text { calls.map(call => copy call[1]).join(" ") }
+
+test "a failure is reported once, and tried again every five minutes" with scenarios {
+  at_depot(() => {
+    Exec.register("appraise", Script { code: 3 })
+    sorter = start_command(with_appraiser)
+    sorter.type_text("scan r rings\n")
+    for tries in ["R", "R R"] {
+      wait(295s)
+      expect tags_in(Exec.calls) == tries
+    }
+
+    expect sorter.stdout()
+      == "R -> side shelf\n* R isn't valued yet: the appraiser exited with code 3\n"
+  })
+}
+
+test "the earliest donation is appraised first, but one that has failed goes last" with scenarios {
+  at_depot(() => {
+    Exec.register("appraise", says_after(6m, "7"))
+    Exec.register_once("appraise", Script { code: 3 }, ["R"])
+    input = "scan r rings\nscan s rings\nscan t rings\nscan u rings\n"
+    expect run_command("{usual} --appraiser appraise", input: input).exit_code == 0
+    expect tags_in(Exec.calls) == "R S T U R"
+  })
+}
+
+test "the appraiser moves on from an item that someone has dealt with" with scenarios {
+  at_depot(() => {
+    Exec.register("appraise", says_after(30s, "7"))
+    sorter = start_command(with_appraiser)
+    sorter.type_text("scan r rings\nscan s rings\n")
+    wait(1s)
+    sorter.type_text(each("value r 500\n", "writeoff r\n"))
+    expect_news(sorter, 32s, "S is on the side shelf, valued at 7.00")
+    expect tags_in(Exec.calls) == "R S" and not sorter.stdout().contains("* R ")
+  })
+}
+
+test "an item that's set aside again starts with no failures" with scenarios {
+  at_depot(() => {
+    Exec.register("appraise", Script { code: 3 })
+    sorter = start_command(with_appraiser)
+    sorter.type_text("scan r rings\n")
+    wait(2s)
+    sorter.type_text("value r 5\nscan r\npull r\n")
+    wait(2s)
+    sorter.type_text("scan r rings valuable\n")
+    wait(2s)
+    expect tags_in(Exec.calls) == "R R" and sorter.stdout().count("R isn't valued yet") == 2
   })
 }
 
