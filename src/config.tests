@@ -9,6 +9,8 @@ test "only the shops and the categories are required" {
   config = read(north, books) else panic("it's valid")
   expect config.shops["north"].space == 9 and config.categories["books"].size == 1
   expect config.cage_wait() == 4h and config.chances == 3
+  expect config.cage_size == 60 and config.recent_days == 28 and config.auction_from == 50.00
+  expect not config.categories["books"].appraise
 }
 
 test "a config that couldn't work is refused" {

@@ -4,6 +4,7 @@ import server/scenarios {
   CommandResult, HostProcess, becomes_true, move_clock, power_loss, read_file, remove_file,
   run_command, set_disk_fault, start_command, wait, write_file,
 }
+import unix { SignalKind }
 import ./samples
 
 const usual = "--config depot.json --data data"
@@ -48,9 +49,29 @@ test "a signal stops it, without acting on a half-typed line" with scenarios {
     sorter = start_command(usual)
     sorter.type_text("scan a books")
     wait(1s)
-    sorter.signal(:term)
-    expect sorter.wait_for_exit(1s) == 143
+    (signal, exit_code) = each((SignalKind.term, 143), (SignalKind.int, 130), (SignalKind.hup, 129))
+    sorter.signal(signal)
+    expect sorter.wait_for_exit(1s) == exit_code
     expect sorter.stdout() == "" and sorter.stderr() == ""
+  })
+}
+
+test "a signal lets a scan that's being saved get its answer" with scenarios {
+  at_depot(() => {
+    sorter = start_command(usual)
+    wait(500ms)
+    set_disk_fault(:slow(1s))
+    sorter.type_text("scan a books\n")
+    wait(100ms)
+    expect sorter.stdout() == ""
+    sorter.signal(each(SignalKind.term, SignalKind.int, SignalKind.hup))
+    expect sorter.wait_for_exit(5s) is not none and sorter.stdout() == "A -> cage 1 (north)\n"
+  })
+}
+
+test "a bad option is refused" with scenarios {
+  at_depot(() => {
+    expect run_command(each("--data data", "{usual} --appraisal-timeout 0s")).exit_code == 2
   })
 }
 
@@ -87,14 +108,18 @@ test "a cage's wait runs on across a restart" with scenarios {
   })
 }
 
+fn set_recent_days(days: Int) {
+  write_file(
+    "depot.json",
+    samples.config_text.replace(`"chances"`, "\"recent_days\": {days}, \"chances\""),
+  )
+}
+
 test "a sale counts for the config's recent_days, and a restart doesn't renew it" with scenarios {
   days = each(3, 28, 40)
   (age, shop) = each((days - 1, "south"), (days, "north"))
   at_depot(() => {
-    write_file(
-      "depot.json",
-      samples.config_text.replace(`"chances"`, `"recent_days": ` + "{days}" + `, "chances"`),
-    )
+    set_recent_days(days)
     _ = run_command(usual, input: "scan a books\nscan b books\nseal 2\ndelivered 2\nsold b\npull a")
     move_clock(age * 24h)
     expect run_command(usual, input: "scan a").stdout.ends_with(" ({shop})\n")
@@ -176,6 +201,15 @@ test "a second worker can't use the same journal" with scenarios {
     expect_answer(sorter, "scan a books", "A -> cage 1 (north)")
     expect run_command(usual, input: "scan b coats").exit_code == 1
     expect_answer(sorter, "scan b books", "B -> cage 2 (south)")
+  })
+}
+
+test "a shop can't leave the config while its goods are on their way or on sale" with scenarios {
+  journey = each("seal 1", "seal 1\nloaded 1", "seal 1\ndelivered 1")
+  at_depot(() => {
+    _ = run_command(usual, input: "scan a books\n{journey}")
+    write_file("depot.json", samples.config_text.replace("north", "northern"))
+    expect run_command(usual).exit_code == 2
   })
 }
 
@@ -357,6 +391,53 @@ test "a report isn't read while it's growing or hidden" with scenarios {
   })
 }
 
+test "a reported sale counts from the day that it's read, and a lost item isn't sold"
+    with scenarios {
+  at_depot(() => {
+    set_recent_days(1)
+    _ = run_command(
+      usual,
+      input: "scan a books\nscan b books\nseal 2\ndelivered 2\npull a\nwriteoff a",
+    )
+    write_file("data/sales/inbox/mon\u{1b}", "A\nB\n")  // The escape mustn't reach a terminal.
+    expect run_command(usual).stdout
+      == "* sales report mon\u{fffd}: 1 sold, 0 already known, 1 refused\n"
+    expect run_command(usual, input: "scan c books").stdout == "C -> cage 3 (south)\n"
+  })
+}
+
+test "a second report of the same name replaces the first, but adds to its refused lines"
+    with scenarios {
+  at_depot(() => {
+    for text in ["1 1", "2 2"] {
+      write_file("data/sales/inbox/till", text)
+      _ = run_command(usual)
+    }
+
+    expect read_file("data/sales/done/till") == "2 2"
+    expect read_file("data/sales/refused/till")
+      == "1 1  # this isn't a tag\n2 2  # this isn't a tag\n"
+  })
+}
+
+test "a folder in the inbox is left alone" with scenarios {
+  at_depot(() => {
+    stock_north()
+    write_file("data/sales/inbox/old/mon", "A")
+    expect run_command(usual) == CommandResult {}
+    expect read_file("data/sales/inbox/old/mon") == "A"
+  })
+}
+
+test "a long report is finished after the input has ended" with scenarios {
+  at_depot(() => {
+    stock_north()
+    write_file("data/sales/inbox/year", "A\n".repeat(5000))
+    expect run_command(usual).stdout
+      == "* sales report year: 1 sold, 4999 already known, 0 refused\n"
+  })
+}
+
 test "a new report doesn't replace an unfinished one of the same name" with scenarios {
   at_depot(() => {
     stock_north()
@@ -378,7 +459,9 @@ test "trouble with a report doesn't stop the scanning" with scenarios {
     expect becomes_true(3s, () => sorter.stderr().contains("will be tried again"))
     expect_answer(sorter, "scan c books", "C -> cage 3 (north)")
     remove_file("data/sales/done")
-    expect becomes_true(62s, () => read_file("data/sales/done/mon") == "A")
+    wait(55s)
+    expect read_file("data/sales/done/mon") is none
+    expect becomes_true(7s, () => read_file("data/sales/done/mon") == "A")
   })
 }
 
