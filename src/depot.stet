@@ -18,6 +18,11 @@ spec fn calls_for_appraisal(label: Label, before: Item?, config: Config) -> Bool
     and (label.may_be_valuable or (is_suspect and was.goods.category != label.category))
 }
 
+spec fn has_to_wait(before: Item?, label: Label?, config: Config) -> Bool {
+  (before is some(was) and was.is_unvalued())
+    or (label is some(said) and calls_for_appraisal(said, before, config))
+}
+
 spec fn can_scan(before: Item?, label: Label?, config: Config) -> Bool {
   if label is some(said) and not config.categories.has(said.category) { return false }
   was = before else return label is not none
@@ -102,15 +107,16 @@ pub fn Depot.item(self, tag: Tag) -> Item {
 pub fn Depot.scan(edit self, tag: Tag, label: Label?, now: Moment) {
   claim succeeds == can_scan(old @find(tag), label, @config)
 
-  // Unless it has to wait for a value, it's sent on as the rules say.
+  // An item that may be valuable waits on the side shelf, whether it's new, pulled or held. Any
+  // other keeps its value, and is sent on as the rules say.
   claim if succeeds {
     @find(tag) is some(item)
-      and (item.is_unvalued() or is_fair(item.place, item, @config, old @records.ledger.inventory))
-  }
-
-  // An item that may be valuable goes to the side shelf, whether it's new, pulled or held.
-  claim if succeeds and label is some(said) and calls_for_appraisal(said, old @find(tag), @config) {
-    @find(tag) is some(item) and item.is_unvalued()
+      and if has_to_wait(old @find(tag), label, @config) {
+        item.is_unvalued()
+      } else {
+        item.value == (old @find(tag))?.value
+          and is_fair(item.place, item, @config, old @records.ledger.inventory)
+      }
   }
 
   // It takes up the space of the category that it's scanned as.
@@ -118,11 +124,8 @@ pub fn Depot.scan(edit self, tag: Tag, label: Label?, now: Moment) {
     @find(tag) is some(item) and is_labeled(item, said, @config)
   }
 
-  // A scan never makes up a value or uses up a chance.
-  claim if @find(tag) is some(item) {
-    was = old @find(tag) else Item { goods: item.goods }
-    item.tried == was.tried and (item.value == was.value or item.is_unvalued())
-  }
+  // It doesn't use up a chance.
+  claim if @find(tag) is some(item) { item.tried == ((old @find(tag))?.tried else []) }
 
   // No other item is touched, so a cage's list gains only what was scanned.
   claim every other: Tag { other == tag or @find(other) == old @find(other) }
