@@ -13,6 +13,8 @@ The brief leaves these open. Each has the answer that the program uses today.
 - **Who decides that an item hasn't sold?** The shop, by sending it back. Nothing is recalled.
 - **Do edits to `appraise` and `auction_from` cover older items?** Yes, when one is next scanned from a
   shelf or returned, and that comes before recycling it. Nothing is taken out of a cage or a shop.
+- **Does a value stand if the category is corrected on the side shelf?** Yes, though the appraiser may
+  have been given the wrong category. To change it, type `value` before scanning the item.
 - **What if a category's size is edited?** An item keeps the size that it had until it's next scanned
   with a category, even the same one. That's the only way to make a shelved item count at its true size.
 
@@ -20,8 +22,9 @@ The brief leaves these open. Each has the answer that the program uses today.
 1. An unsold item never goes back to a shop that has already tried it.
 2. A shop is never sent more than it has space for, counting its shelves, its cages and the vans.
 3. A sealed cage's list is exactly the items that were scanned into it, and never changes.
-4. A possible valuable stays on the side shelf until it has been valued.
-5. An item is recycled when it has had enough chances, and never before.
+4. A possible valuable stays on the side shelf until it has been valued. One that's valued at or above
+   `auction_from` goes to auction, and never to a shop or to recycling.
+5. An item is recycled when it has had enough chances, unless rule 4 stops that, and never before.
 6. A volunteer never waits for the appraiser, or for a long sales report.
 7. What a volunteer has been told is never forgotten, even if the power fails.
 
@@ -37,7 +40,7 @@ The brief leaves these open. Each has the answer that the program uses today.
 - A sale is dated when the worker hears of it, by the day in UTC. A report that repeats one is harmless.
 - A value can be corrected until the item leaves the side shelf. The program never overrides a person.
 - An item that's scanned from the holding shelf as `valuable`, or as another category that's always
-  appraised, is valued afresh. On the side shelf, its value stands even if its category is corrected.
+  appraised, is valued afresh.
 - A failed appraisal is reported once, and tried again every five minutes, after the other items.
 - Calling for an item doesn't reserve its space, so a scan in between may take it.
 - Each start prints the lists of the cages that are waiting for a van, and the items to fetch.

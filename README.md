@@ -73,22 +73,47 @@ then moves to `data/sales/done`. Lines that couldn't be used are kept with their
 
 ## What's proved
 
-These hold for the worker's records, whatever is scanned and in whatever order:
-- An item is never put in a cage for a shop that has already had it.
-- Nothing is sent to a shop unless it fits beside all that's on its shelves, in its cages and in vans.
-- Until it's delivered, a cage's list has exactly the items that are recorded as being in it. Once
-  it's sealed, the list never changes.
-- A new donation that may be valuable goes to the side shelf. It can't leave before it's valued,
-  unless it's written off.
-- Nothing is recycled while it has a chance left. When an item is routed, it's recycled if it has
-  none, and is only left on the holding shelf if no shop that's new to it has room.
+These hold for the worker's records, whatever is scanned, in whatever order and with any config:
+- **Returns.** An item is never put in a cage for a shop that has already had it. A shop is known by
+  its name, so this doesn't follow one that's renamed.
+- **Space.** Nothing is sent to a shop unless it fits beside all that's on its shelves, in its cages
+  and in vans. An item counts at the size of the category that it was last scanned with, as the config
+  had it then.
+- **Lists.** Until it's delivered, a cage's list has exactly the items that are recorded as being in
+  it. Once it's sealed, the list never changes. A scan moves no item but the one that's scanned.
+- **Valuables.** A new, pulled or held item that's scanned as `valuable` goes to the side shelf. It
+  can't leave before it's valued, unless it's written off. Nothing is put in a cage or recycled if
+  it's valued at `auction_from` or more, or has no value though its category is always appraised.
+  Nothing goes to auction for less.
+- **Chances.** An item's chances are used up by just the shops that sent it back, one each. Nothing is
+  recycled while it has a chance left.
+- **Every item gets a place.** A scan of a new or shelved item is accepted if its category is known,
+  and so is a return of one that's on sale. Unless it's for the side shelf or auction, the item is
+  recycled if it has no chance left, and is only held if no shop that's new to it has room.
+
+These are proved of one step each. That the steps are joined up rightly is only tested.
+- Given the sales that were recorded, the shop that's picked has the highest score by the formula
+  above, in floating point. Recording the sales, and breaking a tie, are only tested.
+- The items that are picked for fetching include every valued one on the side shelf, and none that
+  could only go back on its shelf. Which held items get the free space is only tested.
+- The worker prints a round's text only after the journal has accepted that round's entries, and
+  files a report only after that. That the desk hands over every entry is only tested.
 
 ## What's only tested
 
-- Which of the possible shops is chosen, when cages are sealed, what goes to auction, and the words
-  and lists that are printed. Besides examples, random weeks are compared with a plain model.
-- That no answer or sale is forgotten. This is tested with simulated kills, power cuts and disk errors.
-- The appraiser, the sales reports, the calls to fetch items, and that scans don't wait for any of them.
+- When cages are sealed, the words and lists that are printed, and the reading of what's typed.
+  Besides examples, random weeks run through the whole program, with corrected labels, restarts, power
+  cuts and edits to the config. All that it prints is compared with a plain model.
+- That no answer or sale is forgotten, and that a restart keeps their dates. This is tested with
+  simulated kills, power cuts and disk errors. The log under the journal, server/wal, is trusted.
+- The appraiser, the sales reports, and that scans don't wait for them. A report is loaded in one go
+  before it's worked through, which held up a scan for about 90 ms at a million lines.
 
-The journal is checked against the rules for lists and returns as it's replayed. It's never trimmed:
-with a million items, a start took about a second and 460 MB, and a typical scan 2 ms.
+## What's checked as it runs
+
+- A start is refused if the config is invalid, or leaves out a shop that has goods.
+- The journal is checked against the rules for lists, returns and the side shelf as it's replayed, but
+  not against those that depend on the config. It's never trimmed: with a million items, a start took
+  about a second and 475 MB, and a typical scan 2 ms.
+- The proofs are about calls that return. If the depot ever decided on something that its records
+  rule out, the worker would stop before saving or printing that round.
