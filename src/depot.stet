@@ -149,10 +149,17 @@ pub fn Depot.take_back(edit self, tag: Tag, now: Moment) {
   claim if succeeds and old @find(tag) is some(was) and was.place is :sent(shop, _) {
     @find(tag) is some(item)
       and item.tried == was.tried + [shop]
+      and item.goods == was.goods
+      and item.value == was.value
       and is_fair(item.place, item, @config, old @records.ledger.inventory)
   }
 
   @move(tag, :returned, now)
+
+  // The return only frees space in a shop that can't have the item again.
+  prove @find(tag) is some(item)
+    and every shop: Name { item.tried.has(shop) or @load(shop) == old @load(shop) }
+
   @route(tag, now)
 }
 
@@ -222,7 +229,7 @@ fn Depot.route(edit self, tag: Tag, now: Moment) {
 
   claim every other: Tag { other == tag or @find(other) == old @find(other) }
   claim if old @find(tag) is some(was) {
-    @find(tag) is some(routed) and routed == Item { ..was, place: routed.place }
+    @find(tag) is some(routed) and identical(routed, Item { ..was, place: routed.place })
   }
 
   item = @item(tag)
@@ -278,6 +285,16 @@ fn Depot.move(edit self, tag: Tag, move: Move, now: Moment) {
   require move is not :left(:recycled | :auctioned)
   claim every other: Tag { other == tag or @find(other) == old @find(other) }
   claim if move is :returned { succeeds == old @is_on_sale(tag) }
+  claim if move is :returned
+      and succeeds
+      and old @find(tag) is some(was)
+      and was.place is :sent(shop, _) {
+    @find(tag) is some(item)
+      and item.place is :holding_shelf
+      and item.tried == was.tried + [shop]
+      and item.goods == was.goods
+      and item.value == was.value
+  }
 
   @records.add(:moved(tag, move), now) catch _ { fail @refusal_for(tag) }
 }
