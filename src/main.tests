@@ -391,6 +391,25 @@ test "a report isn't read while it's growing or hidden" with scenarios {
   })
 }
 
+test "a report that's overwritten while it waits its turn isn't read half-written" with scenarios {
+  at_depot(() => {
+    stock_north()
+    write_file("data/sales/inbox/last-year", "B\n".repeat(50_000))
+    write_file("data/sales/inbox/till", "Z\n")
+    sorter = start_command(usual)
+    for _ in 0..300 {
+      if read_file("data/sales/working/last-year") is none { wait(10ms) }
+    }
+
+    expect read_file("data/sales/working/last-year") is not none
+    write_file("data/sales/inbox/till", "A")
+    wait(700ms)
+    write_file("data/sales/inbox/till", "A12\n")
+    expect_news(sorter, 3s, "sales report till: 0 sold, 0 already known, 1 refused")
+    expect_answer(sorter, "where a", "A is on sale at north")
+  })
+}
+
 test "a reported sale counts from the day that it's read, and a lost item isn't sold"
     with scenarios {
   at_depot(() => {
