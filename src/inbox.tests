@@ -1,0 +1,54 @@
+import system { FakeDisk }
+import tasks
+
+with Fs, Disk, FileInfo, FileControl = FakeDisk.new()
+
+type Till = north | south | west
+type Pause = Int where 0 <= it <= 15  // in tenths of a second
+type Step = append(Till) | overwrite(Till) | withdraw(Till) | pause(Pause) | take_next
+
+// A report that's in the inbox, and when its shop last touched it.
+data Upload { text: Text, at: MonotonicTime }
+
+fn path_of(till: Till) -> Path { "sales/inbox/{till.name}" }
+
+fn upload(till: Till, text: Str, edit uploads: Map<Text, Upload>) {
+  io.save(path_of(till), text)
+  uploads[till.name] = Upload { text, at: Clock.monotonic() }
+}
+
+fn Inbox.expect_settled_next(edit self, edit uploads: Map<Text, Upload>) {
+  report = @next() else return
+  sent = uploads.swap_remove(report.name) else panic("{report.name} was already read")
+  expect Clock.monotonic() - sent.at >= 1s
+  @put_away(report)
+  expect io.read_text("sales/done/{report.name}") == sent.text
+}
+
+test "whatever the shops do, each report is read, and only after a second unchanged" (
+  steps: List<Step>,
+) {
+  var inbox = Inbox.new("sales"), uploads = Map<Text, Upload>()
+  io.make_folders("sales/inbox")
+  for till in Till.all { upload(till, "A\n", edit uploads) }
+  inbox.expect_settled_next(edit uploads)
+  for index, step in steps {
+    match step {
+      :append(till) => upload(till, "{uploads.get(till.name)?.text else ""}1", edit uploads)
+      :overwrite(till) => upload(till, "T{index}\n", edit uploads)
+      :withdraw(till) => {
+        io.remove(path_of(till))
+        _ = uploads.swap_remove(till.name)
+      }
+      :pause(tenths) => _ = tasks.sleep(tenths * 100ms)
+      :take_next => inbox.expect_settled_next(edit uploads)
+    }
+  }
+
+  for _ in 0..40 {
+    _ = tasks.sleep(100ms)
+    inbox.expect_settled_next(edit uploads)
+  }
+
+  expect uploads.is_empty() and inbox.is_empty()
+}
