@@ -11,7 +11,8 @@ pub type Inbox {
   next_look: MonotonicTime,
   // The files that were new or had changed at the last look, and so may still be being written.
   unsettled: Map<Text, io.Stat> = Map(),
-  queue: Deque<Text> = Deque(),
+  // The files to read, each as it was at the last look.
+  queue: Deque<io.Entry> = Deque(),
   // When to try a file again, after it couldn't be read or moved.
   retry_at: Map<Text, MonotonicTime> = Map(),
 }
@@ -30,9 +31,9 @@ pub fn Inbox.next(edit self) -> Report? {
     }
   }
 
-  name = try @queue.pop_front()
-  @open(name) catch e {
-    @postpone(name, e)
+  queued = try @queue.pop_front()
+  @open(queued) catch e {
+    @postpone(queued.name, e)
     return none
   }
 }
@@ -55,18 +56,22 @@ pub fn Inbox.put_away(edit self, report: Report) {
 
 fn Inbox.look(edit self) {
   now = Clock.monotonic()
-  @next_look = now + look_every
   @retry_at.retain((_, time) => time > now)
   before = replace(edit @unsettled, Map())
-  for entry in @reports_in("working") { @queue.push_back(entry.name) }
+  for entry in @reports_in("working") { @queue.push_back(entry) }
   for entry in @reports_in("inbox") {
     if before.get(entry.name) == entry.stat {
-      @queue.push_back(entry.name)
+      @queue.push_back(entry)
     } else {
       @unsettled[entry.name] = entry.stat
     }
   }
+
+  @put_off_next_look()
 }
+
+// Call this after noting a file as unsettled, so that it has a whole second in which to change.
+fn Inbox.put_off_next_look(edit self) { @next_look = Clock.monotonic() + look_every }
 
 fn Inbox.reports_in(self, stage: Str) -> List<io.Entry> {
   io.list(@folder(stage)).filter(entry => {
@@ -74,11 +79,22 @@ fn Inbox.reports_in(self, stage: Str) -> List<io.Entry> {
   })
 }
 
-// An unfinished report goes before a newer one of the same name, which would replace it.
-fn Inbox.open(self, name: Str) -> Report {
-  working = @file("working", name)
-  if not io.exists(working) { io.rename(@file("inbox", name), working) }
-  Report.new(name, io.read(working))
+// An unfinished report goes before a newer one of the same name, which would replace it. Returns
+// none if the file has changed or gone while it waited its turn.
+fn Inbox.open(edit self, queued: io.Entry) -> Report? {
+  (arrived, working) = (@file("inbox", queued.name), @file("working", queued.name))
+  if not io.exists(working) {
+    stat = try io.stat(arrived)
+    if stat != queued.stat {
+      @unsettled[queued.name] = stat
+      @put_off_next_look()
+      return none
+    }
+
+    io.rename(arrived, working)
+  }
+
+  Report.new(queued.name, io.read(working))
 }
 
 fn Inbox.postpone(edit self, name: Str, cause: io.Error) {
