@@ -342,6 +342,19 @@ test "a person's value isn't replaced by the program's" with scenarios {
   })
 }
 
+test "an item whose category is corrected during its appraisal is valued as what it is"
+    with scenarios {
+  at_depot(() => {
+    Exec.register("appraise", says_after(30s, "2"), ["books"])
+    Exec.register("appraise", says_after(30s, "80"), ["rings"])
+    sorter = start_command(with_appraiser)
+    expect_answer(sorter, "scan r books valuable", "R -> side shelf")
+    expect_answer(sorter, "scan r rings", "R -> side shelf")
+    wait(31s)
+    expect_answer(sorter, "scan r", "R -> auction")
+  })
+}
+
 test "an appraisal that a signal cut short is finished by the next run" with scenarios {
   at_depot(() => {
     Exec.register("appraise", says_after(30s, "9"))
