@@ -1,8 +1,8 @@
 // Runs the appraiser's program on one item of the side shelf at a time. The shelf is the queue, so
 // nothing more has to be saved.
 import children
-import cli
 import exec
+import system
 import ./inventory { Inventory }
 import ./names { Price, Tag, read_price }
 
@@ -17,7 +17,7 @@ data Setback { count: Int, retry_at: MonotonicTime }
 
 pub type Appraiser {
   // With no program, people type the values in.
-  program: cli.Setting?,
+  program: system.Setting?,
   time_limit: Duration,
   child: children.Children<Tag>,
   current: Tag? = none,
@@ -25,7 +25,7 @@ pub type Appraiser {
   setbacks: Map<Tag, Setback> = Map(),
 }
 
-pub fn Appraiser.new(take program: cli.Setting?, time_limit: Duration) -> Appraiser {
+pub fn Appraiser.new(take program: system.Setting?, time_limit: Duration) -> Appraiser {
   Appraiser { program, time_limit, child: children.Children<Tag>.new(0) }
 }
 
@@ -42,7 +42,7 @@ pub fn Appraiser.keep_busy(edit self, inventory: Inventory) {
     return
   }
 
-  program = @program?.setting() else return
+  program = @program else return
   tag = @next_item(inventory) else return
   category = inventory.items[tag].goods.category
   options = exec.Start { output: :pipe, error: :inherit, group: :tree(0s) }

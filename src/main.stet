@@ -39,7 +39,7 @@ fn serve(options: Options) {
   var records = Records.new()
   journal = Journal.open(options.data.path(), edit records)
   check_shops(config, records)
-  appraiser = Appraiser.new(options.appraiser, options.appraisal_timeout)
+  appraiser = Appraiser.new(options.appraiser?.setting(), options.appraisal_timeout)
   inbox = Inbox.new("{options.data.path()}/sales")
   worker.run(Desk.new(Depot.new(config, records)), journal, appraiser, inbox)
 }
