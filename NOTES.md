@@ -13,8 +13,9 @@ The brief leaves these open. Each has the answer that the program uses today.
 - **Who decides that an item hasn't sold?** The shop, by sending it back. Nothing is recalled.
 - **Do edits to `appraise` and `auction_from` cover older items?** Yes, when one is next scanned from a
   shelf or returned, and that comes before recycling it. Nothing is taken out of a cage or a shop.
-- **Does a value stand if the category is corrected on the side shelf?** Yes, though the appraiser may
-  have been given the wrong category. To change it, type `value` before scanning the item.
+- **Does a value stand if the category is then corrected on the side shelf?** Yes, so a ring that was
+  valued as a book can go to a shop. To change it, type `value` before scanning the item. Valuing it
+  afresh would also discard a person's value, since the journal doesn't say whose it was.
 - **What if a category's size is edited?** An item keeps the size that it had until it's next scanned
   with a category, even the same one. That's the only way to make a shelved item count at its true size.
 
@@ -41,6 +42,7 @@ The brief leaves these open. Each has the answer that the program uses today.
 - A value can be corrected until the item leaves the side shelf. The program never overrides a person.
 - An item that's scanned from the holding shelf as `valuable`, or as another category that's always
   appraised, is valued afresh.
+- If an item's category is corrected before it has a value, its appraisal starts again.
 - A failed appraisal is reported once, and tried again every five minutes, after the other items.
 - Calling for an item doesn't reserve its space, so a scan in between may take it.
 - Each start prints the lists of the cages that are waiting for a van, and the items to fetch.

@@ -4,7 +4,7 @@ import children
 import exec
 import system
 import ./inventory { Inventory }
-import ./names { Price, Tag, read_price }
+import ./names { Name, Price, Tag, read_price }
 
 const retry_delay = 5m
 
@@ -13,6 +13,17 @@ const max_output_bytes = 4096
 
 pub type Outcome = valued(Tag, Price) | failed(Tag, reason: Text)
 
+// What the program is asked. Its answer holds only while the item still has this category.
+data Job { tag: Tag, category: Name }
+
+// Returns none unless the item is waiting for a value.
+fn job_for(tag: Tag, inventory: Inventory) -> Job? {
+  if not inventory.unvalued.has(tag) { return none }
+  Job { tag, category: inventory.items[tag].goods.category }
+}
+
+fn Job.is_wanted(self, inventory: Inventory) -> Bool { job_for(@tag, inventory) == self }
+
 data Setback { count: Int, retry_at: MonotonicTime }
 
 pub type Appraiser {
@@ -20,45 +31,49 @@ pub type Appraiser {
   program: system.Setting?,
   time_limit: Duration,
   child: children.Children<Tag>,
-  current: Tag? = none,
+  // This is none while a child that was given up on is being stopped.
+  current: Job? = none,
   output: List<u8> = [],
-  setbacks: Map<Tag, Setback> = Map(),
+  setbacks: Map<Job, Setback> = Map(),
 }
 
 pub fn Appraiser.new(take program: system.Setting?, time_limit: Duration) -> Appraiser {
   Appraiser { program, time_limit, child: children.Children<Tag>.new(0) }
 }
 
-pub fn Appraiser.is_idle(self) -> Bool { @current is none }
+pub fn Appraiser.is_idle(self) -> Bool { @child.is_empty() }
 
 // Waits until `collect` has something to do. Canceling it loses nothing.
 pub fn Appraiser.wait(edit self) { @child.wait() }
 
-// Starts on the next item, or gives up on one that someone has valued or written off meanwhile.
+// Starts on the next item, or gives up on one that someone has valued, corrected or written off
+// meanwhile.
 pub fn Appraiser.keep_busy(edit self, inventory: Inventory) {
-  @setbacks.retain((tag, _) => inventory.unvalued.has(tag))
-  if @current is some(tag) {
-    if not inventory.unvalued.has(tag) { @child.stop(tag) }
-    return
+  @setbacks.retain((job, _) => job.is_wanted(inventory))
+  if @current is some(job) and not job.is_wanted(inventory) {
+    @child.stop(job.tag)
+    @current = none
   }
 
+  if not @is_idle() { return }
   program = @program else return
-  tag = @next_item(inventory) else return
-  category = inventory.items[tag].goods.category
+  job = @next_job(inventory) else return
   options = exec.Start { output: :pipe, error: :inherit, group: :tree(0s) }
-  started = exec.start("{program} {exec.any_argument(tag)} {exec.any_argument(category)}", options)
-  if not @child.add(tag, started, @time_limit) { panic("only one appraisal runs at a time") }
-  @current = tag
+  started =
+    exec.start("{program} {exec.any_argument(job.tag)} {exec.any_argument(job.category)}", options)
+  if not @child.add(job.tag, started, @time_limit) { panic("only one appraisal runs at a time") }
+  @current = job
 }
 
 // The earliest donation goes first, except that one that keeps failing mustn't hold up the others.
-fn Appraiser.next_item(self, inventory: Inventory) -> Tag? {
+fn Appraiser.next_job(self, inventory: Inventory) -> Job? {
   now = Clock.monotonic()
-  due = inventory.unvalued.keys().filter(tag => (@setbacks.get(tag)?.retry_at else now) <= now)
-  due.min_by(tag => (@failures(tag), inventory.arrival(tag)))
+  waiting = inventory.unvalued.keys().filter_map(tag => job_for(tag, inventory))
+  due = waiting.filter(job => (@setbacks.get(job)?.retry_at else now) <= now)
+  due.min_by(job => (@failures(job), inventory.arrival(job.tag)))
 }
 
-fn Appraiser.failures(self, tag: Tag) -> Int { @setbacks.get(tag)?.count else 0 }
+fn Appraiser.failures(self, job: Job) -> Int { @setbacks.get(job)?.count else 0 }
 
 // Returns the news of an appraisal that has just ended. Only an item's first failure is news.
 pub fn Appraiser.collect(edit self, inventory: Inventory) -> Outcome? {
@@ -68,7 +83,7 @@ pub fn Appraiser.collect(edit self, inventory: Inventory) -> Outcome? {
         @output.extend(chunk)
         if @output.size > max_output_bytes { @child.stop(tag) }
       }
-      :exited(tag, run) => return @finish(tag, run.status, inventory)
+      :exited(_, run) => return @finish(run.status, inventory)
       :error(_, _) | :writable(_) => {}
     }
   }
@@ -76,18 +91,14 @@ pub fn Appraiser.collect(edit self, inventory: Inventory) -> Outcome? {
   none
 }
 
-fn Appraiser.finish(
-  edit self,
-  tag: Tag,
-  status: exec.ExitStatus,
-  inventory: Inventory,
-) -> Outcome? {
-  @current = none
-  outcome = judge(tag, status, replace(edit @output, []))
-  if not inventory.unvalued.has(tag) { return none }
+fn Appraiser.finish(edit self, status: exec.ExitStatus, inventory: Inventory) -> Outcome? {
+  output = replace(edit @output, [])
+  job = try @current.take()
+  if not job.is_wanted(inventory) { return none }
+  outcome = judge(job.tag, status, output)
   if outcome is :failed(_, _) {
-    count = @failures(tag) + 1
-    @setbacks[tag] = Setback { count, retry_at: Clock.monotonic() + retry_delay }
+    count = @failures(job) + 1
+    @setbacks[job] = Setback { count, retry_at: Clock.monotonic() + retry_delay }
     if count > 1 { return none }
   }
 
