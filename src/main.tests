@@ -304,6 +304,16 @@ test "the earliest donation is appraised first, but one that has failed goes las
   })
 }
 
+test "it exits after its input has ended, even if the appraiser always hangs" with scenarios {
+  at_depot(() => {
+    Exec.register("appraise", says_after(24h, "7"))
+    sorter = start_command("{usual} --appraiser appraise")
+    sorter.type_text("scan r rings\nscan s rings\n")
+    sorter.close_input()
+    expect sorter.wait_for_exit(31m) == 0
+  })
+}
+
 test "the appraiser moves on from an item that someone has dealt with" with scenarios {
   at_depot(() => {
     Exec.register("appraise", says_after(30s, "7"))
