@@ -314,6 +314,33 @@ test "it exits after its input has ended, even if the appraiser always hangs" wi
   })
 }
 
+type Minutes = Int where 0 <= it <= 7
+data Appraisal { takes: Minutes, gives_price: Bool }
+type Appraisals = List<Appraisal> where it.size <= 4
+
+test "after the input ends, no item is left untried, and none is started twice" (
+  appraisals: Appraisals,
+  open_for: Minutes,
+) with scenarios {
+  at_depot(() => {
+    sorter = start_command("{usual} --appraiser appraise --appraisal-timeout 390s")
+    for index, appraisal in appraisals {
+      said = if appraisal.gives_price { "7" } else { "" }
+      Exec.register("appraise", says_after(appraisal.takes * 1m, said), ["T{index}"])
+      sorter.type_text("scan t{index} rings\n")
+    }
+
+    wait(open_for * 1m + 10s)
+    started_before = Exec.calls.size
+    sorter.close_input()
+    expect sorter.wait_for_exit((appraisals.size + 1) * 7m) == 0
+    for index in 0..appraisals.size {
+      expect sorter.stdout().contains("* T{index} is")
+      expect Exec.calls[started_before..].count(call => call[1] == "T{index}") <= 1
+    }
+  })
+}
+
 test "the appraiser moves on from an item that someone has dealt with" with scenarios {
   at_depot(() => {
     Exec.register("appraise", says_after(30s, "7"))
