@@ -44,6 +44,7 @@ The brief leaves these open. Each has the answer that the program uses today.
   appraised, is valued afresh.
 - If an item's category is corrected before it has a value, its appraisal starts again.
 - A failed appraisal is reported once, and tried again every five minutes, after the other items.
+  Once the input has ended, an item gets one more try at most.
 - Calling for an item doesn't reserve its space, so a scan in between may take it.
 - Each start prints the lists of the cages that are waiting for a van, and the items to fetch.
 - A shop is known by its name, so a renamed one counts as new. The worker won't start if the config

@@ -35,6 +35,8 @@ pub type Appraiser {
   current: Job? = none,
   output: List<u8> = [],
   setbacks: Map<Job, Setback> = Map(),
+  // The items that have been started since `wind_down`.
+  last_tries: Set<Tag>? = none,
 }
 
 pub fn Appraiser.new(take program: system.Setting?, time_limit: Duration) -> Appraiser {
@@ -42,6 +44,9 @@ pub fn Appraiser.new(take program: system.Setting?, time_limit: Duration) -> App
 }
 
 pub fn Appraiser.is_idle(self) -> Bool { @child.is_empty() }
+
+// From now on each item gets one more try at most, or slow failures could take turns for ever.
+pub fn Appraiser.wind_down(edit self) { @last_tries = Set() }
 
 // Waits until `collect` has something to do. Canceling it loses nothing.
 pub fn Appraiser.wait(edit self) { @child.wait() }
@@ -63,13 +68,17 @@ pub fn Appraiser.keep_busy(edit self, inventory: Inventory) {
     exec.start("{program} {exec.any_argument(job.tag)} {exec.any_argument(job.category)}", options)
   if not @child.add(job.tag, started, @time_limit) { panic("only one appraisal runs at a time") }
   @current = job
+  if edit @last_tries is some(tried) { tried.add(job.tag) }
 }
 
 // The earliest donation goes first, except that one that keeps failing mustn't hold up the others.
 fn Appraiser.next_job(self, inventory: Inventory) -> Job? {
   now = Clock.monotonic()
   waiting = inventory.unvalued.keys().filter_map(tag => job_for(tag, inventory))
-  due = waiting.filter(job => (@setbacks.get(job)?.retry_at else now) <= now)
+  due = waiting.filter(job => {
+    (@setbacks.get(job)?.retry_at else now) <= now and @last_tries?.has(job.tag) != true
+  })
+
   due.min_by(job => (@failures(job), inventory.arrival(job.tag)))
 }
 

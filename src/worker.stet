@@ -95,7 +95,10 @@ fn Worker.wait(edit self) -> List<u8> {
   match input {
     :ok(typed) => return typed
     :timed_out | :canceled => {}
-    :closed => @is_input_open = false
+    :closed => {
+      @is_input_open = false
+      @appraiser.wind_down()
+    }
     :failed(_) | :malformed => fail error.other("standard input can't be read")
   }
 
