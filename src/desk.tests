@@ -122,3 +122,14 @@ test "freed space calls for the earliest items that fit, once in each run" {
   desk = Desk.new(desk.depot)
   expect desk.take_batch().text == call
 }
+
+test "an item that goes back on a shelf is called for again, though space frees in the same round" {
+  var desk = new_desk()
+  for index in 1..=8 { desk.answer("scan c{index} coats", monday) }
+  for line in ["delivered 1", "delivered 2", "sold c1"] { desk.answer(line, monday) }
+  call = "* fetch C8 from the holding shelf, and scan it\n"
+  expect desk.take_batch().text.ends_with(call)
+
+  for line in ["scan c9 coats", "scan c8", "sold c2"] { desk.answer(line, monday) }
+  expect desk.take_batch().text.ends_with("C8 -> holding shelf\nC2 was sold\n{call}")
+}
