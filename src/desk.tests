@@ -133,3 +133,60 @@ test "an item that goes back on a shelf is called for again, though space frees 
   for line in ["scan c9 coats", "scan c8", "sold c2"] { desk.answer(line, monday) }
   expect desk.take_batch().text.ends_with("C8 -> holding shelf\nC2 was sold\n{call}")
 }
+
+type Thing = a | b | c
+type Saying = as_coat | as_valuable | rescan | pull | value | deliver | sold | take_back
+type Step = say(Saying, Thing) | end_round
+
+fn lines_for(saying: Saying, tag: Tag, desk: Desk) -> Text {
+  match saying {
+    :as_coat => "scan {tag} coats"
+    :as_valuable => "scan {tag} coats valuable"
+    :rescan => "scan {tag}"
+    :pull => "pull {tag}"
+    :value => "value {tag} 5"
+    :deliver => match desk.depot.ledger().item(tag)?.place {
+      some(:sent(_, cage)) => "seal {cage}\ndelivered {cage}"
+      else => ""
+    }
+    :sold => "sold {tag}"
+    :take_back => "return {tag}"
+  }
+}
+
+// `asked` has the items that a volunteer has been told to fetch, and hasn't since scanned.
+fn Desk.expect_calls(edit self, edit asked: Set<Text>) {
+  for line in @take_batch().text.lines() {
+    match line.words().list() {
+      [tag, "->", ..] => _ = asked.swap_remove(tag)
+      ["*", "fetch", tag, ..] => {
+        expect not asked.has(tag)
+        asked.add(tag)
+      }
+      else => {}
+    }
+  }
+
+  wanted = routing.worth_fetching(@depot.config, @depot.ledger().inventory)
+  expect wanted.all(tag => asked.has(tag))
+  asked.retain(tag => wanted.any(other => other == tag))
+}
+
+test "however lines fall into rounds, an item that's worth fetching has just one call standing" (
+  steps: List<Step>,
+) {
+  var config = three_shops()
+  for _, edit shop in config.shops { shop.space = 3 }
+  config.shops.swap_remove("west")
+  var desk = Desk.new(Depot.new(config, Records.new())), asked = Set<Text>()
+  for step in steps + [:end_round] {
+    match step {
+      :say(saying, thing) => {
+        for line in lines_for(saying, thing.name.upper_ascii(), desk).lines() {
+          desk.answer(line, monday)
+        }
+      }
+      :end_round => desk.expect_calls(edit asked)
+    }
+  }
+}
