@@ -15,7 +15,7 @@ pub data Batch { entries: List<Entry> = [], text: Text = "" }
 pub type Desk {
   pub readonly depot: Depot,
   batch: Batch = Batch {},
-  // The items that volunteers have already been asked to fetch.
+  // The items that volunteers have been asked to fetch, and haven't since scanned.
   called_for: Set<Tag> = Set(),
 }
 
@@ -41,11 +41,13 @@ pub fn Desk.answer(edit self, line: [u8], now: Moment) {
     return
   }
 
-  reply = carry_out(request, edit @depot, now) catch reason {
-    "! not done: {wording.refusal(reason, @depot)}"
+  {
+    @say(carry_out(request, edit @depot, now))
+    if request is :scan(tag, _) { @called_for.swap_remove(tag) }
+  } catch reason {
+    @say("! not done: {wording.refusal(reason, @depot)}")
   }
 
-  @say(reply)
   @gather_entries()
 }
 
