@@ -129,6 +129,11 @@ pub fn worth_fetching(config: Config, inventory: Inventory) -> List<Tag> {
     if item.awaits_scan() and not waits_for_space(item, config) { result.has(tag) }
   }
 
+  // This doesn't rest on `awaits_scan`, which the code uses too.
+  claim every tag, item in inventory.items {
+    if item.place is :side_shelf { result.has(tag) == (item.value is not none) }
+  }
+
   var free = Map.of(config.shops.keys(), shop => (shop, free_space(shop, config, inventory)))
   shops = free.keys().filter(shop => free[shop] > 0)
   var waiting = inventory.awaiting_scan.keys(), found = List<Tag>()
