@@ -507,6 +507,20 @@ test "a long report is finished after the input has ended" with scenarios {
   })
 }
 
+test "a report that comes during a long one is read before the worker exits" with scenarios {
+  at_depot(() => {
+    stock_north()
+    write_file("data/sales/working/year", "A\n".repeat(600_000))
+    sorter = start_command(usual)
+    wait(50ms)
+    write_file("data/sales/inbox/mon", "A")
+    wait(1s)
+    sorter.close_input()
+    expect sorter.wait_for_exit(1m) == 0
+    expect sorter.stdout().ends_with("* sales report mon: 0 sold, 1 already known, 0 refused\n")
+  })
+}
+
 test "a new report doesn't replace an unfinished one of the same name" with scenarios {
   at_depot(() => {
     stock_north()
