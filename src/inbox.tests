@@ -43,6 +43,11 @@ test "whatever the shops do, each report is read, and only after a second unchan
       :pause(tenths) => _ = tasks.sleep(tenths * 100ms)
       :take_next => inbox.expect_settled_next(edit uploads)
     }
+
+    // The worker may exit once it's told this.
+    if inbox.is_empty() {
+      expect uploads.all((_, sent) => Clock.monotonic() - sent.at < 1s)
+    }
   }
 
   for _ in 0..40 {
