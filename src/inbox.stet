@@ -20,7 +20,11 @@ pub type Inbox {
 pub fn Inbox.new(top: Path) -> Inbox { Inbox { top, next_look: Clock.monotonic() } }
 
 pub fn Inbox.has_queue(self) -> Bool { not @queue.is_empty() }
-pub fn Inbox.is_empty(self) -> Bool { @queue.is_empty() and @unsettled.is_empty() }
+
+// A report may have come since the last look, so that has to be recent.
+pub fn Inbox.has_nothing_due(self) -> Bool {
+  @queue.is_empty() and @unsettled.is_empty() and Clock.monotonic() < @next_look
+}
 
 // Trouble with reports is only logged, here and in `put_away`, since it mustn't stop the scanning.
 pub fn Inbox.next(edit self) -> Report? {

@@ -45,7 +45,7 @@ test "whatever the shops do, each report is read, and only after a second unchan
     }
 
     // The worker may exit once it's told this.
-    if inbox.is_empty() {
+    if inbox.has_nothing_due() {
       expect uploads.all((_, sent) => Clock.monotonic() - sent.at < 1s)
     }
   }
@@ -55,5 +55,5 @@ test "whatever the shops do, each report is read, and only after a second unchan
     inbox.expect_settled_next(edit uploads)
   }
 
-  expect uploads.is_empty() and inbox.is_empty()
+  expect uploads.is_empty() and inbox.has_nothing_due()
 }

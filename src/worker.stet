@@ -83,7 +83,7 @@ fn Worker.publish(edit self) {
 }
 
 fn Worker.is_finished(self) -> Bool {
-  not @is_input_open and @appraiser.is_idle() and @report is none and @inbox.is_empty()
+  not @is_input_open and @appraiser.is_idle() and @report is none and @inbox.has_nothing_due()
 }
 
 // Waits until there may be something to do, and returns whatever was typed.
