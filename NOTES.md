@@ -7,6 +7,9 @@ The brief leaves these open. Each has the answer that the program uses today.
   So an item on a shelf is never moved to a cage in the background: someone has to scan it again.
 - **How many chances are enough?** Three shops, unless the config says otherwise, or every shop if
   there are fewer. Then the item goes to recycling.
+- **What if the shops that are left can never take an item?** It stays on the holding shelf, and is
+  never called for or recycled. That happens if they're closed with a `space` of 0, or are too small for
+  it. Counting such a shop as tried would clear the shelf, but a short closure would then recycle goods.
 - **Where does a real valuable go?** To auction, if it's valued at or above a price in the config.
 - **How do sales arrive?** By tag, typed in or in files from the shops. Goods that a shop got from
   elsewhere aren't known, so a shop's `space` is what it sets aside for the depot's goods.
@@ -17,7 +20,14 @@ The brief leaves these open. Each has the answer that the program uses today.
   valued as a book can go to a shop. To change it, type `value` before scanning the item. Valuing it
   afresh would also discard a person's value, since the journal doesn't say whose it was.
 - **What if a category's size is edited?** An item keeps the size that it had until it's next scanned
-  with a category, even the same one. That's the only way to make a shelved item count at its true size.
+  with a category, even the same one. That's the only way to make a shelved item count at its true size,
+  so until then a shop can be sent more than really fits.
+- **Can a shop be renamed?** Only while it has no goods, and it then counts as new, so it can be sent an
+  item that it returned under its old name. To avoid that, the config would need to give old names.
+- **Can a mistaken `sold` or `writeoff` be undone?** No. The item needs a new tag, which forgets the
+  shops that have tried it.
+- **How large may a report be?** There's no limit, so a huge file that's dropped in the inbox by mistake
+  holds up the scans while it's loaded, against rule 6. A limit would need a size from the owner.
 
 ## Rules that must always hold
 1. An unsold item never goes back to a shop that has already tried it.
@@ -47,10 +57,12 @@ The brief leaves these open. Each has the answer that the program uses today.
   Once the input has ended, an item gets one more try at most.
 - Calling for an item doesn't reserve its space, so a scan in between may take it.
 - Each start prints the lists of the cages that are waiting for a van, and the items to fetch.
-- A shop is known by its name, so a renamed one counts as new. The worker won't start if the config
-  leaves out a shop that has goods. Cutting a shop's space recalls nothing.
+- The worker won't start if the config leaves out a shop that has goods. Cutting a shop's space
+  recalls nothing.
 - Only plain files in the inbox are read. One that can't be read or moved is logged, and tried again a
   minute later. In done/, a report replaces an earlier one of the same name.
+- After its input has ended, the worker waits for a report that's still being written.
+- If the journal has been cut short, the worker says so on standard error, and starts with what's left.
 - Only one worker can use a data folder at a time.
 - The exit code is 2 for a bad option or config, and 1 if the journal, the input or the output fails.
   A refused line doesn't change it.

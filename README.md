@@ -84,18 +84,21 @@ These hold for the worker's records, whatever is scanned, in whatever order and 
 - **Valuables.** A new, pulled or held item that's scanned as `valuable` goes to the side shelf. It
   can't leave before it's valued, unless it's written off. Nothing is put in a cage or recycled if
   it's valued at `auction_from` or more, or has no value though its category is always appraised.
-  Nothing goes to auction for less.
+  Nothing goes to auction for less. The value is taken on trust, and stands even if the item's
+  category is then corrected on the side shelf.
 - **Chances.** An item's chances are used up by just the shops that sent it back, one each. Nothing is
   recycled while it has a chance left.
 - **Every item gets a place.** A scan of a new or shelved item is accepted if its category is known,
   and so is a return of one that's on sale. Unless it's for the side shelf or auction, the item is
-  recycled if it has no chance left, and is only held if no shop that's new to it has room.
+  recycled if it has no chance left, and is only held if no shop that's new to it has room. It
+  stays held for good if those shops are closed, or too small for it.
 
 These are proved of one step each. That the steps are joined up rightly is only tested.
 - Given the sales that were recorded, the shop that's picked has the highest score by the formula
   above, in floating point. Recording the sales, and breaking a tie, are only tested.
 - The items that are picked for fetching include every valued one on the side shelf, and none that
-  could only go back on its shelf. Which held items get the free space is only tested.
+  could only go back on its shelf. Which held items get the free space, and that each one that's
+  picked is called for, are only tested.
 - The worker prints a round's text only after the journal has accepted that round's entries, and
   files a report only after that. That the desk hands over every entry is only tested.
 
@@ -106,8 +109,10 @@ These are proved of one step each. That the steps are joined up rightly is only 
   cuts and edits to the config. All that it prints is compared with a plain model.
 - That no answer or sale is forgotten, and that a restart keeps their dates. This is tested with
   simulated kills, power cuts and disk errors. The log under the journal, server/wal, is trusted.
-- The appraiser, the sales reports, and that scans don't wait for them. A report is loaded in one go
-  before it's worked through, which held up a scan for about 90 ms at a million lines.
+- That the appraiser's price is for the category that the item has when the price comes, that a report
+  is read only once it has stopped changing, and that both are finished at the end of the input.
+- The rest of the appraiser and the reports, and that scans don't wait for them. A report is loaded and
+  filed in one go, which held up a scan for about 0.1 s at a million lines, and 4 s for 200 MB of junk.
 
 ## What's checked as it runs
 
