@@ -392,6 +392,26 @@ test "an item whose category is corrected during its appraisal is valued as what
   })
 }
 
+test "a corrected category drops the appraiser's value, but not a person's" with scenarios {
+  at_depot(() => {
+    Exec.register("appraise", says_after(1s, "8.50"), ["books"])
+    Exec.register("appraise", says_after(1s, "75.00"), ["rings"])
+    _ = run_command(usual, input: "scan r2 books valuable\nvalue r2 20\n")
+    expect run_command(with_appraiser, input: "scan r1 books valuable\n").stdout
+      .contains("* R1 is on the side shelf, valued at 8.50\n")
+    expect run_command(with_appraiser, input: "scan r2 rings\nscan r1 rings\n").stdout == """
+      * fetch R2 from the side shelf, and scan it
+      * fetch R1 from the side shelf, and scan it
+      R2 -> cage 1 (north)
+      R1 -> side shelf
+      * R1 is on the side shelf, valued at 75.00
+      * fetch R1 from the side shelf, and scan it
+
+      """
+    expect run_command(usual, input: "scan r1 rings").stdout.ends_with("R1 -> auction\n")
+  })
+}
+
 test "an appraisal that a signal cut short is finished by the next run" with scenarios {
   at_depot(() => {
     Exec.register("appraise", says_after(30s, "9"))
