@@ -1,6 +1,6 @@
 import exec { FakeExec, FakeStreams, Script, Scripts }
 import tasks
-import ./inventory { Goods, Item }
+import ./inventory { Goods, Item, Valuation, Valuer }
 
 with Exec, Scripts = FakeExec.new(), Net = FakeStreams.new()
 
@@ -27,9 +27,9 @@ fn SideShelf.set_aside(edit self, tag: Tag, kind: Kind) {
   @inventory.put(tag, Item { goods: Goods { category: kind.name, size: 1 }, place: :side_shelf })
 }
 
-fn SideShelf.value(edit self, tag: Tag, price: Price) {
+fn SideShelf.value(edit self, tag: Tag, price: Price, by: Valuer) {
   item = @inventory.items.get(tag) else return
-  @inventory.put(tag, Item { ..item, value: price })
+  @inventory.put(tag, Item { ..item, value: Valuation { price, by } })
 }
 
 // Runs the worker's rounds, and checks each piece of news against the item as it now is.
@@ -39,7 +39,7 @@ fn Appraiser.work(edit self, seconds: Int, edit shelf: SideShelf) {
     match @collect(shelf.inventory) {
       some(:valued(tag, price)) => {
         expect shelf.inventory.unvalued.has(tag) and shelf.price_of(tag) == price
-        shelf.value(tag, price)
+        shelf.value(tag, price, :appraiser)
       }
       some(:failed(tag, _)) => {
         expect shelf.inventory.unvalued.has(tag) and shelf.price_of(tag) is none
@@ -64,7 +64,7 @@ test "however the side shelf changes, each item soon gets the news for its prese
   for step in steps {
     match step {
       :set_aside(thing, kind) => shelf.set_aside(tag_of(thing), kind)
-      :value_by_hand(thing) => shelf.value(tag_of(thing), 9.00)
+      :value_by_hand(thing) => shelf.value(tag_of(thing), 9.00, :person)
       :work(seconds) => appraiser.work(seconds, edit shelf)
     }
   }

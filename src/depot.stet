@@ -1,7 +1,7 @@
 // The depot's policy: what to record for each thing that a person does. It uses no ports.
 import ./cages { Cage, Stage }
 import ./config { Config }
-import ./inventory { Goods, Inventory, Item, Place }
+import ./inventory { Goods, Inventory, Item, Place, Valuation, Valuer }
 import ./ledger { Event, Ledger, Move }
 import ./names { Name, Price, Tag }
 import ./records { Entry, Records }
@@ -36,7 +36,7 @@ spec fn is_labeled(item: Item, label: Label, config: Config) -> Bool {
 }
 
 spec fn is_precious(item: Item, config: Config) -> Bool {
-  item.value is some(value) and value >= config.auction_from
+  item.value is some(value) and value.price >= config.auction_from
 }
 
 spec fn lacks_value(item: Item, config: Config) -> Bool {
@@ -163,13 +163,16 @@ pub fn Depot.take_back(edit self, tag: Tag, now: Moment) {
   @route(tag, now)
 }
 
-pub fn Depot.value(edit self, tag: Tag, price: Price, now: Moment) {
+pub fn Depot.value(edit self, tag: Tag, price: Price, by: Valuer, now: Moment) {
   claim succeeds == ((old @find(tag))?.place == :side_shelf)
   claim if succeeds {
-    @find(tag) is some(item) and item.place is :side_shelf and item.value == price
+    @find(tag) is some(item) and item.place is :side_shelf and item.value == Valuation { price, by }
   }
 
-  @move(tag, :valued(price), now)
+  match by {
+    :appraiser => @move(tag, :valued(price), now)
+    :person => @move(tag, :valued_by_hand(price), now)
+  }
 }
 
 pub fn Depot.sell(edit self, tag: Tag, now: Moment) { @move(tag, :left(:sold), now) }

@@ -92,8 +92,8 @@ test "a possible valuable waits for its value, and then for a scan" {
   expect depot.donate("B", "books", may_be_valuable: true) == :side_shelf
   expect depot.rescan("A") == :side_shelf and depot.donate("A", "books") == :side_shelf
 
-  depot.value("A", 50.00, monday)
-  depot.value("B", 49.99, monday)
+  depot.value("A", 50.00, :person, monday)
+  depot.value("B", 49.99, :person, monday)
   expect depot.stage(1) is none
   expect depot.rescan("A") == :gone(:auctioned) and depot.rescan("B") == :sent("north", 1)
 }
@@ -103,7 +103,7 @@ test "a cheap ring isn't appraised twice, but a book that's relabeled as a ring 
   _ = depot.donate("A", "books")
   depot.pull("A", monday)
   expect depot.donate("A", "rings") == :side_shelf
-  depot.value("A", 2.00, monday)
+  depot.value("A", 2.00, :person, monday)
   expect depot.donate("A", "rings") == :sent("north", 1)
   depot.pull("A", monday)
   expect depot.donate("A", "rings") == :sent("north", 1)
@@ -179,7 +179,7 @@ test "once a category calls for appraisal, its older items are valued before the
 test "once auction_from is cut to an item's value, it goes to no other shop" {
   var depot = new_depot()
   _ = depot.donate("A", "rings")
-  depot.value("A", 40.00, monday)
+  depot.value("A", 40.00, :person, monday)
   expect depot.rescan("A") == :sent("north", 1)
   depot.pull_or_deliver()
   depot = depot.restarted(Config { ..three_shops(), auction_from: 40.00, chances: each(1, 2) })

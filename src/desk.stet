@@ -59,7 +59,7 @@ pub fn Desk.seal_overdue(edit self, now: Moment) {
 pub fn Desk.hear_appraiser(edit self, outcome: Outcome, now: Moment) {
   match outcome {
     :valued(tag, price) => {
-      @depot.value(tag, price, now) catch _ {
+      @depot.value(tag, price, :appraiser, now) catch _ {
         panic("the appraiser only reports on unvalued items")
       }
 
@@ -104,7 +104,7 @@ fn carry_out(request: Request, edit depot: Depot, now: Moment) -> Text {
     :scan(tag, label) => depot.scan(tag, label, now)
     :take_back(tag) => depot.take_back(tag, now)
     :pull(tag) => depot.pull(tag, now)
-    :value(tag, price) => depot.value(tag, price, now)
+    :value(tag, price) => depot.value(tag, price, :person, now)
     :sell(tag) => depot.sell(tag, now)
     :write_off(tag) => depot.write_off(tag, now)
     :advance(number, stage) => depot.advance(number, stage, now)

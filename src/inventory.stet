@@ -4,6 +4,9 @@ import ./names { Name, Price, Space, Tag }
 
 pub data Goods { category: Name, size: Space }
 
+pub type Valuer = appraiser | person
+pub data Valuation { price: Price, by: Valuer }
+
 pub type Fate = sold | auctioned | recycled | written_off
 
 pub type Place =
@@ -19,7 +22,7 @@ pub data Item {
   // The shops that sent it back unsold.
   tried: List<Name> = [],
   // What it was valued at when it was last on the side shelf.
-  value: Price? = none,
+  value: Valuation? = none,
 }
 
 pub fn Item.is_unvalued(self) -> Bool { @place is :side_shelf and @value is none }

@@ -1,5 +1,6 @@
+import codec
 import system { FakeDisk }
-import ./inventory { Goods }
+import ./inventory { Goods, Item, Valuation }
 import ./ledger { Event }
 import ./samples { monday }
 
@@ -34,6 +35,31 @@ test "entries are replayed with the times that they were saved with" {
   records = reopened_with(round_of([:moved("A", :left(:sold))]))
   expect records.ledger.cages.all[1].started == monday
   expect records.sales.recent("north", "books", monday, 1) == 1
+}
+
+// Saved before the journal said whose a value was. B is received as a book, set aside, valued at
+// 8.50, relabeled as a ring and fetched.
+const older_round =
+  "81abeda502af2ead42c21e364142825e8dfcfa45626f6f6b73011e0004ebb63a6406c2411e4142c07c081e0004eb"
+    + "b63a6406c2411e4142c1ad131952031e0004ebb63a6406c2411e4142c1513a825e8dfcfa4572696e6773011e"
+    + "0004ebb63a6406c2411e4142c06f4e1e0004ebb63a6406"
+
+test "an older journal still opens, and its values count as the appraiser's" {
+  records = reopened_with(codec.from_hex(older_round) else panic("it's hex"))
+  expect records.ledger.item("B") == Item {
+    goods: Goods { category: "rings", size: 1 },
+    value: Valuation { price: 8.50, by: :appraiser },
+  }
+}
+
+test "a person's value is still theirs when it's replayed" {
+  records = reopened_with(round_of([
+    :received("B", book),
+    :moved("B", :set_aside),
+    :moved("B", :valued(8.50)),
+    :moved("B", :valued_by_hand(8.50)),
+  ]))
+  expect records.ledger.item("B")?.value == Valuation { price: 8.50, by: :person }
 }
 
 test "a journal that breaks a rule, or can't be read, is refused" {

@@ -1,7 +1,7 @@
 // The items and the cages together. They change only by an Event, and the ledger refuses one that
 // couldn't have happened. It doesn't read the config, so old events replay after that is edited.
 import ./cages { Cage, Cages, Stage }
-import ./inventory { Fate, Goods, Inventory, Item }
+import ./inventory { Fate, Goods, Inventory, Item, Valuation }
 import ./names { Name, Price, Tag }
 
 pub type Event =
@@ -16,7 +16,8 @@ pub type Event =
 pub type Move =
   | relabeled(Goods)
   | set_aside
-  | valued(Price)
+  | valued(Price)  // by the appraiser, or by anyone before journals had `valued_by_hand`
+  | valued_by_hand(Price)
   | fetched  // from the side shelf
   | returned
   | left(Fate)
@@ -140,9 +141,10 @@ spec fn goods_after(event: Event, tag: Tag, before: Goods?) -> Goods? {
   }
 }
 
-spec fn value_after(event: Event, tag: Tag, before: Price?) -> Price? {
+spec fn value_after(event: Event, tag: Tag, before: Valuation?) -> Valuation? {
   match event {
-    :moved(named, :valued(price)) if named == tag => price
+    :moved(named, :valued(price)) if named == tag => Valuation { price, by: :appraiser }
+    :moved(named, :valued_by_hand(price)) if named == tag => Valuation { price, by: :person }
     :moved(named, :set_aside) if named == tag => none
     else => before
   }
@@ -201,7 +203,11 @@ fn after(item: Item, move: Move) -> Item? {
   match (item.place, move) {
     (:holding_shelf | :side_shelf, :relabeled(goods)) => Item { ..item, goods }
     (:holding_shelf, :set_aside) => Item { ..item, place: :side_shelf, value: none }
-    (:side_shelf, :valued(price)) => Item { ..item, value: price }
+    (:side_shelf, :valued(price)) => Item { ..item, value: Valuation { price, by: :appraiser } }
+    (:side_shelf, :valued_by_hand(price)) => Item {
+      ..item,
+      value: Valuation { price, by: :person },
+    }
     (:side_shelf, :fetched) if item.value is not none => Item { ..item, place: :holding_shelf }
     (:sent(shop, _), :returned) => Item {
       ..item,

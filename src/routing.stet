@@ -34,7 +34,7 @@ pub type Course = appraise | auction | recycle | sell
 // last. Nothing is recycled that may be worth more.
 pub fn course(item: Item, config: Config) -> Course {
   match item.value {
-    some(value) if value >= config.auction_from => :auction
+    some(value) if value.price >= config.auction_from => :auction
     none if config.categories.get(item.goods.category)?.appraise == true => :appraise
     else => if is_out_of_chances(item, config) { :recycle } else { :sell }
   }

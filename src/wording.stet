@@ -43,7 +43,7 @@ pub fn whereabouts(tag: Tag, ledger: Ledger) -> Text {
 fn place_text(item: Item, ledger: Ledger) -> Text {
   match item.place {
     :holding_shelf => "is on the holding shelf"
-    :side_shelf if item.value is some(value) => "is on the side shelf, valued at {value}"
+    :side_shelf if item.value is some(value) => "is on the side shelf, valued at {value.price}"
     :side_shelf => "is on the side shelf, waiting to be valued"
     :sent(shop, number) => match ledger.cages.all[number].stage {
       :delivered => "is on sale at {shop}"
