@@ -85,6 +85,17 @@ pub type Depot { pub readonly config: Config, records: Records }
     }
   }
 
+  // Unless a person has valued it, an item on the side shelf can't change its category without
+  // waiting to be valued again. So none leaves on the appraiser's price for another category.
+  claim every method {
+    every tag, was in old @records.ledger.inventory.items {
+      if was.place is :side_shelf and was.value?.by != :person {
+        @find(tag) is some(item)
+          and (item.goods.category == was.goods.category or item.is_unvalued())
+      }
+    }
+  }
+
 spec fn Depot.find(self, tag: Tag) -> Item? { @records.ledger.inventory.items.get(tag) }
 spec fn Depot.load(self, shop: Name) -> Int { @records.ledger.inventory.load(shop) }
 

@@ -1,7 +1,12 @@
 // A slow, plain depot, written from README.md and NOTES.md. It keeps no totals, and calls none of
 // the program's code.
 
-pub type Kind = books | coats | rings
+pub table Kind | appraised_at: Int {
+  books        | 8
+  coats        | 49
+  rings        | 75
+}
+
 pub type Shop = north | south | west
 
 pub data Charity {
@@ -42,6 +47,7 @@ pub data Thing {
   state: State,
   tried: List<Shop> = [],
   worth: Int? = none,
+  is_worth_typed: Bool = false,
 }
 
 pub data Cage { shop: Shop, stage: Text = "open", lines: Map<Text, Kind> = Map(), started: Moment }
@@ -71,6 +77,10 @@ pub fn Model.relabel(edit self, index: Int, kind: Kind, may_be_valuable: Bool) {
   if thing.state is :held | :unvalued | :valued(_) {
     is_newly_suspect = @charity.appraised.has(kind) and thing.kind != kind
     if thing.state is :held and (may_be_valuable or is_newly_suspect) { thing.state = :unvalued }
+    if thing.state is :valued(_) and thing.kind != kind and not thing.is_worth_typed {
+      thing.state = :unvalued
+    }
+
     thing.kind = kind
     thing.size = @charity.sizes[kind]
   }
@@ -92,7 +102,24 @@ pub fn Model.value(edit self, index: Int, pounds: Int) {
   if @things[index].state is not (:unvalued | :valued(_)) { return @refuse(index) }
   @things[index].state = :valued(pounds)
   @things[index].worth = pounds
+  @things[index].is_worth_typed = true
   @locate(index)
+}
+
+// Returns what the worker should print as the appraiser works through the side shelf.
+pub fn Model.appraise_all(edit self) -> Text {
+  var printed = ""
+  for index in 0..@things.size {
+    if @things[index].state is not :unvalued { continue }
+    edit thing = @things[index]
+    thing.state = :valued(thing.kind.appraised_at)
+    thing.worth = thing.kind.appraised_at
+    thing.is_worth_typed = false
+    printed += "* {@describe(@things[index])}"
+    printed += @take_printed()
+  }
+
+  printed
 }
 
 pub fn Model.pull(edit self, index: Int) {

@@ -1,8 +1,11 @@
 // Random weeks with the real main on a simulated machine, in which all that it prints is compared
 // with a plain model.
+import exec { Script }
 import random
 import sim
-import server/scenarios { HostProcess, move_clock, power_loss, start_command, wait, write_file }
+import server/scenarios {
+  HostProcess, move_clock, power_loss, run_command, start_command, wait, write_file,
+}
 import ./main
 import ./model { Charity, Kind, Model, Shop, State }
 import ./samples { monday }
@@ -23,6 +26,14 @@ fn start_sorter(edit plain: Model) -> HostProcess {
   wait(50ms)
   expect sorter.stdout() == plain.start()
   sorter
+}
+
+// A run with the appraiser and no volunteers. The other runs have no appraiser.
+fn run_appraiser(edit plain: Model) {
+  move_clock(plain.now - Clock.now())
+  reminders = plain.start()
+  expect run_command("--config depot.json --data data --appraiser appraise").stdout
+    == reminders + plain.appraise_all()
 }
 
 fn stop_sorter(sorter: HostProcess, edit rng: random.Rng) {
@@ -145,6 +156,10 @@ fn expect_same_records(sorter: HostProcess, plain: Model) {
 test "weeks at the depot agree with a plain model" (seed: u32) with scenarios {
   sim.set_max_delay(0ms)  // Cages fall due at exact times.
   scenarios.run(main.main, autostart: false, () => {
+    for kind in Kind.all {
+      Exec.register("appraise", Script { steps: [:stdout("{kind.appraised_at}")] }, [kind.name])
+    }
+
     var plain = Model { now: monday }, rng = random.new(seed)
     for _ in 0..8 {
       sorter = start_sorter(edit plain)
@@ -155,6 +170,7 @@ test "weeks at the depot agree with a plain model" (seed: u32) with scenarios {
 
       expect_same_records(sorter, plain)
       stop_sorter(sorter, edit rng)
+      if rng.below(3) > 0 { run_appraiser(edit plain) }
       if rng.below(3) > 0 { plain.charity = random_charity(plain, edit rng) }
       plain.now = plain.now + [0m, 1m, 4m, 7 * 24h][rng.below(4)]
     }
