@@ -16,9 +16,6 @@ The brief leaves these open. Each has the answer that the program uses today.
 - **Who decides that an item hasn't sold?** The shop, by sending it back. Nothing is recalled.
 - **Do edits to `appraise` and `auction_from` cover older items?** Yes, when one is next scanned from a
   shelf or returned, and that comes before recycling it. Nothing is taken out of a cage or a shop.
-- **Does a value stand if the category is then corrected on the side shelf?** Yes, so a ring that was
-  valued as a book can go to a shop. To change it, type `value` before scanning the item. Valuing it
-  afresh would also discard a person's value, since the journal doesn't say whose it was.
 - **What if a category's size is edited?** An item keeps the size that it had until it's next scanned
   with a category, even the same one. That's the only way to make a shelved item count at its true size,
   so until then a shop can be sent more than really fits.
@@ -38,6 +35,7 @@ The brief leaves these open. Each has the answer that the program uses today.
 5. An item is recycled when it has had enough chances, unless rule 4 stops that, and never before.
 6. A volunteer never waits for the appraiser, or for a long sales report.
 7. What a volunteer has been told is never forgotten, even if the power fails.
+8. No item leaves the side shelf on the appraiser's price for another category.
 
 ## Other rules
 - Tags, shops and categories are ASCII letters, digits and hyphens. Case is ignored in what's typed.
@@ -52,7 +50,9 @@ The brief leaves these open. Each has the answer that the program uses today.
 - A value can be corrected until the item leaves the side shelf. The program never overrides a person.
 - An item that's scanned from the holding shelf as `valuable`, or as another category that's always
   appraised, is valued afresh.
-- If an item's category is corrected before it has a value, its appraisal starts again.
+- If an item on the side shelf is scanned as another category, it waits to be valued again, unless its
+  latest value was typed by a person. A value from a journal that doesn't say whose it was counts as
+  the appraiser's.
 - A failed appraisal is reported once, and tried again every five minutes, after the other items.
   Once the input has ended, an item gets one more try at most.
 - Calling for an item doesn't reserve its space, so a scan in between may take it.

@@ -84,8 +84,9 @@ These hold for the worker's records, whatever is scanned, in whatever order and 
 - **Valuables.** A new, pulled or held item that's scanned as `valuable` goes to the side shelf. It
   can't leave before it's valued, unless it's written off. Nothing is put in a cage or recycled if
   it's valued at `auction_from` or more, or has no value though its category is always appraised.
-  Nothing goes to auction for less. The value is taken on trust, and stands even if the item's
-  category is then corrected on the side shelf.
+  Nothing goes to auction for less. If its category is corrected on the side shelf, the appraiser's
+  value is dropped and it waits again, but a person's stands. The value itself is taken on trust, and
+  that it's put down to whoever gave it is only tested.
 - **Chances.** An item's chances are used up by just the shops that sent it back, one each. Nothing is
   recycled while it has a chance left.
 - **Every item gets a place.** A scan of a new or shelved item is accepted if its category is known,

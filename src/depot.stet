@@ -14,8 +14,12 @@ pub data Label { category: Name, may_be_valuable: Bool = false }
 spec fn calls_for_appraisal(label: Label, before: Item?, config: Config) -> Bool {
   is_suspect = config.categories.get(label.category)?.appraise == true
   was = before else return label.may_be_valuable or is_suspect
-  was.place is :holding_shelf
-    and (label.may_be_valuable or (is_suspect and was.goods.category != label.category))
+  is_corrected = was.goods.category != label.category
+  match was.place {
+    :holding_shelf => label.may_be_valuable or (is_suspect and is_corrected)
+    :side_shelf => is_corrected and was.value?.by == :appraiser
+    :sent(_, _) | :gone(_) => false
+  }
 }
 
 spec fn has_to_wait(before: Item?, label: Label?, config: Config) -> Bool {
@@ -118,8 +122,9 @@ pub fn Depot.item(self, tag: Tag) -> Item {
 pub fn Depot.scan(edit self, tag: Tag, label: Label?, now: Moment) {
   claim succeeds == can_scan(old @find(tag), label, @config)
 
-  // An item that may be valuable waits on the side shelf, whether it's new, pulled or held. Any
-  // other keeps its value, and is sent on as the rules say.
+  // An item that may be valuable waits on the side shelf, whether it's new, pulled or held, and so
+  // does one that was appraised as something else. Any other keeps its value, and is sent on as the
+  // rules say.
   claim if succeeds {
     @find(tag) is some(item)
       and if has_to_wait(old @find(tag), label, @config) {
@@ -223,13 +228,24 @@ fn Depot.label(edit self, tag: Tag, label: Label, now: Moment) {
   if before is none {
     record(edit @records, :received(tag, goods), now)
   } else if before != goods {
-    @move(tag, :relabeled(goods), now)
+    @relabel(tag, goods, now)
   }
 
   // Repeating a ring's category mustn't send it to the appraiser a second time.
   needs_appraisal =
     label.may_be_valuable or (category.appraise and before?.category != label.category)
   if needs_appraisal and @item(tag).place is :holding_shelf { @move(tag, :set_aside, now) }
+}
+
+// The appraiser's price is only for the category that it was asked about. Dropping it is an event
+// of its own, since older journals have items that were relabeled and then fetched.
+fn Depot.relabel(edit self, tag: Tag, goods: Goods, now: Moment) {
+  was = @item(tag)
+  is_price_stale = was.place is :side_shelf
+    and was.value?.by == :appraiser
+    and was.goods.category != goods.category
+  @records.add(:moved(tag, :relabeled(goods)), now) catch _ { fail Refusal.wrong_place(tag) }
+  if is_price_stale { record(edit @records, :moved(tag, :set_aside), now) }
 }
 
 // Sends an item on from the holding shelf. It stays there if no shop that's new to it has room.
@@ -296,7 +312,7 @@ fn Depot.seal(edit self, number: Int, now: Moment) {
 }
 
 fn Depot.move(edit self, tag: Tag, move: Move, now: Moment) {
-  require move is not :left(:recycled | :auctioned)
+  require move is not (:relabeled(_) | :left(:recycled | :auctioned))
   claim every other: Tag { other == tag or @find(other) == old @find(other) }
   claim if move is :returned { succeeds == old @is_on_sale(tag) }
   claim if move is :returned

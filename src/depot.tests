@@ -109,6 +109,18 @@ test "a cheap ring isn't appraised twice, but a book that's relabeled as a ring 
   expect depot.donate("A", "rings") == :sent("north", 1)
 }
 
+test "a corrected category keeps a value only if the latest was a person's" {
+  var depot = new_depot()
+  _ = depot.donate("A", "books", may_be_valuable: true)
+  latest = each(Valuer.all)
+  depot.value("A", 8.50, each(Valuer.all), monday)
+  depot.value("A", 8.50, latest, monday)
+  category: Name = each("books", "coats", "rings")
+  is_kept = category == "books" or latest is :person
+  expect depot.donate("A", category, each(false, true))
+    == if is_kept { Place.sent("north", 1) } else { Place.side_shelf }
+}
+
 test "an item that was pulled or held is set aside if it's then scanned as valuable" {
   var depot = only_west()
   expect depot.donate("A", "coats") == :sent("west", 1)

@@ -15,7 +15,7 @@ pub type Event =
 // What can happen to an item that isn't in a cage.
 pub type Move =
   | relabeled(Goods)
-  | set_aside
+  | set_aside      // to be valued, or valued again
   | valued(Price)  // by the appraiser, or by anyone before journals had `valued_by_hand`
   | valued_by_hand(Price)
   | fetched  // from the side shelf
@@ -203,6 +203,7 @@ fn after(item: Item, move: Move) -> Item? {
   match (item.place, move) {
     (:holding_shelf | :side_shelf, :relabeled(goods)) => Item { ..item, goods }
     (:holding_shelf, :set_aside) => Item { ..item, place: :side_shelf, value: none }
+    (:side_shelf, :set_aside) if item.value?.by == :appraiser => Item { ..item, value: none }
     (:side_shelf, :valued(price)) => Item { ..item, value: Valuation { price, by: :appraiser } }
     (:side_shelf, :valued_by_hand(price)) => Item {
       ..item,

@@ -51,3 +51,11 @@ test "an item can be fetched from the side shelf once it's valued" {
   ledger.play([:moved("B", :valued(4.00)), :moved("B", :fetched), :packed("B", 1)])
   expect ledger.cages.all[1].contents.keys() == ["A", "B"]
 }
+
+test "the appraiser's value can be dropped on the side shelf, but a person's can't" {
+  var ledger = with_cage_at([])
+  ledger.play([:moved("B", :set_aside), :moved("B", :valued(4.00)), :moved("B", :set_aside)])
+  expect ledger.item("B") == Item { goods: book, place: :side_shelf }
+  ledger.play([:moved("B", :valued_by_hand(4.00))])
+  expect ledger.play([:moved("B", :set_aside)]) fails Impossible {}
+}
