@@ -228,6 +228,38 @@ test "a shop that has goods can be closed, but not renamed" with scenarios {
   })
 }
 
+// A charity with two shops, whose pianos have a size of 55.
+fn set_sofa_config(north: Int, south: Int, sofa: Int) {
+  write_file(
+    "depot.json",
+    """
+      \{
+        "shops": \{ "north": \{ "space": {north} }, "south": \{ "space": {south} } },
+        "categories": \{ "sofas": \{ "size": {sofa} }, "pianos": \{ "size": 55 } }
+      }
+      """,
+  )
+}
+
+const sofa_to_north = "scan s1 sofas\nseal 1\ndelivered 1\n"
+
+test "a held sofa is called for and scanned at its corrected size" with scenarios {
+  at_depot(() => {
+    set_sofa_config(north: 12, south: 10, sofa: 3)
+    _ = run_command(usual, input: "{sofa_to_north}scan s2 sofas\npull s2\n")
+    set_sofa_config(north: 12, south: 10, sofa: each(11, 30))
+    expect run_command(usual, input: "scan s2\nstatus\n").stdout == """
+      S2 -> holding shelf
+      north: 3 of 12 space taken
+      south: 0 of 10 space taken
+      cage 2 (south) is open, with 0 items
+      side shelf: 0 items
+      holding shelf: 1 item
+
+      """
+  })
+}
+
 const with_appraiser = "{usual} --appraiser appraise --appraisal-timeout 1m"
 
 fn says_after(time: Duration, text: Str) -> Script {
