@@ -63,6 +63,19 @@ pub type Depot { pub readonly config: Config, records: Records }
     }
   }
 
+  // An item is sent at the size that the config now gives it, and keeps that size while it's away.
+  claim every pub method {
+    every tag, item in @records.ledger.inventory.items {
+      if item.place is :sent(_, _) {
+        if old @find(tag) is some(was) and was.place == item.place {
+          item.goods == was.goods
+        } else {
+          item.goods == routing.resized(item, @config).goods
+        }
+      }
+    }
+  }
+
   // Nothing is recycled while it still has a chance.
   claim every method {
     every tag, item in @records.ledger.inventory.items {

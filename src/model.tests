@@ -82,13 +82,13 @@ pub fn Model.relabel(edit self, index: Int, kind: Kind, may_be_valuable: Bool) {
     }
 
     thing.kind = kind
-    thing.size = @charity.sizes[kind]
   }
 
   @scan(index)
 }
 
 pub fn Model.scan(edit self, index: Int) {
+  if @things[index].state is :held | :unvalued | :valued(_) { @resize(index) }
   match @things[index].state {
     :valued(_) | :held => @route(index)
     :unvalued => {}
@@ -141,6 +141,7 @@ pub fn Model.sell(edit self, index: Int) {
 pub fn Model.take_back(edit self, index: Int) {
   shop = @on_sale_at(index) else return @refuse(index)
   @things[index].tried.push(shop)
+  @resize(index)
   @route(index)
   @direct(index)
 }
@@ -260,6 +261,9 @@ fn Model.direct(edit self, index: Int) {
   @answer = "{@things[index].tag} -> {place}\n"
 }
 
+fn Model.size_today(self, thing: Thing) -> Int { @charity.sizes.get(thing.kind) else thing.size }
+fn Model.resize(edit self, index: Int) { @things[index].size = @size_today(@things[index]) }
+
 fn Model.route(edit self, index: Int) {
   thing = @things[index]
   @things[index].state = @diversion(thing) else :held
@@ -304,9 +308,10 @@ fn Model.worth_fetching(self) -> List<Thing> {
     if thing.state is :valued(_) or (thing.state is :held and @diversion(thing) is not none) {
       wanted.push(thing)
     } else if thing.state is :held {
-      shop = free.keys().first_where(shop => free[shop] >= thing.size and not thing.tried.has(shop))
+      size = @size_today(thing)
+      shop = free.keys().first_where(shop => free[shop] >= size and not thing.tried.has(shop))
         else continue
-      free[shop] -= thing.size
+      free[shop] -= size
       wanted.push(thing)
     }
   }

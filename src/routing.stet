@@ -1,12 +1,18 @@
 // Decides whether an item is for a shop, and chooses the one that is likeliest to sell it.
 import ./config { Config }
-import ./inventory { Inventory, Item }
+import ./inventory { Goods, Inventory, Item }
 import ./names { Name, Tag }
 import ./sales { Sales }
 
 // This is negative if the shop's space was cut after goods were sent to it.
 pub fn free_space(shop: Name, config: Config, inventory: Inventory) -> Int {
   config.shops[shop].space - inventory.load(shop)
+}
+
+// The item at the size that the config now gives its category, if that's still there.
+pub spec fn resized(item: Item, config: Config) -> Item {
+  category = config.categories.get(item.goods.category) else return item
+  Item { ..item, goods: Goods { ..item.goods, size: category.size } }
 }
 
 pub spec fn can_take(shop: Name, item: Item, config: Config, inventory: Inventory) -> Bool {
@@ -113,7 +119,7 @@ spec fn waits_for_space(item: Item, config: Config) -> Bool {
 spec fn can_move_on(item: Item, config: Config, inventory: Inventory) -> Bool {
   item.awaits_scan()
     and (not waits_for_space(item, config)
-      or any shop, _ in config.shops { can_take(shop, item, config, inventory) })
+      or any shop, _ in config.shops { can_take(shop, resized(item, config), config, inventory) })
 }
 
 // The items on the depot's shelves that are worth scanning again, earliest donation first. Each

@@ -58,7 +58,8 @@ fn pick(plain: Model, edit rng: random.Rng, suits: fn(State) -> Bool) -> Int {
 
 // Takes a random step in the model, and returns the line that asks the desk for the same.
 fn random_step(edit plain: Model, edit rng: random.Rng) -> Text {
-  (kind, is_flagged) = (Kind.all[rng.below(3)], rng.below(6) == 0)
+  kinds = plain.charity.sizes.keys()
+  (kind, is_flagged) = (kinds[rng.below(kinds.size)], rng.below(6) == 0)
   label = "{kind.name} {if is_flagged { "valuable" } else { "" }}"
   if plain.cages.is_empty() or rng.below(8) == 0 {
     tag = "T{plain.things.size}"
@@ -119,17 +120,20 @@ fn random_step(edit plain: Model, edit rng: random.Rng) -> Text {
   }
 }
 
-// The shops come in any order, and one that has no goods may be left out.
+// The shops come in any order, and one that has no goods may be left out. So may any category.
 fn random_charity(plain: Model, edit rng: random.Rng) -> Charity {
   var shops: List<Shop> = Shop.all
   rng.shuffle(edit shops)
   if plain.load(shops[2]) == 0 { shops.truncate(2) }
 
+  var kinds: List<Kind> = Kind.all
+  if rng.below(3) == 0 { _ = kinds.remove(rng.below(3)) }
+
   cage_size = 2 + rng.below(5)
   Charity {
     spaces: Map.of(shops, shop => (shop, [0, 2, 4, 10, 10, 25][rng.below(6)])),
-    sizes: Map.of(Kind.all, kind => (kind, 1 + rng.below(min(cage_size, 4)))),
-    appraised: Kind.all.filter(_ => rng.below(3) == 0),
+    sizes: Map.of(kinds, kind => (kind, 1 + rng.below(min(cage_size, 4)))),
+    appraised: kinds.filter(_ => rng.below(3) == 0),
     cage_size,
     cage_wait_minutes: [1, 5, 600][rng.below(3)],
     chances: 1 + rng.below(4),
