@@ -16,9 +16,6 @@ The brief leaves these open. Each has the answer that the program uses today.
 - **Who decides that an item hasn't sold?** The shop, by sending it back. Nothing is recalled.
 - **Do edits to `appraise` and `auction_from` cover older items?** Yes, when one is next scanned from a
   shelf or returned, and that comes before recycling it. Nothing is taken out of a cage or a shop.
-- **What if a category's size is edited?** An item keeps the size that it had until it's next scanned
-  with a category, even the same one. That's the only way to make a shelved item count at its true size,
-  so until then a shop can be sent more than really fits.
 - **Can a shop be renamed?** Only while it has no goods, and it then counts as new, so it can be sent an
   item that it returned under its old name. To avoid that, the config would need to give old names.
 - **Can a mistaken `sold` or `writeoff` be undone?** No. The item needs a new tag, which forgets the
@@ -36,12 +33,16 @@ The brief leaves these open. Each has the answer that the program uses today.
 6. A volunteer never waits for the appraiser, or for a long sales report.
 7. What a volunteer has been told is never forgotten, even if the power fails.
 8. No item leaves the side shelf on the appraiser's price for another category.
+9. Nothing is sent to a shop unless it fits there at the size that the config now gives it.
 
 ## Other rules
 - Tags, shops and categories are ASCII letters, digits and hyphens. Case is ignored in what's typed.
 - A tag is never used for a second item, and a cage number is never used for a second journey.
 - Scanning an item that's in a cage, in a shop or gone changes nothing, and says where it is.
-- Scanning a shelved item with a category corrects its category and its size. With none, it keeps both.
+- Scanning a shelved item with a category corrects its category.
+- An item that's scanned from a shelf or returned takes the size that the config now gives its category,
+  and calls to fetch go by that size too. If its category has left the config, it keeps its size.
+- Goods in cages, vans and shops keep the size at which they were sent, and free just that much.
 - A tie between shops goes to the first in the config.
 - A shop has one open cage. It's full when it has no room left, or none for the shop's next item.
 - An empty cage is never sealed. One that's dated far in the future counts as overdue.

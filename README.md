@@ -77,8 +77,8 @@ These hold for the worker's records, whatever is scanned, in whatever order and 
 - **Returns.** An item is never put in a cage for a shop that has already had it. A shop is known by
   its name, so this doesn't follow one that's renamed.
 - **Space.** Nothing is sent to a shop unless it fits beside all that's on its shelves, in its cages
-  and in vans. An item counts at the size of the category that it was last scanned with, as the config
-  had it then.
+  and in vans. It's sent at the size that the config now gives its category, if that's still there,
+  and counts at that size until it leaves.
 - **Lists.** Until it's delivered, a cage's list has exactly the items that are recorded as being in
   it. Once it's sealed, the list never changes. A scan moves no item but the one that's scanned.
 - **Valuables.** A new, pulled or held item that's scanned as `valuable` goes to the side shelf. It

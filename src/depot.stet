@@ -153,13 +153,18 @@ pub fn Depot.scan(edit self, tag: Tag, label: Label?, now: Moment) {
     @find(tag) is some(item) and is_labeled(item, said, @config)
   }
 
+  // With no label it keeps its category, and takes the size that the config now gives that.
+  claim if succeeds and label is none and old @find(tag) is some(was) {
+    @find(tag)?.goods == routing.resized(was, @config).goods
+  }
+
   // It doesn't use up a chance.
   claim if @find(tag) is some(item) { item.tried == ((old @find(tag))?.tried else []) }
 
   // No other item is touched, so a cage's list gains only what was scanned.
   claim every other: Tag { other == tag or @find(other) == old @find(other) }
 
-  if label is some(given) { @label(tag, given, now) }
+  if label is some(given) { @label(tag, given, now) } else { @resize(tag, now) }
   match @item(tag).place {
     :side_shelf if @item(tag).is_unvalued() => {}
     :side_shelf => {
@@ -178,12 +183,13 @@ pub fn Depot.take_back(edit self, tag: Tag, now: Moment) {
   claim if succeeds and old @find(tag) is some(was) and was.place is :sent(shop, _) {
     @find(tag) is some(item)
       and item.tried == was.tried + [shop]
-      and item.goods == was.goods
+      and item.goods == routing.resized(was, @config).goods
       and item.value == was.value
       and is_fair(item.place, item, @config, old @records.ledger.inventory)
   }
 
   @move(tag, :returned, now)
+  @resize(tag, now)
 
   // The return only frees space in a shop that can't have the item again.
   prove @find(tag) is some(item)
@@ -250,6 +256,12 @@ fn Depot.label(edit self, tag: Tag, label: Label, now: Moment) {
   if needs_appraisal and @item(tag).place is :holding_shelf { @move(tag, :set_aside, now) }
 }
 
+fn Depot.resize(edit self, tag: Tag, now: Moment) {
+  goods = @item(tag).goods
+  size = routing.current_size(goods, @config)
+  if size != goods.size { @relabel(tag, Goods { ..goods, size }, now) }
+}
+
 // The appraiser's price is only for the category that it was asked about. Dropping it is an event
 // of its own, since older journals have items that were relabeled and then fetched.
 fn Depot.relabel(edit self, tag: Tag, goods: Goods, now: Moment) {
@@ -305,8 +317,8 @@ fn Depot.cage_with_room(edit self, shop: Name, goods: Goods, now: Moment) -> Int
   claim identical(@records.ledger.inventory, old @records.ledger.inventory)
 
   if @records.ledger.cages.open_for(shop) is some(number) {
-    // An empty cage takes anything, since `cage_size` may have been cut since the item's first
-    // scan.
+    // An empty cage takes anything, since an item whose category has left the config may be over
+    // `cage_size`.
     if goods.size <= @room_in(number) or @cage(number).contents.is_empty() { return number }
     @seal(number, now)
   }

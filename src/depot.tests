@@ -197,3 +197,37 @@ test "once auction_from is cut to an item's value, it goes to no other shop" {
   depot = depot.restarted(Config { ..three_shops(), auction_from: 40.00, chances: each(1, 2) })
   expect depot.scan_or_take_back("rings") == :gone(:auctioned)
 }
+
+fn with_size(category: Name, size: Int) -> Config {
+  var config = three_shops()
+  config.categories[category].size = u32(size)
+  config
+}
+
+test "an item frees the space that it was sent with, and is sent on at its new size" {
+  var depot = new_depot()
+  _ = depot.donate("A", "coats")
+  depot.pull_or_deliver()
+  size = each(1, 4)
+  depot = depot.restarted(with_size("coats", size))
+  _ = depot.scan_or_take_back("coats")
+  expect depot.config.shops.keys().sum(shop => depot.ledger().inventory.load(shop)) == size
+}
+
+test "a new size doesn't drop the appraiser's value" {
+  var depot = new_depot()
+  _ = depot.donate("A", "rings")
+  depot.value("A", 8.50, :appraiser, monday)
+  depot = depot.restarted(with_size("rings", 2))
+  expect depot.scan_or_take_back("rings") == :sent("north", 1)
+  expect depot.ledger().inventory.load("north") == 2
+}
+
+test "a scan doesn't resize an item that's in a cage or a shop" {
+  var depot = new_depot()
+  _ = depot.donate("A", "coats")
+  if each(false, true) { depot.deliver(1) }
+  depot = depot.restarted(with_size("coats", 4))
+  expect depot.rescan("A") fails :wrong_place("A")
+  expect depot.ledger().inventory.load("north") == 3
+}

@@ -1,12 +1,17 @@
 // Decides whether an item is for a shop, and chooses the one that is likeliest to sell it.
 import ./config { Config }
 import ./inventory { Goods, Inventory, Item }
-import ./names { Name, Tag }
+import ./names { Name, Space, Tag }
 import ./sales { Sales }
 
 // This is negative if the shop's space was cut after goods were sent to it.
 pub fn free_space(shop: Name, config: Config, inventory: Inventory) -> Int {
   config.shops[shop].space - inventory.load(shop)
+}
+
+// Goods whose category has left the config keep the size that they had.
+pub fn current_size(goods: Goods, config: Config) -> Space {
+  config.categories.get(goods.category)?.size else goods.size
 }
 
 // The item at the size that the config now gives its category, if that's still there.
@@ -163,9 +168,10 @@ pub fn worth_fetching(config: Config, inventory: Inventory) -> List<Tag> {
 
     item = inventory.items[tag]
     if item.place is :holding_shelf and course(item, config) is :sell {
-      shop = shops.first_where(name => free[name] >= item.goods.size and not item.tried.has(name))
-        else continue
-      free[shop] -= item.goods.size
+      size = current_size(item.goods, config)
+      shop =
+        shops.first_where(name => free[name] >= size and not item.tried.has(name)) else continue
+      free[shop] -= size
     }
 
     found.push(tag)
