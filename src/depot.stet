@@ -76,12 +76,12 @@ pub type Depot { pub readonly config: Config, records: Records }
     }
   }
 
-  // Nothing is recycled while it still has a chance.
+  // Nothing is recycled while it still has a chance, or before any shop has tried it.
   claim every method {
     every tag, item in @records.ledger.inventory.items {
       if item.place is :gone(:recycled) {
         (old @records.ledger.inventory.items).get(tag) == item
-          or routing.has_had_every_chance(item.tried, @config)
+          or (not item.tried.is_empty() and routing.has_had_every_chance(item, @config))
       }
     }
   }

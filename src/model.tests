@@ -291,8 +291,12 @@ fn Model.diversion(self, thing: Thing) -> State? {
   }
 
   if thing.worth is none and @charity.appraised.has(thing.kind) { return :unvalued }
-  untried = @charity.spaces.count((shop, _) => not thing.tried.has(shop))
-  if thing.tried.size >= @charity.chances or untried == 0 { return :ended("went to recycling") }
+  if thing.tried.is_empty() { return none }
+  left = @charity.spaces.count((shop, space) => {
+    not thing.tried.has(shop) and (space == 0 or space >= @size_today(thing))
+  })
+
+  if thing.tried.size >= @charity.chances or left == 0 { return :ended("went to recycling") }
   none
 }
 

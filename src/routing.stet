@@ -26,12 +26,15 @@ pub spec fn can_take(shop: Name, item: Item, config: Config, inventory: Inventor
     and inventory.load(shop) + item.goods.size <= found.space
 }
 
-pub spec fn has_had_every_chance(tried: [Name], config: Config) -> Bool {
-  tried.size >= config.chances or every shop, _ in config.shops { tried.has(shop) }
+pub spec fn has_had_every_chance(item: Item, config: Config) -> Bool {
+  size = resized(item, config).goods.size
+  item.tried.size >= config.chances
+    or (not item.tried.is_empty()
+      and every name, shop in config.shops { item.tried.has(name) or 0 < shop.space < size })
 }
 
 pub fn is_out_of_chances(item: Item, config: Config) -> Bool {
-  claim result == has_had_every_chance(item.tried, config)
+  claim result == has_had_every_chance(item, config)
 
   // A new donation always gets a chance.
   claim if item.tried.is_empty() { not result }
@@ -121,6 +124,13 @@ spec fn waits_for_space(item: Item, config: Config) -> Bool {
   item.place is :holding_shelf and course(item, config) is :sell
 }
 
+// Some shop that's new to the item could take it once it has emptied, or may when it reopens.
+spec fn has_shop_to_wait_for(item: Item, config: Config) -> Bool {
+  any name, shop in config.shops {
+    not item.tried.has(name) and (shop.space == 0 or shop.space >= item.goods.size)
+  }
+}
+
 spec fn can_move_on(item: Item, config: Config, inventory: Inventory) -> Bool {
   item.awaits_scan()
     and (not waits_for_space(item, config)
@@ -138,6 +148,13 @@ pub fn worth_fetching(config: Config, inventory: Inventory) -> List<Tag> {
   // An item that needs no shop's space is always called for, and so is a valued one.
   claim every tag, item in inventory.items {
     if item.awaits_scan() and not waits_for_space(item, config) { result.has(tag) }
+  }
+
+  // A returned item isn't left on the holding shelf with nowhere that it could ever go.
+  claim every tag, item in inventory.items {
+    if item.place is :holding_shelf and not item.tried.is_empty() {
+      result.has(tag) or has_shop_to_wait_for(resized(item, config), config)
+    }
   }
 
   // This doesn't rest on `awaits_scan`, which the code uses too.
