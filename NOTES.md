@@ -7,9 +7,6 @@ The brief leaves these open. Each has the answer that the program uses today.
   So an item on a shelf is never moved to a cage in the background: someone has to scan it again.
 - **How many chances are enough?** Three shops, unless the config says otherwise, or every shop if
   there are fewer. Then the item goes to recycling.
-- **What if the shops that are left can never take an item?** It stays on the holding shelf, and is
-  never called for or recycled. That happens if they're closed with a `space` of 0, or are too small for
-  it. Counting such a shop as tried would clear the shelf, but a short closure would then recycle goods.
 - **Where does a real valuable go?** To auction, if it's valued at or above a price in the config.
 - **How do sales arrive?** By tag, typed in or in files from the shops. Goods that a shop got from
   elsewhere aren't known, so a shop's `space` is what it sets aside for the depot's goods.
@@ -30,6 +27,7 @@ The brief leaves these open. Each has the answer that the program uses today.
 4. A possible valuable stays on the side shelf until it has been valued. One that's valued at or above
    `auction_from` goes to auction, and never to a shop or to recycling.
 5. An item is recycled when it has had enough chances, unless rule 4 stops that, and never before.
+   Nothing is recycled before any shop has tried it.
 6. A volunteer never waits for the appraiser, or for a long sales report.
 7. What a volunteer has been told is never forgotten, even if the power fails.
 8. No item leaves the side shelf on the appraiser's price for another category.
@@ -43,6 +41,11 @@ The brief leaves these open. Each has the answer that the program uses today.
 - An item that's scanned from a shelf or returned takes the size that the config now gives its category,
   and calls to fetch go by that size too. If its category has left the config, it keeps its size.
 - Goods in cages, vans and shops keep the size at which they were sent, and free just that much.
+- An item that a shop has sent back has had enough chances once `chances` shops have tried it, or once
+  every shop has tried it or is too small for it. If it's on the holding shelf by then, it's called for,
+  and recycled when it's scanned.
+- A shop is too small for an item if its whole space is above 0 and less than the item's size, both by
+  today's config. It isn't listed under "unsold at". One that's full or closed is still waited for.
 - A tie between shops goes to the first in the config.
 - A shop has one open cage. It's full when it has no room left, or none for the shop's next item.
 - An empty cage is never sealed. One that's dated far in the future counts as overdue.

@@ -49,7 +49,11 @@ item in your hand again, since it may have been given a cage just before.
     (recent sales in its category + 1) / (items of that category there or on the way + 1)
       × the share of the shop's space that's free
 
-If none has room, it waits on the holding shelf, and the worker calls for it when one does.
+If none has room, it waits on the holding shelf, and the worker calls for it when one does. A
+returned item is recycled once it has used up its `chances`, or every shop has either tried it or is
+too small to hold it even when empty. A shop that's full, or closed with a `space` of 0, is waited for.
+So **take a shop that has closed for good out of the config**, once its goods have been returned, sold
+or written off.
 
 **The appraiser** is any program that's given a tag and a category, and prints a price. It gets one
 item at a time, for up to `--appraisal-timeout` (10m). Without one, a person types `value`.
@@ -88,18 +92,19 @@ These hold for the worker's records, whatever is scanned, in whatever order and 
   value is dropped and it waits again, but a person's stands. The value itself is taken on trust, and
   that it's put down to whoever gave it is only tested.
 - **Chances.** An item's chances are used up by just the shops that sent it back, one each. Nothing is
-  recycled while it has a chance left.
+  recycled while it has a chance left, or before any shop has tried it.
 - **Every item gets a place.** A scan of a new or shelved item is accepted if its category is known,
   and so is a return of one that's on sale. Unless it's for the side shelf or auction, the item is
-  recycled if it has no chance left, and is only held if no shop that's new to it has room. It
-  stays held for good if those shops are closed, or too small for it.
+  recycled if it has no chance left, and is only held if no shop that's new to it has room. One
+  that no shop has tried is held even if it's too big for them all.
 
 These are proved of one step each. That the steps are joined up rightly is only tested.
 - Given the sales that were recorded, the shop that's picked has the highest score by the formula
   above, in floating point. Recording the sales, and breaking a tie, are only tested.
-- The items that are picked for fetching include every valued one on the side shelf, and none that
-  could only go back on its shelf. Which held items get the free space, and that each one that's
-  picked is called for, are only tested.
+- The items that are picked for fetching include every valued one on the side shelf, every
+  returned one that has no shop left to wait for, and none that could only go back on its shelf at
+  today's size. Which held items get the free space, and that each one that's picked is called for,
+  are only tested.
 - The worker prints a round's text only after the journal has accepted that round's entries, and
   files a report only after that. That the desk hands over every entry is only tested.
 

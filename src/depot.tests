@@ -231,3 +231,20 @@ test "a scan doesn't resize an item that's in a cage or a shop" {
   expect depot.rescan("A") fails :wrong_place("A")
   expect depot.ledger().inventory.load("north") == 3
 }
+
+test "appraisal and auction come before recycling an item that's too big for the other shops" {
+  var depot = new_depot(), config = three_shops()
+  is_valued = each(false, true)
+  _ = depot.donate("A", "coats", may_be_valuable: is_valued)
+  if is_valued {
+    depot.value("A", 40.00, :person, monday)
+    _ = depot.rescan("A")
+  }
+
+  depot.deliver(1)
+  for _, edit shop in config.shops { shop.space = 2 }
+  config.categories["coats"].appraise = true
+  depot = depot.restarted(Config { ..config, auction_from: 40.00 })
+  expect depot.scan_or_take_back("coats")
+    == if is_valued { Place.gone(:auctioned) } else { Place.side_shelf }
+}

@@ -1,5 +1,5 @@
 // Decides whether an item is for a shop, and chooses the one that is likeliest to sell it.
-import ./config { Config }
+import ./config { Config, Shop }
 import ./inventory { Goods, Inventory, Item }
 import ./names { Name, Space, Tag }
 import ./sales { Sales }
@@ -39,8 +39,14 @@ pub fn is_out_of_chances(item: Item, config: Config) -> Bool {
   // A new donation always gets a chance.
   claim if item.tried.is_empty() { not result }
 
-  item.tried.size >= config.chances or config.shops.all((shop, _) => item.tried.has(shop))
+  if item.tried.is_empty() { return false }
+  size = current_size(item.goods, config)
+  item.tried.size >= config.chances
+    or config.shops.all((name, shop) => item.tried.has(name) or is_too_small(shop, size))
 }
+
+// A shop with a space of 0 is closed, and may reopen.
+fn is_too_small(shop: Shop, size: Space) -> Bool { 0 < shop.space < size }
 
 pub type Course = appraise | auction | recycle | sell
 

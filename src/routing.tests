@@ -47,3 +47,14 @@ test "an item's chances end at the limit, or when every shop has tried it" {
   expect not is_out_of_chances(Item { ..book, tried: ["north", "west", "closed"] }, generous)
   expect is_out_of_chances(Item { ..book, tried: ["north", "west", "south"] }, generous)
 }
+
+test "a shop that's too small is no chance, but one that's closed or just big enough is" {
+  (space, is_a_chance) = each((0, true), (1, false), (2, false), (3, true))
+  var config = Config { ..three_shops(), chances: 3 }
+  config.shops["west"].space = u32(space)
+  returned = Item { ..coat, tried: ["north", "south"] }
+  expect is_out_of_chances(returned, config) == not is_a_chance
+
+  // Being too small doesn't use up one of the config's chances.
+  expect not is_out_of_chances(Item { ..coat, tried: ["north"] }, Config { ..config, chances: 2 })
+}
