@@ -590,6 +590,35 @@ test "a second report of the same name replaces the first, but adds to its refus
   })
 }
 
+// A report that sells A, and is padded with a comment.
+fn report_of_size(bytes: Int) -> Text { "A\n" + "#".repeat(bytes - 2) }
+
+const not_read = "* sales report big: not read, since it's over 10000000 bytes\n"
+
+test "a report over the limit is refused unread, and just once" with scenarios {
+  // An earlier release may have been stopped while it was reading one.
+  folder = each("inbox", "working")
+  at_depot(() => {
+    stock_north()
+    write_file("data/sales/refused/big", "B  # from last week\n")
+    write_file("data/sales/{folder}/big", report_of_size(10_000_001))
+    sorter = start_command(usual)
+    wait(2m)
+    expect sorter.stdout() == not_read and sorter.stderr() == ""
+    expect_answer(sorter, "where a", "A is on sale at north")
+    expect read_file("data/sales/refused/big") == report_of_size(10_000_001)
+    expect read_file("data/sales/{each("inbox", "working", "done")}/big") is none
+  })
+}
+
+test "a report of exactly the limit is read" with scenarios {
+  at_depot(() => {
+    stock_north()
+    write_file("data/sales/inbox/big", report_of_size(10_000_000))
+    expect run_command(usual).stdout == "* sales report big: 1 sold, 0 already known, 0 refused\n"
+  })
+}
+
 test "a folder in the inbox is left alone" with scenarios {
   at_depot(() => {
     stock_north()
