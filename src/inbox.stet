@@ -28,6 +28,10 @@ pub fn Inbox.has_nothing_due(self) -> Bool {
 
 // Trouble with reports is only logged, here and in `put_away`, since it mustn't stop the scanning.
 pub fn Inbox.next(edit self) -> Report? {
+  // No more than 10,000,000 bytes of a report are loaded.
+  claim before io.read(_, max_bytes) { max_bytes <= 10_000_000 }
+  claim never uses files except [io.read, io.exists, io.stat, io.list, io.make_folders, io.rename]
+
   if @queue.is_empty() and Clock.monotonic() >= @next_look {
     @look() catch e {
       Log.line("can't look for sales reports: {e}")

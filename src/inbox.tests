@@ -5,7 +5,14 @@ with Fs, Disk, FileInfo, FileControl = FakeDisk.new()
 
 type Till = north | south | west
 type Pause = Int where 0 <= it <= 15  // in tenths of a second
-type Step = append(Till) | overwrite(Till) | withdraw(Till) | pause(Pause) | take_next
+
+type Step =
+  | append(Till)
+  | overwrite(Till)
+  | fill_to_limit(Till)
+  | withdraw(Till)
+  | pause(Pause)
+  | take_next
 
 // A report that's in the inbox, and when its shop last touched it.
 data Upload { text: Text, at: MonotonicTime }
@@ -20,12 +27,12 @@ fn upload(till: Till, text: Str, edit uploads: Map<Text, Upload>) {
 fn Inbox.expect_settled_next(edit self, edit uploads: Map<Text, Upload>) {
   report = @next() else return
   sent = uploads.swap_remove(report.name) else panic("{report.name} was already read")
-  expect Clock.monotonic() - sent.at >= 1s
+  expect Clock.monotonic() - sent.at >= 1s and sent.text.size <= 10_000_000
   @put_away(report)
   expect io.read_text("sales/done/{report.name}") == sent.text
 }
 
-test "whatever the shops do, each report is read, and only after a second unchanged" (
+test "whatever the shops do, each report is read unless it's too large, and only after a second unchanged" (
   steps: List<Step>,
 ) {
   var inbox = Inbox.new("sales"), uploads = Map<Text, Upload>()
@@ -36,6 +43,7 @@ test "whatever the shops do, each report is read, and only after a second unchan
     match step {
       :append(till) => upload(till, "{uploads.get(till.name)?.text else ""}1", edit uploads)
       :overwrite(till) => upload(till, "T{index}\n", edit uploads)
+      :fill_to_limit(till) => upload(till, "#".repeat(10_000_000), edit uploads)
       :withdraw(till) => {
         io.remove(path_of(till))
         _ = uploads.swap_remove(till.name)
