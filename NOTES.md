@@ -17,8 +17,6 @@ The brief leaves these open. Each has the answer that the program uses today.
   item that it returned under its old name. To avoid that, the config would need to give old names.
 - **Can a mistaken `sold` or `writeoff` be undone?** No. The item needs a new tag, which forgets the
   shops that have tried it.
-- **How large may a report be?** There's no limit, so a huge file that's dropped in the inbox by mistake
-  holds up the scans while it's loaded, against rule 6. A limit would need a size from the owner.
 
 ## Rules that must always hold
 1. An unsold item never goes back to a shop that has already tried it.
@@ -65,6 +63,8 @@ The brief leaves these open. Each has the answer that the program uses today.
   recalls nothing.
 - Only plain files in the inbox are read. One that can't be read or moved is logged, and tried again a
   minute later. In done/, a report replaces an earlier one of the same name.
+- A report that's over the limit is announced after it has been moved, so a kill or a disk error at
+  just that moment can leave it in refused/ unannounced.
 - After its input has ended, the worker waits for a report that's still being written.
 - If the journal has been cut short, the worker says so on standard error, and starts with what's left.
 - Only one worker can use a data folder at a time.

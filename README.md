@@ -63,6 +63,10 @@ it has stayed the same for a second, so begin its name with a dot until a slow u
 then moves to `data/sales/done`. Lines that couldn't be used are kept with their reasons in
 `data/sales/refused`, and you can move that file to the inbox to try them again.
 
+A report can have up to **10,000,000 bytes**. A larger one isn't read, and sells nothing. Once it has
+stopped changing, it's moved as it is to `data/sales/refused`, where it replaces any file of the same
+name, and the worker says so.
+
 **The config** is read at each start. example/depot.json has every field.
 
 | Field | Meaning | Default |

@@ -76,6 +76,10 @@ pub fn Desk.read_report(edit self, edit report: Report, max_lines: Int, now: Mom
   @gather_entries()
 }
 
+pub fn Desk.announce_too_large(edit self, name: Str, max_bytes: Int) {
+  @say("* {wording.report_title(name)}: not read, since it's over {max_bytes} bytes")
+}
+
 fn Desk.say(edit self, text: Str) { @batch.text.add("{text}\n") }
 
 // However a cage came to be sealed, this is where its list is printed.

@@ -1,10 +1,16 @@
 // The folder that shops drop their sales reports into. A report goes from inbox/ to working/, and
-// to done/ once its sales are saved, so a crash can only make it be read again.
+// to done/ once its sales are saved, so a crash can only make it be read again. One that's too
+// large goes straight to refused/.
 import io
 import ./report { Report }
 
 const look_every = 1s
 const retry_delay = 1m
+
+pub const max_report_bytes = 10_000_000
+
+// A report that's too large has already been moved, so it isn't put away.
+pub type Arrival = opened(Report) | too_large(name: Text)
 
 pub type Inbox {
   top: Path,
@@ -27,10 +33,20 @@ pub fn Inbox.has_nothing_due(self) -> Bool {
 }
 
 // Trouble with reports is only logged, here and in `put_away`, since it mustn't stop the scanning.
-pub fn Inbox.next(edit self) -> Report? {
+pub fn Inbox.next(edit self) -> Arrival? {
   // No more than 10,000,000 bytes of a report are loaded.
   claim before io.read(_, max_bytes) { max_bytes <= 10_000_000 }
-  claim never uses files except [io.read, io.exists, io.stat, io.list, io.make_folders, io.rename]
+  claim never uses files except [
+    io.read,
+    io.exists,
+    io.stat,
+    io.list,
+    io.make_folders,
+    io.rename,
+    io.sync_parent,
+    io.is_same_file,
+    io.remove,
+  ]
 
   if @queue.is_empty() and Clock.monotonic() >= @next_look {
     @look() catch e {
@@ -89,9 +105,11 @@ fn Inbox.reports_in(self, stage: Str) -> List<io.Entry> {
 
 // An unfinished report goes before a newer one of the same name, which would replace it. Returns
 // none if the file has changed or gone while it waited its turn.
-fn Inbox.open(edit self, queued: io.Entry) -> Report? {
+fn Inbox.open(edit self, queued: io.Entry) -> Arrival? {
   (arrived, working) = (@file("inbox", queued.name), @file("working", queued.name))
-  if not io.exists(working) {
+  if io.stat(working) is some(unfinished) {
+    if unfinished.size > max_report_bytes { return @turn_away(working, queued.name) }
+  } else {
     stat = try io.stat(arrived)
     if stat != queued.stat {
       @unsettled[queued.name] = stat
@@ -99,10 +117,24 @@ fn Inbox.open(edit self, queued: io.Entry) -> Report? {
       return none
     }
 
+    if stat.size > max_report_bytes { return @turn_away(arrived, queued.name) }
     io.rename(arrived, working)
   }
 
-  Report.new(queued.name, io.read(working))
+  :opened(Report.new(queued.name, io.read(working, max_report_bytes)))
+}
+
+// Only the move is synced, since a scan would have to wait while a huge file was written out.
+fn Inbox.turn_away(self, from: Path, name: Str) -> Arrival {
+  refused = @file("refused", name)
+  io.sync_parent(@folder("refused"))  // The run that made the folder may have been killed.
+
+  // A power cut can leave one file with both names, and a rename would then do nothing.
+  if io.is_same_file(from, refused) { io.remove(refused) }
+  io.rename(from, refused, durable: false)
+  io.sync_parent(refused)
+  io.sync_parent(from)
+  :too_large(name)
 }
 
 fn Inbox.postpone(edit self, name: Str, cause: io.Error) {

@@ -25,11 +25,19 @@ fn upload(till: Till, text: Str, edit uploads: Map<Text, Upload>) {
 }
 
 fn Inbox.expect_settled_next(edit self, edit uploads: Map<Text, Upload>) {
-  report = @next() else return
-  sent = uploads.swap_remove(report.name) else panic("{report.name} was already read")
-  expect Clock.monotonic() - sent.at >= 1s and sent.text.size <= 10_000_000
-  @put_away(report)
-  expect io.read_text("sales/done/{report.name}") == sent.text
+  arrival = @next() else return
+  (name, folder) = match arrival {
+    :opened(report) => {
+      @put_away(report)
+      (copy report.name, "done")
+    }
+    :too_large(name) => (copy name, "refused")
+  }
+
+  sent = uploads.swap_remove(name) else panic("{name} was already dealt with")
+  expect Clock.monotonic() - sent.at >= 1s
+  expect (arrival is :too_large(_)) == (sent.text.size > 10_000_000)
+  expect io.read_text("sales/{folder}/{name}") == sent.text
 }
 
 test "whatever the shops do, each report is read unless it's too large, and only after a second unchanged" (

@@ -611,6 +611,35 @@ test "a report over the limit is refused unread, and just once" with scenarios {
   })
 }
 
+test "a report over the limit is announced only once it has been moved" with scenarios {
+  at_depot(() => {
+    write_file("data/sales/refused", "a file in the folder's place")
+    write_file("data/sales/inbox/big\u{1b}", report_of_size(10_000_001))
+    sorter = start_command(usual)
+    wait(90s)
+    expect sorter.stdout() == "" and sorter.stderr().contains("will be tried again")
+    remove_file("data/sales/refused")
+    wait(2m)
+    expect sorter.stdout() == not_read.replace("big", "big\u{fffd}")
+  })
+}
+
+test "whatever fails, a report over the limit sells nothing and isn't lost" with scenarios {
+  at_depot(() => {
+    stock_north()
+    write_file("data/sales/inbox/big", report_of_size(10_000_001))
+    _ = simulate(() => run_command(usual))
+
+    // After a kill, a late power cut can undo the move, which the next run then makes again.
+    _ = run_command(usual)
+    power_loss()
+    expect run_command(usual, input: "where a").stdout.replace(not_read, "")
+      == "A is on sale at north\n"
+    expect read_file("data/sales/refused/big") == report_of_size(10_000_001)
+    expect read_file("data/sales/inbox/big") is none
+  })
+}
+
 test "a report of exactly the limit is read" with scenarios {
   at_depot(() => {
     stock_north()

@@ -1,6 +1,5 @@
 // A shop's sales report: a tag on each line, and perhaps a comment after a #. An item is only sold
 // once, so reading a report again does no harm.
-import printf
 import ./depot { Depot }
 import ./names { read_tag }
 import ./wording
@@ -43,6 +42,6 @@ fn Report.apply_line(edit self, line: Str, edit depot: Depot, now: Moment) {
 fn Report.refuse(edit self, line: Str, reason: Str) { @refused.push("{line}  # {reason}\n") }
 
 pub fn Report.summary(self) -> Text {
-  name = printf.replace_control_chars(@name)
-  "sales report {name}: {@sold} sold, {@repeats} already known, {@refused.size} refused"
+  title = wording.report_title(@name)
+  "{title}: {@sold} sold, {@repeats} already known, {@refused.size} refused"
 }

@@ -1,4 +1,5 @@
 // How the depot's state is put into words.
+import printf
 import ./cages { Cage, Stage }
 import ./depot { Depot, Refusal }
 import ./inventory { Fate, Item }
@@ -62,6 +63,8 @@ pub fn cage_list(number: Int, cage: Cage) -> Text {
   rows = cage.contents.keys().sorted().map(tag => "\n    {tag}  {cage.contents[tag].category}")
   cage_summary(number, cage) + rows.join("")
 }
+
+pub fn report_title(name: Str) -> Text { "sales report {printf.replace_control_chars(name)}" }
 
 pub fn refusal(reason: Refusal, depot: Depot) -> Text {
   match reason {

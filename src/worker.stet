@@ -56,7 +56,14 @@ fn Worker.round(edit self, edit typed: List<u8>) {
     @desk.hear_appraiser(outcome, now)
   }
 
-  if @report is none { @report = @inbox.next() }
+  if @report is none {
+    match @inbox.next() {
+      some(:opened(report)) => @report = report
+      some(:too_large(name)) => @desk.announce_too_large(name, inbox.max_report_bytes)
+      none => {}
+    }
+  }
+
   if edit @report is some(report) { @desk.read_report(edit report, sales_per_round, now) }
 
   @publish()
