@@ -1,5 +1,8 @@
 import system { FakeDisk }
 import tasks
+import ./depot { Depot }
+import ./records { Records }
+import ./samples { monday, three_shops }
 
 with Fs, Disk, FileInfo, FileControl = FakeDisk.new()
 
@@ -72,4 +75,28 @@ test "whatever the shops do, each report is read unless it's too large, and only
   }
 
   expect uploads.is_empty() and inbox.has_nothing_due()
+}
+
+// Drops a report in the inbox, and returns what the inbox makes of it once it has settled.
+fn Inbox.receive(edit self, text: Str) -> Arrival? {
+  io.make_folders("sales/inbox")
+  io.save(path_of(:north), text)
+  _ = tasks.sleep(1s)
+  expect @next() is none
+  _ = tasks.sleep(1s)
+  @next()
+}
+
+test "a huge file in refused/ isn't loaded and rewritten when lines are added to it" {
+  var inbox = Inbox.new("sales")
+  huge = "#".repeat(10_000_001)
+  expect inbox.receive(huge) is some(:too_large("north"))
+  before = io.stat("sales/refused/north") else panic("it was moved there")
+
+  some(:opened(opened)) = inbox.receive("A B") else panic("it's small")
+  var report = opened, depot = Depot.new(three_shops(), Records.new())
+  report.apply(1, edit depot, monday)
+  inbox.put_away(report)
+  expect io.stat("sales/refused/north")?.is_same_file(before) == true
+  expect io.read_text("sales/refused/north") == "{huge}\nA B  # this isn't a tag\n"
 }
