@@ -64,6 +64,10 @@ pub fn Inbox.next(edit self) -> Arrival? {
 
 // Call this only once the report's sales have been saved.
 pub fn Inbox.put_away(edit self, report: Report) {
+  // No more than 10,000,000 bytes of a file in refused/ are loaded.
+  claim before io.update(_, max_bytes, _, _) { max_bytes <= 10_000_000 }
+  claim never uses files except [io.update, io.append_lines, io.exists, io.make_folders, io.rename]
+
   {
     if not report.refused.is_empty() {
       io.update(@file("refused", report.name), had => concat([
