@@ -70,15 +70,23 @@ pub fn Inbox.put_away(edit self, report: Report) {
 
   {
     if not report.refused.is_empty() {
-      io.update(@file("refused", report.name), had => concat([
-        had else [],
-        report.refused.join(""),
-      ]))
+      add_lines(@file("refused", report.name), report.refused.join(""))
     }
 
     io.rename(@file("working", report.name), @file("done", report.name))
   } catch e {
     @postpone(report.name, e)
+  }
+}
+
+// A file that may be tried again is replaced whole, since a line that a crash cut short could name
+// another item. One that's over the limit can't be tried again, and is too large to load.
+fn add_lines(file: Path, lines: Str) {
+  io.update(file, max_report_bytes, had => concat([
+    had else [],
+    lines,
+  ])) catch io.Error { reason: :too_large, .. } {
+    io.append_lines(file, lines)
   }
 }
 

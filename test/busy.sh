@@ -33,3 +33,13 @@ seq $count | sed 's/^/T/' > data/sales/inbox/year
 
 grep -q '^LATE -> cage' out
 grep -qxF "* sales report year: $count sold, 0 already known, 0 refused" out
+
+# A file of 200 MB is turned away, and one of just the limit is read.
+truncate -s 200000000 data/sales/inbox/video
+seq -f 'Z%08.0f' 1000000 > data/sales/inbox/longest
+[ "$(wc -c < data/sales/inbox/longest)" -eq 10000000 ]
+sorter < /dev/null > out
+grep -qxF "* sales report video: not read, since it's over 10000000 bytes" out
+grep -qxF "* sales report longest: 0 sold, 0 already known, 1000000 refused" out
+[ "$(wc -c < data/sales/refused/video)" -eq 200000000 ]
+[ "$(wc -l < data/sales/refused/longest)" -eq 1000000 ]
