@@ -1,3 +1,4 @@
+import file_details
 import system { FakeDisk }
 import tasks
 import ./depot { Depot }
@@ -99,4 +100,21 @@ test "a huge file in refused/ isn't loaded and rewritten when lines are added to
   inbox.put_away(report)
   expect io.stat("sales/refused/north")?.is_same_file(before) == true
   expect io.read_text("sales/refused/north") == "{huge}\nA B  # this isn't a tag\n"
+}
+
+test "a report is filed even if it's a second name for the file that it replaces" {
+  (folder, size) = each(("done", 1), ("refused", 10_000_001))
+  for name in [folder, "inbox"] { io.make_folders("sales/{name}") }
+  io.save("sales/{folder}/north", "#".repeat(size))
+  file_details.make_hard_link("sales/{folder}/north", path_of(:north))
+
+  var inbox = Inbox.new("sales"), arrivals = 0
+  for _ in 0..5 {
+    _ = tasks.sleep(1s)
+    arrival = inbox.next() else continue
+    arrivals += 1
+    if arrival is :opened(report) { inbox.put_away(report) }
+  }
+
+  expect arrivals == 1 and io.stat("sales/{folder}/north")?.size == size
 }
