@@ -14,6 +14,7 @@ type Step =
   | append(Till)
   | overwrite(Till)
   | fill_to_limit(Till)
+  | link_back(Till)
   | withdraw(Till)
   | pause(Pause)
   | take_next
@@ -26,6 +27,16 @@ fn path_of(till: Till) -> Path { "sales/inbox/{till.name}" }
 fn upload(till: Till, text: Str, edit uploads: Map<Text, Upload>) {
   io.save(path_of(till), text)
   uploads[till.name] = Upload { text, at: Clock.monotonic() }
+}
+
+// Sends a report in again, as a second name for the one that was filed.
+fn link_back(till: Till, edit uploads: Map<Text, Upload>) {
+  for folder in ["refused", "done"] {
+    filed: Path = "sales/{folder}/{till.name}"
+    if uploads.has(till.name) or not io.exists(filed) { continue }
+    file_details.make_hard_link(filed, path_of(till))
+    uploads[till.name] = Upload { text: io.read_text(filed), at: Clock.monotonic() }
+  }
 }
 
 fn Inbox.expect_settled_next(edit self, edit uploads: Map<Text, Upload>) {
@@ -56,6 +67,7 @@ test "whatever the shops do, each report is read unless it's too large, and only
       :append(till) => upload(till, "{uploads.get(till.name)?.text else ""}1", edit uploads)
       :overwrite(till) => upload(till, "T{index}\n", edit uploads)
       :fill_to_limit(till) => upload(till, "#".repeat(10_000_000), edit uploads)
+      :link_back(till) => link_back(till, edit uploads)
       :withdraw(till) => {
         io.remove(path_of(till))
         _ = uploads.swap_remove(till.name)
