@@ -66,14 +66,22 @@ pub fn Inbox.next(edit self) -> Arrival? {
 pub fn Inbox.put_away(edit self, report: Report) {
   // No more than 10,000,000 bytes of a file in refused/ are loaded.
   claim before io.update(_, max_bytes, _, _) { max_bytes <= 10_000_000 }
-  claim never uses files except [io.update, io.append_lines, io.exists, io.make_folders, io.rename]
+  claim never uses files except [
+    io.update,
+    io.append_lines,
+    io.exists,
+    io.make_folders,
+    io.rename,
+    io.is_same_file,
+    io.remove,
+  ]
 
   {
     if not report.refused.is_empty() {
       add_lines(@file("refused", report.name), report.refused.join(""))
     }
 
-    io.rename(@file("working", report.name), @file("done", report.name))
+    move_over(@file("working", report.name), @file("done", report.name))
   } catch e {
     @postpone(report.name, e)
   }
@@ -140,13 +148,17 @@ fn Inbox.open(edit self, queued: io.Entry) -> Arrival? {
 fn Inbox.turn_away(self, from: Path, name: Str) -> Arrival {
   refused = @file("refused", name)
   io.sync_parent(@folder("refused"))  // The run that made the folder may have been killed.
-
-  // A power cut can leave one file with both names, and a rename would then do nothing.
-  if io.is_same_file(from, refused) { io.remove(refused) }
-  io.rename(from, refused, durable: false)
+  move_over(from, refused, durable: false)
   io.sync_parent(refused)
   io.sync_parent(from)
   :too_large(name)
+}
+
+// A rename does nothing if both names are one file's, as after a hard link or an untimely power
+// cut.
+fn move_over(from: Path, to: Path, durable: Bool = true) {
+  if io.is_same_file(from, to) { io.remove(to) }
+  io.rename(from, to, durable)
 }
 
 fn Inbox.postpone(edit self, name: Str, cause: io.Error) {
