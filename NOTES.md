@@ -1,22 +1,16 @@
 # Notes
 
 ## Open questions
-The brief leaves these open. Each has the answer that the program uses today.
+Each has the answer that the program uses today.
 
-- **Is there a second scan at the cage?** No. The scan that names a cage puts the item on its list.
-  So an item on a shelf is never moved to a cage in the background: someone has to scan it again.
-- **How many chances are enough?** Three shops, unless the config says otherwise, or every shop if
-  there are fewer. Then the item goes to recycling.
-- **Where does a real valuable go?** To auction, if it's valued at or above a price in the config.
-- **How do sales arrive?** By tag, typed in or in files from the shops. Goods that a shop got from
-  elsewhere aren't known, so a shop's `space` is what it sets aside for the depot's goods.
-- **Who decides that an item hasn't sold?** The shop, by sending it back. Nothing is recalled.
-- **Do edits to `appraise` and `auction_from` cover older items?** Yes, when one is next scanned from a
-  shelf or returned, and that comes before recycling it. Nothing is taken out of a cage or a shop.
-- **Can a shop be renamed?** Only while it has no goods, and it then counts as new, so it can be sent an
-  item that it returned under its old name. To avoid that, the config would need to give old names.
-- **Can a mistaken `sold` or `writeoff` be undone?** No. The item needs a new tag, which forgets the
-  shops that have tried it.
+- **Where do a report's refused lines go if refused/ has a file of that name that's over the limit?**
+  On the end of it, as with any other, so nothing is lost. But they have to be copied out before they
+  can be tried again. If that file is read-only, the report is logged and retried until it's removed.
+- **Should a report's lines be limited too?** They aren't. Five million one-letter lines are within the
+  limit, and hold up a scan for about 0.6 s, against rule 6, with 1.2 GB of memory.
+- **Does the appraiser's value stand if the category is corrected on the holding shelf?** Yes, unless
+  the new category is always appraised, or the item is scanned as `valuable`. Rule 8 is only about the
+  side shelf.
 
 ## Rules that must always hold
 1. An unsold item never goes back to a shop that has already tried it.
@@ -34,6 +28,8 @@ The brief leaves these open. Each has the answer that the program uses today.
 ## Other rules
 - Tags, shops and categories are ASCII letters, digits and hyphens. Case is ignored in what's typed.
 - A tag is never used for a second item, and a cage number is never used for a second journey.
+- The scan that names a cage puts the item on its list, with no second scan at the cage. So an item on
+  a shelf is never moved to a cage in the background: someone has to scan it again.
 - Scanning an item that's in a cage, in a shop or gone changes nothing, and says where it is.
 - Scanning a shelved item with a category corrects its category.
 - An item that's scanned from a shelf or returned takes the size that the config now gives its category,
@@ -44,11 +40,17 @@ The brief leaves these open. Each has the answer that the program uses today.
   and recycled when it's scanned.
 - A shop is too small for an item if its whole space is above 0 and less than the item's size, both by
   today's config. It isn't listed under "unsold at". One that's full or closed is still waited for.
+- A shop decides that an item hasn't sold, by sending it back. Nothing is recalled.
+- Edits to `appraise` and `auction_from` cover an older item when it's next scanned from a shelf or
+  returned, and that comes before recycling it. Nothing is taken out of a cage or a shop.
+- Goods that a shop got from elsewhere aren't known, so its `space` is what it sets aside for the depot.
 - A tie between shops goes to the first in the config.
 - A shop has one open cage. It's full when it has no room left, or none for the shop's next item.
 - An empty cage is never sealed. One that's dated far in the future counts as overdue.
 - `loaded` may be skipped, but nothing in a cage can be sold, returned or written off before `delivered`.
 - A sale is dated when the worker hears of it, by the day in UTC. A report that repeats one is harmless.
+- A mistaken `sold` or `writeoff` can't be undone. The item needs a new tag, which forgets the shops
+  that have tried it.
 - A value can be corrected until the item leaves the side shelf. The program never overrides a person.
 - An item that's scanned from the holding shelf as `valuable`, or as another category that's always
   appraised, is valued afresh.
@@ -61,6 +63,8 @@ The brief leaves these open. Each has the answer that the program uses today.
 - Each start prints the lists of the cages that are waiting for a van, and the items to fetch.
 - The worker won't start if the config leaves out a shop that has goods. Cutting a shop's space
   recalls nothing.
+- A shop can be renamed only while it has no goods. It then counts as new, so it can be sent an item
+  that it returned under its old name.
 - Only plain files in the inbox are read. One that can't be read or moved is logged, and tried again a
   minute later. In done/, a report replaces an earlier one of the same name.
 - A report that's over the limit is announced after it has been moved, so a kill or a disk error at

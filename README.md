@@ -56,7 +56,9 @@ So **take a shop that has closed for good out of the config**, once its goods ha
 or written off.
 
 **The appraiser** is any program that's given a tag and a category, and prints a price. It gets one
-item at a time, for up to `--appraisal-timeout` (10m). Without one, a person types `value`.
+item at a time, for up to `--appraisal-timeout` (10m). Without one, a person types `value`. If an
+item on the side shelf is then scanned as another category, it waits to be valued again, unless its
+latest value was typed by a person.
 
 **Sales reports** are files with a tag on each line, dropped in `data/sales/inbox`. One is read when
 it has stayed the same for a second, so begin its name with a dot until a slow upload is complete. It
@@ -92,11 +94,12 @@ These hold for the worker's records, whatever is scanned, in whatever order and 
 - **Valuables.** A new, pulled or held item that's scanned as `valuable` goes to the side shelf. It
   can't leave before it's valued, unless it's written off. Nothing is put in a cage or recycled if
   it's valued at `auction_from` or more, or has no value though its category is always appraised.
-  Nothing goes to auction for less. If its category is corrected on the side shelf, the appraiser's
-  value is dropped and it waits again, but a person's stands. The value itself is taken on trust, and
-  that it's put down to whoever gave it is only tested.
+  Nothing goes to auction for less. If an item's category is corrected on the side shelf, the
+  appraiser's value is dropped and it waits again, but a person's stands. The value itself is taken on
+  trust, and that it's put down to whoever gave it is only tested.
 - **Chances.** An item's chances are used up by just the shops that sent it back, one each. Nothing is
-  recycled while it has a chance left, or before any shop has tried it.
+  recycled before any shop has tried it, or while it has a chance left and some shop that's new to it
+  is closed or big enough.
 - **Every item gets a place.** A scan of a new or shelved item is accepted if its category is known,
   and so is a return of one that's on sale. Unless it's for the side shelf or auction, the item is
   recycled if it has no chance left, and is only held if no shop that's new to it has room. One
@@ -110,19 +113,22 @@ These are proved of one step each. That the steps are joined up rightly is only 
   today's size. Which held items get the free space, and that each one that's picked is called for,
   are only tested.
 - The worker prints a round's text only after the journal has accepted that round's entries, and
-  files a report only after that. That the desk hands over every entry is only tested.
+  files a report that it has read only after that. That the desk hands over every entry is only tested.
+- Opening or filing a report never asks to load more than 10,000,000 bytes of a file. That one of that
+  size is read, and that a larger one is moved and announced, are only tested.
 
 ## What's only tested
 
 - When cages are sealed, the words and lists that are printed, and the reading of what's typed.
-  Besides examples, random weeks run through the whole program, with corrected labels, restarts, power
-  cuts and edits to the config. All that it prints is compared with a plain model.
+  Besides examples, random weeks run through the whole program, with corrected labels, appraisals,
+  restarts, power cuts and edits to the config. All that it prints is compared with a plain model.
 - That no answer or sale is forgotten, and that a restart keeps their dates. This is tested with
   simulated kills, power cuts and disk errors. The log under the journal, server/wal, is trusted.
 - That the appraiser's price is for the category that the item has when the price comes, that a report
   is read only once it has stopped changing, and that both are finished at the end of the input.
 - The rest of the appraiser and the reports, and that scans don't wait for them. A report is loaded and
-  filed in one go, which held up a scan for about 0.1 s at a million lines, and 4 s for 200 MB of junk.
+  filed in one go, which held up a scan for about 0.15 s at a million lines, and 0.6 s at five million,
+  the most that the limit allows. A file of 200 MB held one up for under 0.01 s.
 
 ## What's checked as it runs
 

@@ -154,8 +154,7 @@ fn Inbox.turn_away(self, from: Path, name: Str) -> Arrival {
   :too_large(name)
 }
 
-// A rename does nothing if both names are one file's, as after a hard link or an untimely power
-// cut.
+// A rename does nothing if one file has both names, which a hard link or a power cut can cause.
 fn move_over(from: Path, to: Path, durable: Bool = true) {
   if io.is_same_file(from, to) { io.remove(to) }
   io.rename(from, to, durable)
