@@ -19,8 +19,9 @@ type Step =
   | pause(Pause)
   | take_next
 
-// A report that's in the inbox, and when its shop last touched it.
-data Upload { text: Text, at: MonotonicTime }
+// A report that's in the inbox, and when its shop last touched it. One that's linked back in had
+// settled before it was filed, and hasn't changed since.
+data Upload { text: Text, at: MonotonicTime, had_settled: Bool = false }
 
 fn path_of(till: Till) -> Path { "sales/inbox/{till.name}" }
 
@@ -35,7 +36,11 @@ fn link_back(till: Till, edit uploads: Map<Text, Upload>) {
     filed: Path = "sales/{folder}/{till.name}"
     if uploads.has(till.name) or not io.exists(filed) { continue }
     file_details.make_hard_link(filed, path_of(till))
-    uploads[till.name] = Upload { text: io.read_text(filed), at: Clock.monotonic() }
+    uploads[till.name] = Upload {
+      text: io.read_text(filed),
+      at: Clock.monotonic(),
+      had_settled: true,
+    }
   }
 }
 
@@ -50,7 +55,7 @@ fn Inbox.expect_settled_next(edit self, edit uploads: Map<Text, Upload>) {
   }
 
   sent = uploads.swap_remove(name) else panic("{name} was already dealt with")
-  expect Clock.monotonic() - sent.at >= 1s
+  expect sent.had_settled or Clock.monotonic() - sent.at >= 1s
   expect (arrival is :too_large(_)) == (sent.text.size > 10_000_000)
   expect io.read_text("sales/{folder}/{name}") == sent.text
 }
