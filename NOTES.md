@@ -7,7 +7,7 @@ Each has the answer that the program uses today.
   On the end of it, as with any other, so nothing is lost. But they have to be copied out before they
   can be tried again. If that file is read-only, the report is logged and retried until it's removed.
 - **Should a report's lines be limited too?** They aren't. Five million one-letter lines are within the
-  limit, and hold up a scan for about 0.6 s, against rule 6, with 1.2 GB of memory.
+  limit, and hold up a scan for about 0.5 s, against rule 6, with 720 MB of memory.
 - **Does the appraiser's value stand if the category is corrected on the holding shelf?** Yes, unless
   the new category is always appraised, or the item is scanned as `valuable`. Rule 8 is only about the
   side shelf.

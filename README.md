@@ -127,7 +127,7 @@ These are proved of one step each. That the steps are joined up rightly is only 
 - That the appraiser's price is for the category that the item has when the price comes, that a report
   is read only once it has stopped changing, and that both are finished at the end of the input.
 - The rest of the appraiser and the reports, and that scans don't wait for them. A report is loaded and
-  filed in one go, which held up a scan for about 0.15 s at a million lines, and 0.6 s at five million,
+  filed in one go, which held up a scan for about 0.1 s at a million lines, and 0.5 s at five million,
   the most that the limit allows. A file of 200 MB held one up for under 0.01 s.
 
 ## What's checked as it runs

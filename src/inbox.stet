@@ -66,9 +66,14 @@ pub fn Inbox.next(edit self) -> Arrival? {
 pub fn Inbox.put_away(edit self, report: Report) {
   // No more than 10,000,000 bytes of a file in refused/ are loaded.
   claim before io.update(_, max_bytes, _, _) { max_bytes <= 10_000_000 }
+  claim before io.File.read_exact(_, _, size) { size <= 10_000_000 }
   claim never uses files except [
     io.update,
-    io.append_lines,
+    io.open_to_write,
+    io.File.size,
+    io.File.add,
+    io.File.sync,
+    io.File.read_exact,
     io.exists,
     io.make_folders,
     io.rename,
@@ -90,12 +95,22 @@ pub fn Inbox.put_away(edit self, report: Report) {
 // A file that may be tried again is replaced whole, since a line that a crash cut short could name
 // another item. One that's over the limit can't be tried again, and is too large to load.
 fn add_lines(file: Path, lines: Str) {
+  if lines.size > max_report_bytes { return append_in_place(file, lines) }
   io.update(file, max_report_bytes, had => concat([
     had else [],
     lines,
   ])) catch io.Error { reason: :too_large, .. } {
-    io.append_lines(file, lines)
+    append_in_place(file, lines)
   }
+}
+
+// `io.append_lines` would copy the lines, and makes `stet needs` say that any file may be read.
+fn append_in_place(path: Path, lines: Str) {
+  file = io.open_to_write(path)
+  size = file.size()
+  if size > 0 and file.read_exact(size - 1, 1)?.first() != '\n' { file.add("\n") }
+  file.add(lines)
+  file.sync()
 }
 
 fn Inbox.look(edit self) {
