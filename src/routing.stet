@@ -194,6 +194,7 @@ pub fn worth_fetching(config: Config, inventory: Inventory) -> List<Tag> {
       size = current_size(item.goods, config)
       shop =
         shops.first_where(name => free[name] >= size and not item.tried.has(name)) else continue
+      prove can_take(shop, resized(item, config), config, inventory)
       free[shop] -= size
     }
 
