@@ -172,6 +172,10 @@ pub fn worth_fetching(config: Config, inventory: Inventory) -> List<Tag> {
   shops = free.keys().filter(shop => free[shop] > 0)
   var waiting = inventory.awaiting_scan.keys(), found = List<Tag>()
   waiting.sort_by_int(tag => inventory.arrival(tag))
+  prove every tag, item in inventory.items {
+    if item.awaits_scan() { waiting.has(tag) }
+  }
+
   for at, tag in waiting {
     invariant every shop in shops {
       config.shops.has(shop)
