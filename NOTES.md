@@ -3,14 +3,13 @@
 ## Open questions
 Each has the answer that the program uses today.
 
-- **Where do a report's refused lines go if refused/ has a file of that name that's over the limit?**
-  On the end of it, as with any other, so nothing is lost. But they have to be copied out before they
-  can be tried again. If that file is read-only, the report is logged and retried until it's removed.
-- **Should a report's lines be limited too?** They aren't. Five million one-letter lines are within the
-  limit, and hold up a scan for about 0.5 s, against rule 6, with 720 MB of memory.
-- **Does the appraiser's value stand if the category is corrected on the holding shelf?** Yes, unless
-  the new category is always appraised, or the item is scanned as `valuable`. Rule 8 is only about the
-  side shelf.
+- **When is an item due if its cage was delivered, or it was kept, while the clock was far ahead?** Not
+  until its days have passed from that date, even with a `shelf_days` of 0, because of rule 10. The
+  shop can still return it unasked.
+- **Can a missing item that's found on its shop's shelf be put back on sale?** No: `keep` is refused, as
+  the ticket says. It takes none of that shop's space, and can be sold, returned or written off.
+- **Should there be a list of all that's missing?** There's none. `close` prints a recall's missing items
+  once, and after that, or after a crash just before it prints, only `where` tells of them.
 
 ## Rules that must always hold
 1. An unsold item never goes back to a shop that has already tried it.
@@ -24,6 +23,10 @@ Each has the answer that the program uses today.
 7. What a volunteer has been told is never forgotten, even if the power fails.
 8. No item leaves the side shelf on the appraiser's price for another category.
 9. Nothing is sent to a shop unless it fits there at the size that the config now gives it.
+10. No item is recalled before its days in that shop are up, or is on two recalls at once.
+11. A recalled item counts against its shop's space until it's returned, sold, written off or missing,
+    and frees that space just once.
+12. An item that turns up after going missing is never sent back to that shop.
 
 ## Other rules
 - Tags, shops and categories are ASCII letters, digits and hyphens. Case is ignored in what's typed.
@@ -40,7 +43,16 @@ Each has the answer that the program uses today.
   and recycled when it's scanned.
 - A shop is too small for an item if its whole space is above 0 and less than the item's size, both by
   today's config. It isn't listed under "unsold at". One that's full or closed is still waited for.
-- A shop decides that an item hasn't sold, by sending it back. Nothing is recalled.
+- An item is due back if it's on sale, on no recall, and its `shelf_days` have passed, by today's config.
+  Its category's own number wins. If its category has left the config, the general one applies.
+- Its days start on the UTC day when its cage was marked `delivered`, or when it was last kept, and start
+  afresh in each shop. In an older journal they start on the day of delivery too.
+- Only `recall` recalls anything. A recall's number is never used again, nothing joins it later, and no
+  config edit cancels it. A shop can have several, and can still return goods unasked.
+- An item leaves its recall when it's returned, sold, written off, kept or missing. Keeping it uses no chance.
+- A missing item isn't in its shop's space or stock, and is never due. A return, a sale or a write-off
+  treats it as on sale there, even if that shop has left the config. Nothing else can change it.
+- A recall's list is sorted by category and then by tag, a character at a time, so B10 comes before B2.
 - Edits to `appraise` and `auction_from` cover an older item when it's next scanned from a shelf or
   returned, and that comes before recycling it. Nothing is taken out of a cage or a shop.
 - Goods that a shop got from elsewhere aren't known, so its `space` is what it sets aside for the depot.
@@ -57,18 +69,23 @@ Each has the answer that the program uses today.
 - If an item on the side shelf is scanned as another category, it waits to be valued again, unless its
   latest value was typed by a person. A value from a journal that doesn't say whose it was counts as
   the appraiser's.
+- If a category is corrected on the holding shelf, the appraiser's value stands, unless the item is valued
+  afresh as above.
 - A failed appraisal is reported once, and tried again every five minutes, after the other items.
   Once the input has ended, an item gets one more try at most.
 - Calling for an item doesn't reserve its space, so a scan in between may take it.
 - Each start prints the lists of the cages that are waiting for a van, and the items to fetch.
-- The worker won't start if the config leaves out a shop that has goods. Cutting a shop's space
-  recalls nothing.
+- The worker won't start if the config leaves out a shop that has goods. Missing ones don't count.
+  Cutting a shop's space recalls nothing.
 - A shop can be renamed only while it has no goods. It then counts as new, so it can be sent an item
-  that it returned under its old name.
+  that it returned, or that went missing from it, under its old name.
 - Only plain files in the inbox are read. One that can't be read or moved is logged, and tried again a
   minute later. In done/, a report replaces an earlier one of the same name.
 - A report that's over the limit is announced after it has been moved, so a kill or a disk error at
   just that moment can leave it in refused/ unannounced.
+- Refused lines go on the end of a file of that name in refused/, even one that's over the limit, so they
+  then have to be copied out to be tried again. If it's read-only, the report is retried until it's removed.
+- A report's lines aren't limited, so five million short ones can hold up a scan for about 0.5 s.
 - After its input has ended, the worker waits for a report that's still being written.
 - If the journal has been cut short, the worker says so on standard error, and starts with what's left.
 - Only one worker can use a data folder at a time.
