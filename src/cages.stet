@@ -1,5 +1,6 @@
 // The cages, from when they're opened until they're delivered. A number stands for one journey, and
 // is never used again.
+import time
 import ./inventory { Goods }
 import ./names { Name, Tag }
 
@@ -12,6 +13,7 @@ pub data Cage {
   filled: Int = 0,
   // When it was last given a first item.
   started: Moment = Moment.epoch(),
+  delivered_on: time.Date? = none,
 }
 
 // A cage may be delivered without anyone having said that it was loaded.
@@ -101,9 +103,10 @@ pub fn Cages.remove(edit self, number: Int, tag: Tag) {
   cage.contents.swap_remove(tag)
 }
 
-pub fn Cages.advance(edit self, number: Int, to: Stage) {
+pub fn Cages.advance(edit self, number: Int, to: Stage, now: Moment) {
   require @all.has(number), @all[number].can_advance(to)
 
   @all[number].stage = to
+  if to is :delivered { @all[number].delivered_on = time.date(now) }
   @open.swap_remove(number)
 }

@@ -11,7 +11,7 @@ fn one_coat() -> Cages {
 test "a shop has no open cage once that is sealed" {
   var cages = one_coat()
   expect cages.open_for("north") == 1 and cages.open_for("south") is none
-  cages.advance(1, :sealed)
+  cages.advance(1, :sealed, noon)
   expect cages.open_for("north") is none
   cages.start("north")
   expect cages.open_for("north") == 2

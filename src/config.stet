@@ -4,8 +4,10 @@ import ./names { Name, Price, Space }
 
 pub type Positive = u32 where it >= 1, "must be at least 1"
 
+pub type Days = Int where it >= 0, "can't be negative"
+
 pub data Shop { space: Space }
-pub data Category { size: Positive = 1, appraise: Bool = false }
+pub data Category { size: Positive = 1, appraise: Bool = false, shelf_days: Days? = none }
 
 pub data Config {
   shops: Map<Name, Shop>,
@@ -15,6 +17,7 @@ pub data Config {
   chances: Positive = 3,
   recent_days: Positive = 28,
   auction_from: Price = 50.00,
+  shelf_days: Days? = none,
 }
   where not shops.is_empty(), "there has to be a shop",
     not categories.is_empty(), "there has to be a category",
@@ -24,3 +27,8 @@ pub data Config {
 pub Config is Json
 
 pub fn Config.cage_wait(self) -> Duration { 1m * Int(@cage_wait_minutes) }
+
+// How long a shop has to sell goods of this category, or none if there's no limit.
+pub fn Config.shelf_days_for(self, category: Name) -> Days? {
+  @categories.get(category)?.shelf_days else @shelf_days
+}

@@ -117,17 +117,17 @@ fn carry_out(request: Request, edit depot: Depot, now: Moment) -> Text {
     :status | :help => {}
   }
 
-  reply_to(request, depot)
+  reply_to(request, depot, now)
 }
 
-fn reply_to(request: Request, depot: Depot) -> Text {
+fn reply_to(request: Request, depot: Depot, now: Moment) -> Text {
   ledger = depot.ledger()
   match request {
     :scan(tag, _) | :take_back(tag) | :pull(tag) => wording.destination(tag, ledger)
     :value(tag, _) | :sell(tag) | :write_off(tag) | :locate(tag) => wording.whereabouts(tag, ledger)
     :advance(number, _) => wording.cage_summary(number, ledger.cages.all[number])
     :list(number) => wording.cage_list(number, ledger.cages.all[number])
-    :status => wording.status(depot)
+    :status => wording.status(depot, now)
     :help => requests.help
   }
 }

@@ -128,7 +128,7 @@ pub fn Ledger.apply(edit self, event: Event, now: Moment) {
     :moved(tag, move) => @move_item(tag, move)
     :cage_opened(shop) if @cages.open_for(shop) is none => @cages.start(shop)
     :cage_advanced(number, to) if @cage(number) is some(cage) and cage.can_advance(to) => {
-      @cages.advance(number, to)
+      @cages.advance(number, to, now)
     }
     else => fail Impossible {}
   }

@@ -18,13 +18,21 @@ pub data Charity {
   chances: Int = 2,
   recent_days: Int = 28,
   auction_from: Int = 50,
+  shelf_days: Int? = 7,
+  own_shelf_days: Map<Kind, Int> = Map.of_pairs([(Kind.books, 0)]),
+}
+
+fn shelf_days_field(days: Int?) -> Text {
+  if days is some(count) { ", \"shelf_days\": {count}" } else { "" }
 }
 
 pub fn Charity.config_text(self) -> Text {
   shops = @spaces.map((shop, space) => "\"{shop.name}\": \{ \"space\": {space} }")
-  categories = @sizes.map(
-    (kind, size) => "\"{kind.name}\": \{ \"size\": {size}, \"appraise\": {@appraised.has(kind)} }"
-  )
+  categories = @sizes.map((kind, size) => {
+    days = shelf_days_field(@own_shelf_days.get(kind))
+    "\"{kind.name}\": \{ \"size\": {size}, \"appraise\": {@appraised.has(kind)}{days} }"
+  })
+
   """
     \{
       "shops": \{ {shops.join(", ")} },
@@ -33,7 +41,7 @@ pub fn Charity.config_text(self) -> Text {
       "cage_wait_minutes": {@cage_wait_minutes},
       "chances": {@chances},
       "recent_days": {@recent_days},
-      "auction_from": {@auction_from}
+      "auction_from": {@auction_from}{shelf_days_field(@shelf_days)}
     }
     """
 }
@@ -48,6 +56,8 @@ pub data Thing {
   tried: List<Shop> = [],
   worth: Int? = none,
   is_worth_typed: Bool = false,
+  // When its days in its latest shop started.
+  first_day: Int = 0,
 }
 
 pub data Cage { shop: Shop, stage: Text = "open", lines: Map<Text, Kind> = Map(), started: Moment }
@@ -160,6 +170,11 @@ pub fn Model.advance(edit self, index: Int, from: [Text], to: Str) {
   }
 
   if to == "sealed" { @seal(index) } else { @cages[index].stage = to }
+  today = @today()
+  for edit thing in @things {
+    if to == "delivered" and thing.state == :in_cage(index) { thing.first_day = today }
+  }
+
   @answer = "{@summary(index)}\n"
 }
 
@@ -226,7 +241,9 @@ pub fn Model.listing(self, cage: Int) -> Text {
 pub fn Model.status(self) -> Text {
   var text = ""
   for shop, space in @charity.spaces {
-    text += "{shop.name}: {@load(shop)} of {space} space taken\n"
+    text += "{shop.name}: {@load(shop)} of {space} space taken"
+    due = @due_at(shop).size
+    text += if due == 0 { "\n" } else { ", {items(due)} due back\n" }
   }
 
   for index, cage in @cages {
@@ -366,4 +383,12 @@ fn Model.filled(self, cage: Int) -> Int {
 fn Model.on_sale_at(self, index: Int) -> Shop? {
   :in_cage(cage) = @things[index].state else return none
   if @cages[cage].stage == "delivered" { @cages[cage].shop } else { none }
+}
+
+fn Model.due_at(self, shop: Shop) -> List<Int> {
+  List.filled_by(@things.size, index => index).filter(index => {
+    thing = @things[index]
+    days = (@charity.own_shelf_days.get(thing.kind) else @charity.shelf_days) else return false
+    @on_sale_at(index) == shop and @today() >= thing.first_day + days
+  })
 }

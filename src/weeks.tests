@@ -114,7 +114,7 @@ fn random_step(edit plain: Model, edit rng: random.Rng) -> Text {
       "scan T{shelved} {label}"
     }
     else => {
-      plain.wait([1m, 4m, 7 * 24h][rng.below(3)])
+      plain.wait([1m, 4m, 15h, 7 * 24h][rng.below(4)])
       ""
     }
   }
@@ -139,6 +139,11 @@ fn random_charity(plain: Model, edit rng: random.Rng) -> Charity {
     chances: 1 + rng.below(4),
     recent_days: [1, 7, 8, 60][rng.below(4)],
     auction_from: 48 + rng.below(5),
+    shelf_days: [none, some(0), some(1), some(7), some(8)][rng.below(5)],
+    own_shelf_days: Map.of(
+      kinds.filter(_ => rng.below(3) == 0),
+      kind => (kind, [0, 1, 7, 14][rng.below(4)]),
+    ),
   }
 }
 

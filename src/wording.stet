@@ -5,6 +5,7 @@ import ./depot { Depot, Refusal }
 import ./inventory { Fate, Item }
 import ./ledger { Ledger }
 import ./names { Tag }
+import ./recalls
 
 table stage_text(stage: Stage) -> Str {
   :open      => "open"
@@ -77,11 +78,14 @@ pub fn refusal(reason: Refusal, depot: Depot) -> Text {
   }
 }
 
-pub fn status(depot: Depot) -> Text {
+pub fn status(depot: Depot, now: Moment) -> Text {
   inventory = depot.ledger().inventory
-  var lines = depot.config.shops.map(
-    (name, shop) => "{name}: {inventory.load(name)} of {shop.space} space taken"
-  )
+  due = recalls.count_due(depot.config, depot.ledger(), now)
+  var lines = depot.config.shops.map((name, shop) => {
+    ending = if due.get(name) is some(count) { ", {items(count)} due back" } else { "" }
+    "{name}: {inventory.load(name)} of {shop.space} space taken{ending}"
+  })
+
   for number, cage in depot.ledger().cages.all {
     if cage.stage is not :delivered { lines.push(cage_summary(number, cage)) }
   }
