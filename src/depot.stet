@@ -4,6 +4,7 @@ import ./config { Config }
 import ./inventory { Goods, Inventory, Item, Place, Valuation, Valuer }
 import ./ledger { Event, Ledger, Move }
 import ./names { Name, Price, Tag }
+import ./recalls
 import ./records { Entry, Records }
 import ./routing
 
@@ -51,6 +52,9 @@ pub type Refusal =
   | unknown_item(Tag)
   | unknown_category(Name)
   | unknown_cage(Int)
+  | unknown_shop(Name)
+  | unknown_recall(Int)
+  | nothing_due(shop: Name)
   | wrong_place(Tag)
   | wrong_stage(cage: Int)
 
@@ -220,6 +224,17 @@ pub fn Depot.pull(edit self, tag: Tag, now: Moment) {
 pub fn Depot.advance(edit self, number: Int, to: Stage, now: Moment) {
   if @records.ledger.cage(number) is none { fail Refusal.unknown_cage(number) }
   @records.add(:cage_advanced(number, to), now) catch _ { fail Refusal.wrong_stage(number) }
+}
+
+// Puts all that's due back from a shop on a new recall, whose number is `recalls.size`.
+pub fn Depot.recall(edit self, shop: Name, now: Moment) {
+  if not @config.shops.has(shop) { fail Refusal.unknown_shop(shop) }
+  due = recalls.due_at(shop, @config, @records.ledger, now)
+  if due.is_empty() { fail Refusal.nothing_due(shop) }
+
+  record(edit @records, :recall_opened(shop), now)
+  number = @records.ledger.recalls.size
+  for tag in due { record(edit @records, :moved(tag, :recalled(number)), now) }
 }
 
 pub fn Depot.seal_overdue(edit self, now: Moment) {

@@ -114,6 +114,10 @@ fn carry_out(request: Request, edit depot: Depot, now: Moment) -> Text {
     :advance(number, stage) => depot.advance(number, stage, now)
     :locate(tag) => if depot.ledger().item(tag) is none { fail Refusal.unknown_item(tag) }
     :list(number) => if depot.ledger().cage(number) is none { fail Refusal.unknown_cage(number) }
+    :recall(shop) => depot.recall(shop, now)
+    :check(number) => if not depot.ledger().recalls.has(number) {
+      fail Refusal.unknown_recall(number)
+    }
     :status | :help => {}
   }
 
@@ -127,6 +131,8 @@ fn reply_to(request: Request, depot: Depot, now: Moment) -> Text {
     :value(tag, _) | :sell(tag) | :write_off(tag) | :locate(tag) => wording.whereabouts(tag, ledger)
     :advance(number, _) => wording.cage_summary(number, ledger.cages.all[number])
     :list(number) => wording.cage_list(number, ledger.cages.all[number])
+    :recall(_) => wording.recall_list(ledger.recalls.size, ledger)
+    :check(number) => wording.recall_list(number, ledger)
     :status => wording.status(depot, now)
     :help => requests.help
   }

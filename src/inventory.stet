@@ -16,6 +16,9 @@ pub type Place =
   | sent(shop: Name, cage: Int)
   | gone(Fate)
 
+// How things stand with an item that's on sale. Any other item's is `as_delivered`.
+pub type Stay = as_delivered | on_recall(Int)
+
 pub data Item {
   goods: Goods,
   place: Place = :holding_shelf,
@@ -23,6 +26,7 @@ pub data Item {
   tried: List<Name> = [],
   // What it was valued at when it was last on the side shelf.
   value: Valuation? = none,
+  stay: Stay = :as_delivered,
 }
 
 pub fn Item.is_unvalued(self) -> Bool { @place is :side_shelf and @value is none }
@@ -43,6 +47,7 @@ pub type Inventory {
   pub readonly items: Map<Tag, Item> = Map(),
   pub readonly unvalued: Set<Tag> = Set(),
   pub readonly awaiting_scan: Set<Tag> = Set(),
+  pub readonly recalled: Set<Tag> = Set(),
   loads: Map<Name, Int> = Map(),
   stocks: Map<(Name, Name), Int> = Map(),
 }
@@ -52,6 +57,10 @@ pub type Inventory {
 
   claim every tag: Tag {
     @awaiting_scan.has(tag) == (@items.get(tag) is some(item) and item.awaits_scan())
+  }
+
+  claim every tag: Tag {
+    @recalled.has(tag) == (@items.get(tag)?.stay is some(:on_recall(_)))
   }
 
   // Goods count against a shop's space from the moment that they're scanned into its cage.
@@ -86,6 +95,11 @@ pub fn Inventory.stock(self, shop: Name, category: Name) -> Int {
   @stocks.get((shop, category)) else 0
 }
 
+// What's still on a recall, in no particular order.
+pub fn Inventory.on_recall(self, number: Int) -> List<Tag> {
+  @recalled.keys().filter(tag => @items[tag].stay == :on_recall(number))
+}
+
 // How many items were donated before this one. That's its position, since none is ever removed.
 pub fn Inventory.arrival(self, tag: Tag) -> Int {
   @items.position(tag) else panic("it has been scanned")
@@ -114,5 +128,6 @@ pub fn Inventory.put(edit self, tag: Tag, item: Item) {
 
   if item.is_unvalued() { @unvalued.add(tag) } else { @unvalued.swap_remove(tag) }
   if item.awaits_scan() { @awaiting_scan.add(tag) } else { @awaiting_scan.swap_remove(tag) }
+  if item.stay is :on_recall(_) { @recalled.add(tag) } else { @recalled.swap_remove(tag) }
   @items[tag] = item
 }

@@ -1,5 +1,6 @@
-// The items and the cages together. They change only by an Event, and the ledger refuses one that
-// couldn't have happened. It doesn't read the config, so old events replay after that is edited.
+// The items, the cages and the recalls together. They change only by an Event, and the ledger
+// refuses one that couldn't have happened. It doesn't read the config, so old events replay after
+// that is edited.
 import ./cages { Cage, Cages, Stage }
 import ./inventory { Fate, Goods, Inventory, Item, Valuation }
 import ./names { Name, Price, Tag }
@@ -11,6 +12,7 @@ pub type Event =
   | moved(Tag, Move)
   | cage_opened(shop: Name)
   | cage_advanced(cage: Int, Stage)
+  | recall_opened(shop: Name)
 
 // What can happen to an item that isn't in a cage.
 pub type Move =
@@ -21,10 +23,16 @@ pub type Move =
   | fetched  // from the side shelf
   | returned
   | left(Fate)
+  | recalled(recall: Int)
 
 pub data Impossible {}
 
-pub type Ledger { pub readonly inventory: Inventory, pub readonly cages: Cages }
+pub type Ledger {
+  pub readonly inventory: Inventory,
+  pub readonly cages: Cages,
+  // Each recall's shop, by its number. An item says which recall it's on, so it can't be on two.
+  pub readonly recalls: Map<Int, Name> = Map(),
+}
   // An item that was scanned into a cage is on its list, and is new to the cage's shop.
   claim every tag, item in @inventory.items {
     if item.place is :sent(shop, number) {
@@ -130,6 +138,7 @@ pub fn Ledger.apply(edit self, event: Event, now: Moment) {
     :cage_advanced(number, to) if @cage(number) is some(cage) and cage.can_advance(to) => {
       @cages.advance(number, to, now)
     }
+    :recall_opened(shop) => @recalls[@recalls.size + 1] = shop
     else => fail Impossible {}
   }
 }
@@ -194,6 +203,11 @@ fn Ledger.move_item(edit self, tag: Tag, move: Move) {
     fail Impossible {}
   }
 
+  if move is :recalled(recall) {
+    :sent(shop, _) = item.place else fail Impossible {}
+    if @recalls.get(recall) != shop { fail Impossible {} }
+  }
+
   moved = after(item, move) else fail Impossible {}
   @inventory.put(tag, moved)
 }
@@ -214,8 +228,17 @@ fn after(item: Item, move: Move) -> Item? {
       ..item,
       place: :holding_shelf,
       tried: item.tried + [shop],
+      stay: :as_delivered,
     }
-    (_, :left(fate)) if can_leave(item, fate) => Item { ..item, place: :gone(fate) }
+    (_, :left(fate)) if can_leave(item, fate) => Item {
+      ..item,
+      place: :gone(fate),
+      stay: :as_delivered,
+    }
+    (:sent(_, _), :recalled(recall)) if item.stay is not :on_recall(_) => Item {
+      ..item,
+      stay: :on_recall(recall),
+    }
     else => none
   }
 }

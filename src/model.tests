@@ -62,6 +62,7 @@ pub data Thing {
 
 pub data Cage { shop: Shop, stage: Text = "open", lines: Map<Text, Kind> = Map(), started: Moment }
 data Sale { shop: Shop, kind: Kind, day: Int }
+pub data Recall { shop: Shop, things: List<Int> }
 
 pub data Model {
   now: Moment,
@@ -69,6 +70,7 @@ pub data Model {
   things: List<Thing> = [],
   cages: List<Cage> = [],
   sales: List<Sale> = [],
+  recalls: List<Recall> = [],
   // What the worker should print in this round: an answer, and then the lists of these cages.
   answer: Text = "",
   to_print: List<Int> = [],
@@ -145,12 +147,14 @@ pub fn Model.sell(edit self, index: Int) {
   shop = @on_sale_at(index) else return @refuse(index)
   @sales.push(Sale { shop, kind: @things[index].kind, day: @today() })
   @things[index].state = :ended("was sold")
+  @leave_recalls(index)
   @locate(index)
 }
 
 pub fn Model.take_back(edit self, index: Int) {
   shop = @on_sale_at(index) else return @refuse(index)
   @things[index].tried.push(shop)
+  @leave_recalls(index)
   @resize(index)
   @route(index)
   @direct(index)
@@ -160,7 +164,25 @@ pub fn Model.write_off(edit self, index: Int) {
   is_shelved = @things[index].state is :held | :unvalued | :valued(_)
   if not is_shelved and @on_sale_at(index) is none { return @refuse(index) }
   @things[index].state = :ended("was written off")
+  @leave_recalls(index)
   @locate(index)
+}
+
+pub fn Model.recall(edit self, shop: Shop) {
+  things = @due_at(shop)
+  if not @charity.spaces.has(shop) {
+    shops = @charity.spaces.map((known, _) => known.name).join(", ")
+    @answer = "! not done: {shop.name} isn't a shop; try {shops}\n"
+  } else if things.is_empty() {
+    @answer = "! not done: nothing is due back from {shop.name}\n"
+  } else {
+    @recalls.push(Recall { shop, things })
+    @answer = @recall_listing(@recalls.size - 1)
+  }
+}
+
+fn Model.leave_recalls(edit self, index: Int) {
+  for edit recall in @recalls { recall.things.retain(other => other != index) }
 }
 
 pub fn Model.advance(edit self, index: Int, from: [Text], to: Str) {
@@ -227,14 +249,42 @@ pub fn Model.describe(self, thing: Thing) -> Text {
     :ended(how) => how
   }
 
+  var on = ""
+  for index, recall in @recalls {
+    if recall.things.any(other => @things[other].tag == thing.tag) {
+      on += ", on recall {index + 1}"
+    }
+  }
+
   tried = thing.tried.map(shop => shop.name).join(", ")
-  "{thing.tag} {place}" + if tried.is_empty() { "\n" } else { "; unsold at {tried}\n" }
+  "{thing.tag} {place}{on}" + if tried.is_empty() { "\n" } else { "; unsold at {tried}\n" }
 }
 
 // What `list` should say.
 pub fn Model.listing(self, cage: Int) -> Text {
   rows = @cages[cage].lines.map((tag, kind) => "    {tag}  {kind.name}\n")
   "{@summary(cage)}\n" + rows.sorted().join("")
+}
+
+// What `check` should say.
+pub fn Model.recall_listing(self, index: Int) -> Text {
+  @recall_summary(index) + @recall_rows(index)
+}
+
+fn Model.recall_summary(self, index: Int) -> Text {
+  recall = @recalls[index]
+  "recall {index + 1} ({recall.shop.name}) has {items(recall.things.size)} to come back\n"
+}
+
+// The kinds are declared in alphabetical order.
+fn Model.recall_rows(self, index: Int) -> Text {
+  var text = ""
+  for kind in Kind.all {
+    things = @recalls[index].things.filter(thing => @things[thing].kind == kind)
+    text += things.map(thing => "    {@things[thing].tag}  {kind.name}\n").sorted().join("")
+  }
+
+  text
 }
 
 // What `status` should say.
@@ -248,6 +298,10 @@ pub fn Model.status(self) -> Text {
 
   for index, cage in @cages {
     if cage.stage != "delivered" { text += "{@summary(index)}\n" }
+  }
+
+  for index, recall in @recalls {
+    if not recall.things.is_empty() { text += @recall_summary(index) }
   }
 
   text
@@ -389,6 +443,8 @@ fn Model.due_at(self, shop: Shop) -> List<Int> {
   List.filled_by(@things.size, index => index).filter(index => {
     thing = @things[index]
     days = (@charity.own_shelf_days.get(thing.kind) else @charity.shelf_days) else return false
-    @on_sale_at(index) == shop and @today() >= thing.first_day + days
+    @on_sale_at(index) == shop
+      and not @recalls.any(recall => recall.things.has(index))
+      and @today() >= thing.first_day + days
   })
 }

@@ -70,3 +70,86 @@ test "a negative shelf_days is named as the mistake" with scenarios {
     expect refused.exit_code == 2 and refused.stdout == "" and refused.stderr.contains("shelf_days")
   })
 }
+
+fn expect_run(lines: [Str], printed: Str) { expect say(lines.join("\n")) == "{printed}\n" }
+
+const two_shops = `"north": { "space": 20 }, "south": { "space": 10 }`
+const coats_and_toys = `"coats": { "size": 2 }, "toys": { "shelf_days": 14 }`
+
+// Recall 1 has A1, B1 and B2, and recall 2 has B3. T1 is on sale at north too.
+fn recall_twice() {
+  set_config(`"north": { "space": 20 }, "south": { "space": 0 }`, "{books}, {coats_and_toys}", none)
+  _ = say("scan B2 books\nscan A1 coats\nscan B1 books\nscan T1 toys\nseal 1\ndelivered 1")
+  expect_run(["scan B3 books", "recall north", "recall west", "check 1"], """
+    B3 -> cage 2 (north)
+    ! not done: nothing is due back from north
+    ! not done: west isn't a shop; try north, south
+    ! not done: there is no recall 1
+    """)
+
+  set_config(two_shops, "{books}, {coats_and_toys}", 0)
+  expect_run(["status", "recall south", "recall NORTH", "recall north", "where B1"], """
+    north: 6 of 20 space taken, 3 items due back
+    south: 0 of 10 space taken
+    cage 2 (north) is open, with 1 item
+    side shelf: 0 items
+    holding shelf: 0 items
+    ! not done: nothing is due back from south
+    recall 1 (north) has 3 items to come back
+        B1  books
+        B2  books
+        A1  coats
+    ! not done: nothing is due back from north
+    B1 is on sale at north, on recall 1
+    """)
+  expect_run(["seal 2", "delivered 2", "recall north", "status"], """
+    cage 2 (north) is sealed, with 1 item
+    * cage 2 (north) is sealed, with 1 item
+        B3  books
+    cage 2 (north) is delivered, with 1 item
+    recall 2 (north) has 1 item to come back
+        B3  books
+    north: 6 of 20 space taken
+    south: 0 of 10 space taken
+    recall 1 (north) has 3 items to come back
+    recall 2 (north) has 1 item to come back
+    side shelf: 0 items
+    holding shelf: 0 items
+    """)
+}
+
+test "a recall lists what's due, and keeps it through a restart and a longer shelf_days"
+    with scenarios {
+  at_depot(() => {
+    recall_twice()
+    set_config(two_shops, "{books}, {coats_and_toys}", each(none, some(14)))
+    expect_run(["return B1", "sold B3", "writeoff A1", "return T1", "check 1", "check 2"], """
+      B1 -> cage 3 (south)
+      B3 was sold
+      A1 was written off
+      T1 -> cage 3 (south)
+      recall 1 (north) has 1 item to come back
+          B2  books
+      recall 2 (north) has 0 items to come back
+      """)
+  })
+}
+
+test "only a recall that has been made can be checked" with scenarios {
+  number = each(Int.min_value(), 0, 3)
+  at_depot(() => {
+    recall_twice()
+    expect_run(["check {number}"], "! not done: there is no recall {number}")
+  })
+}
+
+test "whatever fails, a recall is saved whole, or else neither saved nor printed" with scenarios {
+  at_depot(() => {
+    set_config(north, books, 0)
+    _ = say("scan a books\nscan b books\nseal 1\ndelivered 1")
+    told = simulate(() => run_command(usual, input: "recall north\n")).stdout
+    found = say("check 1")
+    if told == "" and found == "! not done: there is no recall 1\n" { return }
+    expect found == "recall 1 (north) has 2 items to come back\n    A  books\n    B  books\n"
+  })
+}

@@ -13,6 +13,8 @@ pub type Request =
   | locate(Tag)
   | advance(cage: Int, Stage)
   | list(cage: Int)
+  | recall(shop: Name)
+  | check(recall: Int)
   | status
   | help
 
@@ -30,7 +32,9 @@ pub const help = """
   loaded CAGE                 say that a sealed cage is on a van
   delivered CAGE              say that a cage has reached its shop
   list CAGE                   print a cage's list
-  status                      show the shops, the cages and the shelves
+  recall SHOP                 call back all that's due from a shop
+  check RECALL                print what's still on a recall
+  status                      show the shops, the cages, the recalls and the shelves
   """
 
 // Returns none if the line isn't one of those in `help`.
@@ -52,6 +56,8 @@ pub fn parse(line: Str) -> Request? {
     ["loaded", cage] => :advance(try cage.to_int(), :loaded)
     ["delivered", cage] => :advance(try cage.to_int(), :delivered)
     ["list", cage] => :list(try cage.to_int())
+    ["recall", shop] => :recall(try Name.of(shop))
+    ["check", recall] => :check(try recall.to_int())
     ["status"] => :status
     ["help"] => :help
     else => none
@@ -70,6 +76,6 @@ test "a line with a missing, extra or malformed word isn't a request" {
 test "every form in the help is understood" {
   for line in help.lines() {
     (form, _) = line.cut_text("  ")
-    expect parse(form.replace("CAGE", "1").replace("PRICE", "1")) is not none
+    expect parse(form.replace("CAGE", "1").replace("PRICE", "1").replace("RECALL", "1")) is not none
   }
 }

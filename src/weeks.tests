@@ -70,7 +70,7 @@ fn random_step(edit plain: Model, edit rng: random.Rng) -> Text {
   shelved = pick(plain, edit rng, state => state is :held | :unvalued | :valued(_))
   sent = pick(plain, edit rng, state => state is :in_cage(_))
   cage = plain.cages.size - 1 - rng.below(min(plain.cages.size, 5))
-  match rng.below(17) {
+  match rng.below(19) {
     0 | 1 => {
       plain.scan(shelved)
       "scan T{shelved}"
@@ -112,6 +112,11 @@ fn random_step(edit plain: Model, edit rng: random.Rng) -> Text {
     15 => {
       plain.relabel(shelved, kind, is_flagged)
       "scan T{shelved} {label}"
+    }
+    16 | 17 => {
+      shop = Shop.all[rng.below(3)]
+      plain.recall(shop)
+      "recall {shop.name}"
     }
     else => {
       plain.wait([1m, 4m, 15h, 7 * 24h][rng.below(4)])
@@ -157,6 +162,11 @@ fn expect_same_records(sorter: HostProcess, plain: Model) {
   for cage in 0..plain.cages.size {
     questions += "\nlist {cage + 1}"
     answers += plain.listing(cage)
+  }
+
+  for recall in 0..plain.recalls.size {
+    questions += "\ncheck {recall + 1}"
+    answers += plain.recall_listing(recall)
   }
 
   expect reply(sorter, questions, plain.now).lines() == answers.lines()

@@ -48,6 +48,7 @@ fn place_text(item: Item, ledger: Ledger) -> Text {
     :side_shelf if item.value is some(value) => "is on the side shelf, valued at {value.price}"
     :side_shelf => "is on the side shelf, waiting to be valued"
     :sent(shop, number) => match ledger.cages.all[number].stage {
+      :delivered if item.stay is :on_recall(recall) => "is on sale at {shop}, on recall {recall}"
       :delivered => "is on sale at {shop}"
       stage => "is in cage {number} ({shop}), which is {stage_text(stage)}"
     }
@@ -65,6 +66,31 @@ pub fn cage_list(number: Int, cage: Cage) -> Text {
   cage_summary(number, cage) + rows.join("")
 }
 
+fn recall_summary(number: Int, count: Int, ledger: Ledger) -> Text {
+  "recall {number} ({ledger.recalls[number]}) has {items(count)} to come back"
+}
+
+pub fn recall_list(number: Int, ledger: Ledger) -> Text {
+  tags = ledger.inventory.on_recall(number)
+  recall_summary(number, tags.size, ledger) + rows_by_category(tags, ledger)
+}
+
+fn rows_by_category(tags: [Tag], ledger: Ledger) -> Text {
+  var rows = tags.map(tag => (ledger.inventory.items[tag].goods.category[..], tag[..]))
+  rows.sort()
+  rows.map(((category, tag)) => "\n    {tag}  {category}").join("")
+}
+
+// The first line of each recall that still has items, in order.
+fn unfinished_recalls(ledger: Ledger) -> List<Text> {
+  var counts = Map<Int, Int>()
+  for tag in ledger.inventory.recalled {
+    if ledger.inventory.items[tag].stay is :on_recall(number) { counts.increment(number) }
+  }
+
+  counts.keys().sorted().map(number => recall_summary(number, counts[number], ledger))
+}
+
 pub fn report_title(name: Str) -> Text { "sales report {printf.replace_control_chars(name)}" }
 
 pub fn refusal(reason: Refusal, depot: Depot) -> Text {
@@ -73,6 +99,9 @@ pub fn refusal(reason: Refusal, depot: Depot) -> Text {
     :unknown_category(name) =>
       "{name} isn't a category; try {depot.config.categories.keys().join(", ")}"
     :unknown_cage(number) => "there is no cage {number}"
+    :unknown_shop(name) => "{name} isn't a shop; try {depot.config.shops.keys().join(", ")}"
+    :unknown_recall(number) => "there is no recall {number}"
+    :nothing_due(shop) => "nothing is due back from {shop}"
     :wrong_place(tag) => whereabouts(tag, depot.ledger())
     :wrong_stage(number) => cage_summary(number, depot.ledger().cages.all[number])
   }
@@ -90,6 +119,7 @@ pub fn status(depot: Depot, now: Moment) -> Text {
     if cage.stage is not :delivered { lines.push(cage_summary(number, cage)) }
   }
 
+  lines += unfinished_recalls(depot.ledger())
   lines.push("side shelf: {items(inventory.items.count((_, item) => item.place is :side_shelf))}")
   lines.push(
     "holding shelf: {items(inventory.items.count((_, item) => item.place is :holding_shelf))}"
