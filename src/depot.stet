@@ -237,6 +237,8 @@ pub fn Depot.recall(edit self, shop: Name, now: Moment) {
   for tag in due { record(edit @records, :moved(tag, :recalled(number)), now) }
 }
 
+pub fn Depot.keep(edit self, tag: Tag, now: Moment) { @move(tag, :kept, now) }
+
 pub fn Depot.seal_overdue(edit self, now: Moment) {
   for number in @records.ledger.cages.open.keys().sorted() {
     if @cage(number).is_overdue(now, @config.cage_wait()) { @seal(number, now) }

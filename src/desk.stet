@@ -118,6 +118,7 @@ fn carry_out(request: Request, edit depot: Depot, now: Moment) -> Text {
     :check(number) => if not depot.ledger().recalls.has(number) {
       fail Refusal.unknown_recall(number)
     }
+    :keep(tag) => depot.keep(tag, now)
     :status | :help => {}
   }
 
@@ -128,7 +129,9 @@ fn reply_to(request: Request, depot: Depot, now: Moment) -> Text {
   ledger = depot.ledger()
   match request {
     :scan(tag, _) | :take_back(tag) | :pull(tag) => wording.destination(tag, ledger)
-    :value(tag, _) | :sell(tag) | :write_off(tag) | :locate(tag) => wording.whereabouts(tag, ledger)
+    :value(tag, _) | :sell(tag) | :write_off(tag) | :keep(tag) | :locate(tag) => {
+      wording.whereabouts(tag, ledger)
+    }
     :advance(number, _) => wording.cage_summary(number, ledger.cages.all[number])
     :list(number) => wording.cage_list(number, ledger.cages.all[number])
     :recall(_) => wording.recall_list(ledger.recalls.size, ledger)

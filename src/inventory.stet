@@ -1,5 +1,6 @@
 // Every item that has been scanned and where it is, with running totals for each shop. Which moves
 // are allowed is up to the ledger.
+import time
 import ./names { Name, Price, Space, Tag }
 
 pub data Goods { category: Name, size: Space }
@@ -17,7 +18,7 @@ pub type Place =
   | gone(Fate)
 
 // How things stand with an item that's on sale. Any other item's is `as_delivered`.
-pub type Stay = as_delivered | on_recall(Int)
+pub type Stay = as_delivered | on_recall(Int) | kept_on(time.Date)
 
 pub data Item {
   goods: Goods,

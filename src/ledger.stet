@@ -1,6 +1,7 @@
 // The items, the cages and the recalls together. They change only by an Event, and the ledger
 // refuses one that couldn't have happened. It doesn't read the config, so old events replay after
 // that is edited.
+import time
 import ./cages { Cage, Cages, Stage }
 import ./inventory { Fate, Goods, Inventory, Item, Valuation }
 import ./names { Name, Price, Tag }
@@ -24,6 +25,7 @@ pub type Move =
   | returned
   | left(Fate)
   | recalled(recall: Int)
+  | kept  // by its shop, after it was recalled
 
 pub data Impossible {}
 
@@ -133,7 +135,7 @@ pub fn Ledger.apply(edit self, event: Event, now: Moment) {
     :received(tag, goods) if @item(tag) is none => @inventory.put(tag, Item { goods })
     :packed(tag, number) => @pack(tag, number, now)
     :pulled(tag) => @pull(tag)
-    :moved(tag, move) => @move_item(tag, move)
+    :moved(tag, move) => @move_item(tag, move, now)
     :cage_opened(shop) if @cages.open_for(shop) is none => @cages.start(shop)
     :cage_advanced(number, to) if @cage(number) is some(cage) and cage.can_advance(to) => {
       @cages.advance(number, to, now)
@@ -197,7 +199,7 @@ fn Ledger.pull(edit self, tag: Tag) {
   @inventory.put(tag, Item { ..item, place: :holding_shelf })
 }
 
-fn Ledger.move_item(edit self, tag: Tag, move: Move) {
+fn Ledger.move_item(edit self, tag: Tag, move: Move, now: Moment) {
   item = @inventory.items.get(tag) else fail Impossible {}
   if item.place is :sent(_, number) and @cages.all[number].stage is not :delivered {
     fail Impossible {}
@@ -208,12 +210,12 @@ fn Ledger.move_item(edit self, tag: Tag, move: Move) {
     if @recalls.get(recall) != shop { fail Impossible {} }
   }
 
-  moved = after(item, move) else fail Impossible {}
+  moved = after(item, move, now) else fail Impossible {}
   @inventory.put(tag, moved)
 }
 
 // Returns the item as this move leaves it, or none if the move can't be made from where it is.
-fn after(item: Item, move: Move) -> Item? {
+fn after(item: Item, move: Move, now: Moment) -> Item? {
   match (item.place, move) {
     (:holding_shelf | :side_shelf, :relabeled(goods)) => Item { ..item, goods }
     (:holding_shelf, :set_aside) => Item { ..item, place: :side_shelf, value: none }
@@ -239,6 +241,7 @@ fn after(item: Item, move: Move) -> Item? {
       ..item,
       stay: :on_recall(recall),
     }
+    (_, :kept) if item.stay is :on_recall(_) => Item { ..item, stay: :kept_on(time.date(now)) }
     else => none
   }
 }

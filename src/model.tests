@@ -181,6 +181,13 @@ pub fn Model.recall(edit self, shop: Shop) {
   }
 }
 
+pub fn Model.keep(edit self, index: Int) {
+  if not @recalls.any(recall => recall.things.has(index)) { return @refuse(index) }
+  @leave_recalls(index)
+  @things[index].first_day = @today()
+  @locate(index)
+}
+
 fn Model.leave_recalls(edit self, index: Int) {
   for edit recall in @recalls { recall.things.retain(other => other != index) }
 }

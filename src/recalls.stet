@@ -11,6 +11,7 @@ fn due_from(item: Item, config: Config, ledger: Ledger, today: time.Date) -> Nam
   days = try config.shelf_days_for(item.goods.category)
   first_day = match item.stay {
     :as_delivered => try ledger.cages.all[number].delivered_on
+    :kept_on(day) => day
     :on_recall(_) => return none
   }
 

@@ -153,3 +153,50 @@ test "whatever fails, a recall is saved whole, or else neither saved nor printed
     expect found == "recall 1 (north) has 2 items to come back\n    A  books\n    B  books\n"
   })
 }
+
+const none_due = "! not done: nothing is due back from north"
+
+// A is on recall 1, since the 15th. South can take it next.
+fn recall_a() {
+  set_config(two_shops, books, 14)
+  set_clock(1, 9)
+  _ = say("scan a books\nseal 1\ndelivered 1")
+  set_clock(15, 9)
+  expect_run(["recall north"], "recall 1 (north) has 1 item to come back\n    A  books")
+}
+
+test "a kept item uses no chance, and its days start on the day that it's kept" with scenarios {
+  at_depot(() => {
+    recall_a()
+    set_clock(16, 23, 59)
+    expect_run(["keep a", "keep a", "keep b", "check 1"], """
+      A is on sale at north
+      ! not done: A is on sale at north
+      ! not done: B has never been scanned with a category
+      recall 1 (north) has 0 items to come back
+      """)
+    set_clock(29, 23, 59)
+    expect_run(["recall north"], none_due)
+    set_clock(30, 0)
+    expect_run(["recall north"], "recall 2 (north) has 1 item to come back\n    A  books")
+  })
+}
+
+test "an item's days start afresh in its next shop, even if it was kept in the last"
+    with scenarios {
+  is_kept = each(false, true)
+  at_depot(() => {
+    recall_a()
+    if is_kept { _ = say("keep a") }
+    set_clock(17, 9)
+    _ = say("return a\nseal 2\ndelivered 2")
+    set_clock(30, 23, 59)
+    expect_run(["recall south"], "! not done: nothing is due back from south")
+    set_clock(31, 0)
+    expect_run(["recall south", "where a"], """
+      recall 2 (south) has 1 item to come back
+          A  books
+      A is on sale at south, on recall 2; unsold at north
+      """)
+  })
+}

@@ -15,6 +15,7 @@ pub type Request =
   | list(cage: Int)
   | recall(shop: Name)
   | check(recall: Int)
+  | keep(Tag)
   | status
   | help
 
@@ -34,6 +35,7 @@ pub const help = """
   list CAGE                   print a cage's list
   recall SHOP                 call back all that's due from a shop
   check RECALL                print what's still on a recall
+  keep TAG                    let a shop keep a recalled item
   status                      show the shops, the cages, the recalls and the shelves
   """
 
@@ -58,6 +60,7 @@ pub fn parse(line: Str) -> Request? {
     ["list", cage] => :list(try cage.to_int())
     ["recall", shop] => :recall(try Name.of(shop))
     ["check", recall] => :check(try recall.to_int())
+    ["keep", tag] => :keep(try read_tag(tag))
     ["status"] => :status
     ["help"] => :help
     else => none

@@ -70,7 +70,7 @@ fn random_step(edit plain: Model, edit rng: random.Rng) -> Text {
   shelved = pick(plain, edit rng, state => state is :held | :unvalued | :valued(_))
   sent = pick(plain, edit rng, state => state is :in_cage(_))
   cage = plain.cages.size - 1 - rng.below(min(plain.cages.size, 5))
-  match rng.below(19) {
+  match rng.below(20) {
     0 | 1 => {
       plain.scan(shelved)
       "scan T{shelved}"
@@ -117,6 +117,11 @@ fn random_step(edit plain: Model, edit rng: random.Rng) -> Text {
       shop = Shop.all[rng.below(3)]
       plain.recall(shop)
       "recall {shop.name}"
+    }
+    18 => {
+      thing = rng.choice(plain.recalls.flat_map(recall => recall.things) + [sent]) else sent
+      plain.keep(thing)
+      "keep T{thing}"
     }
     else => {
       plain.wait([1m, 4m, 15h, 7 * 24h][rng.below(4)])
