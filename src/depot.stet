@@ -19,7 +19,7 @@ spec fn calls_for_appraisal(label: Label, before: Item?, config: Config) -> Bool
   match was.place {
     :holding_shelf => label.may_be_valuable or (is_suspect and is_corrected)
     :side_shelf => is_corrected and was.value?.by == :appraiser
-    :sent(_, _) | :gone(_) => false
+    :sent(_, _) | :missing(_) | :gone(_) => false
   }
 }
 
@@ -55,6 +55,7 @@ pub type Refusal =
   | unknown_shop(Name)
   | unknown_recall(Int)
   | nothing_due(shop: Name)
+  | empty_recall(Int)
   | wrong_place(Tag)
   | wrong_stage(cage: Int)
 
@@ -176,7 +177,7 @@ pub fn Depot.scan(edit self, tag: Tag, label: Label?, now: Moment) {
       @route(tag, now)
     }
     :holding_shelf => @route(tag, now)
-    :sent(_, _) | :gone(_) => fail Refusal.wrong_place(tag)
+    :sent(_, _) | :missing(_) | :gone(_) => fail Refusal.wrong_place(tag)
   }
 }
 
@@ -238,6 +239,16 @@ pub fn Depot.recall(edit self, shop: Name, now: Moment) {
 }
 
 pub fn Depot.keep(edit self, tag: Tag, now: Moment) { @move(tag, :kept, now) }
+
+// Returns the items that were still on the recall, which are now missing.
+pub fn Depot.close(edit self, number: Int, now: Moment) -> List<Tag> {
+  if not @records.ledger.recalls.has(number) { fail Refusal.unknown_recall(number) }
+  tags = @records.ledger.inventory.on_recall(number)
+  if tags.is_empty() { fail Refusal.empty_recall(number) }
+
+  for tag in tags { record(edit @records, :moved(tag, :went_missing), now) }
+  tags
+}
 
 pub fn Depot.seal_overdue(edit self, now: Moment) {
   for number in @records.ledger.cages.open.keys().sorted() {

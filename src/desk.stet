@@ -104,6 +104,7 @@ fn Desk.call_for_items(edit self) {
 }
 
 fn carry_out(request: Request, edit depot: Depot, now: Moment) -> Text {
+  var missing = List<Tag>()
   match request {
     :scan(tag, label) => depot.scan(tag, label, now)
     :take_back(tag) => depot.take_back(tag, now)
@@ -119,13 +120,15 @@ fn carry_out(request: Request, edit depot: Depot, now: Moment) -> Text {
       fail Refusal.unknown_recall(number)
     }
     :keep(tag) => depot.keep(tag, now)
+    :close(number) => missing = depot.close(number, now)
     :status | :help => {}
   }
 
-  reply_to(request, depot, now)
+  reply_to(request, missing, depot, now)
 }
 
-fn reply_to(request: Request, depot: Depot, now: Moment) -> Text {
+// `missing` has the items that the request left missing.
+fn reply_to(request: Request, missing: [Tag], depot: Depot, now: Moment) -> Text {
   ledger = depot.ledger()
   match request {
     :scan(tag, _) | :take_back(tag) | :pull(tag) => wording.destination(tag, ledger)
@@ -136,6 +139,7 @@ fn reply_to(request: Request, depot: Depot, now: Moment) -> Text {
     :list(number) => wording.cage_list(number, ledger.cages.all[number])
     :recall(_) => wording.recall_list(ledger.recalls.size, ledger)
     :check(number) => wording.recall_list(number, ledger)
+    :close(number) => wording.closed_recall(number, missing, ledger)
     :status => wording.status(depot, now)
     :help => requests.help
   }

@@ -13,8 +13,10 @@ pub type Fate = sold | auctioned | recycled | written_off
 pub type Place =
   | holding_shelf
   | side_shelf
-  // From its scan until it's sold or comes back. The cage's stage says how far it has got.
+  // From its scan until it's sold, back or missing. The cage's stage says how far it has got.
   | sent(shop: Name, cage: Int)
+  // It was still on a recall when that was closed. It may yet turn up.
+  | missing(shop: Name)
   | gone(Fate)
 
 // How things stand with an item that's on sale. Any other item's is `as_delivered`.

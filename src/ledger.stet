@@ -26,6 +26,7 @@ pub type Move =
   | left(Fate)
   | recalled(recall: Int)
   | kept  // by its shop, after it was recalled
+  | went_missing
 
 pub data Impossible {}
 
@@ -226,7 +227,7 @@ fn after(item: Item, move: Move, now: Moment) -> Item? {
       value: Valuation { price, by: :person },
     }
     (:side_shelf, :fetched) if item.value is not none => Item { ..item, place: :holding_shelf }
-    (:sent(shop, _), :returned) => Item {
+    (:sent(shop, _) | :missing(shop), :returned) => Item {
       ..item,
       place: :holding_shelf,
       tried: item.tried + [shop],
@@ -242,13 +243,18 @@ fn after(item: Item, move: Move, now: Moment) -> Item? {
       stay: :on_recall(recall),
     }
     (_, :kept) if item.stay is :on_recall(_) => Item { ..item, stay: :kept_on(time.date(now)) }
+    (:sent(shop, _), :went_missing) if item.stay is :on_recall(_) => Item {
+      ..item,
+      place: :missing(shop),
+      stay: :as_delivered,
+    }
     else => none
   }
 }
 
 fn can_leave(item: Item, fate: Fate) -> Bool {
   match fate {
-    :sold => item.place is :sent(_, _)
+    :sold => item.place is :sent(_, _) | :missing(_)
     :auctioned => item.awaits_scan() and item.value is not none
     :recycled => item.place is :holding_shelf
     :written_off => item.place is not :gone(_)

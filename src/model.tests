@@ -46,7 +46,7 @@ pub fn Charity.config_text(self) -> Text {
     """
 }
 
-pub type State = held | unvalued | valued(Int) | in_cage(Int) | ended(Text)
+pub type State = held | unvalued | valued(Int) | in_cage(Int) | missing(Shop) | ended(Text)
 
 pub data Thing {
   tag: Text,
@@ -104,7 +104,7 @@ pub fn Model.scan(edit self, index: Int) {
   match @things[index].state {
     :valued(_) | :held => @route(index)
     :unvalued => {}
-    :in_cage(_) | :ended(_) => return @refuse(index)
+    :in_cage(_) | :missing(_) | :ended(_) => return @refuse(index)
   }
 
   @direct(index)
@@ -144,7 +144,7 @@ pub fn Model.pull(edit self, index: Int) {
 }
 
 pub fn Model.sell(edit self, index: Int) {
-  shop = @on_sale_at(index) else return @refuse(index)
+  shop = @answerable_shop(index) else return @refuse(index)
   @sales.push(Sale { shop, kind: @things[index].kind, day: @today() })
   @things[index].state = :ended("was sold")
   @leave_recalls(index)
@@ -152,7 +152,7 @@ pub fn Model.sell(edit self, index: Int) {
 }
 
 pub fn Model.take_back(edit self, index: Int) {
-  shop = @on_sale_at(index) else return @refuse(index)
+  shop = @answerable_shop(index) else return @refuse(index)
   @things[index].tried.push(shop)
   @leave_recalls(index)
   @resize(index)
@@ -162,7 +162,7 @@ pub fn Model.take_back(edit self, index: Int) {
 
 pub fn Model.write_off(edit self, index: Int) {
   is_shelved = @things[index].state is :held | :unvalued | :valued(_)
-  if not is_shelved and @on_sale_at(index) is none { return @refuse(index) }
+  if not is_shelved and @answerable_shop(index) is none { return @refuse(index) }
   @things[index].state = :ended("was written off")
   @leave_recalls(index)
   @locate(index)
@@ -186,6 +186,25 @@ pub fn Model.keep(edit self, index: Int) {
   @leave_recalls(index)
   @things[index].first_day = @today()
   @locate(index)
+}
+
+pub fn Model.close(edit self, index: Int) {
+  if index >= @recalls.size {
+    @answer = "! not done: there is no recall {index + 1}\n"
+    return
+  }
+
+  recall = @recalls[index]
+  if recall.things.is_empty() {
+    @answer = "! not done: {@recall_summary(index)}"
+    return
+  }
+
+  count = items(recall.things.size)
+  @answer = "recall {index + 1} ({recall.shop.name}) is closed, with {count} missing\n"
+    + @recall_rows(index)
+  for thing in recall.things { @things[thing].state = :missing(recall.shop) }
+  @recalls[index].things = []
 }
 
 fn Model.leave_recalls(edit self, index: Int) {
@@ -253,6 +272,7 @@ pub fn Model.describe(self, thing: Thing) -> Text {
       "is on sale at {@cages[index].shop.name}"
     :in_cage(index) =>
       "is in cage {index + 1} ({@cages[index].shop.name}), which is {@cages[index].stage}"
+    :missing(shop) => "is missing from {shop.name}"
     :ended(how) => how
   }
 
@@ -333,6 +353,7 @@ fn Model.direct(edit self, index: Int) {
     :held => "holding shelf"
     :unvalued | :valued(_) => "side shelf"
     :in_cage(cage) => "cage {cage + 1} ({@cages[cage].shop.name})"
+    :missing(_) => panic("nothing is directed to be missing")
     :ended(how) => how.trim_prefix("went to ")
   }
 
@@ -444,6 +465,11 @@ fn Model.filled(self, cage: Int) -> Int {
 fn Model.on_sale_at(self, index: Int) -> Shop? {
   :in_cage(cage) = @things[index].state else return none
   if @cages[cage].stage == "delivered" { @cages[cage].shop } else { none }
+}
+
+// The shop that has it on sale, or that it's missing from.
+fn Model.answerable_shop(self, index: Int) -> Shop? {
+  if @things[index].state is :missing(shop) { shop } else { @on_sale_at(index) }
 }
 
 fn Model.due_at(self, shop: Shop) -> List<Int> {

@@ -1,5 +1,5 @@
 // These tests run the real main on a simulated machine.
-import server/scenarios { move_clock, run_command, write_file }
+import server/scenarios { move_clock, run_command, start_command, wait, write_file }
 import ./main
 
 const usual = "--config depot.json --data data"
@@ -198,5 +198,185 @@ test "an item's days start afresh in its next shop, even if it was kept in the l
           A  books
       A is on sale at south, on recall 2; unsold at north
       """)
+  })
+}
+
+test "what never came back is missing, and goes to another shop when it turns up" with scenarios {
+  at_depot(() => {
+    recall_twice()
+    set_config(two_shops, "{books}, {coats_and_toys}", 14)
+    expect_run(
+      [
+        "check 1", "return B1", "keep A1", "keep A1", "sold B3", "check 2", "close 2",
+        "recall north", "close 1", "close 1", "where B2", "scan B2", "keep B2", "status",
+      ],
+      """
+        recall 1 (north) has 3 items to come back
+            B1  books
+            B2  books
+            A1  coats
+        B1 -> cage 3 (south)
+        A1 is on sale at north
+        ! not done: A1 is on sale at north
+        B3 was sold
+        recall 2 (north) has 0 items to come back
+        ! not done: recall 2 (north) has 0 items to come back
+        ! not done: nothing is due back from north
+        recall 1 (north) is closed, with 1 item missing
+            B2  books
+        ! not done: recall 1 (north) has 0 items to come back
+        B2 is missing from north
+        ! not done: B2 is missing from north
+        ! not done: B2 is missing from north
+        north: 3 of 20 space taken
+        south: 1 of 10 space taken
+        cage 3 (south) is open, with 1 item
+        side shelf: 0 items
+        holding shelf: 0 items
+        """,
+    )
+
+    set_config(two_shops, `"books": { "shelf_days": 0 }, ` + coats_and_toys, 14)
+    expect_run(
+      [
+        "return B2", "seal 3", "delivered 3", "recall south", "where B2", "writeoff B1",
+        "return B2", "check 3", "status",
+      ],
+      """
+        B2 -> cage 3 (south)
+        cage 3 (south) is sealed, with 2 items
+        * cage 3 (south) is sealed, with 2 items
+            B1  books
+            B2  books
+        cage 3 (south) is delivered, with 2 items
+        recall 3 (south) has 2 items to come back
+            B1  books
+            B2  books
+        B2 is on sale at south, on recall 3; unsold at north
+        B1 was written off; unsold at north
+        B2 -> recycling
+        recall 3 (south) has 0 items to come back
+        north: 3 of 20 space taken
+        south: 0 of 10 space taken
+        side shelf: 0 items
+        holding shelf: 0 items
+        """,
+    )
+  })
+}
+
+test "an item's space is freed when it goes missing, and not again when it's sold" with scenarios {
+  at_depot(() => {
+    set_config(`"north": { "space": 2 }`, books, 0)
+    expect_run(
+      [
+        "scan B1 books", "scan B2 books", "seal 1", "delivered 1", "scan B3 books", "recall north",
+        "scan B3", "keep B2", "recall north", "close 1",
+      ],
+      """
+        B1 -> cage 1 (north)
+        B2 -> cage 1 (north)
+        cage 1 (north) is sealed, with 2 items
+        * cage 1 (north) is sealed, with 2 items
+            B1  books
+            B2  books
+        cage 1 (north) is delivered, with 2 items
+        B3 -> holding shelf
+        recall 1 (north) has 2 items to come back
+            B1  books
+            B2  books
+        B3 -> holding shelf
+        B2 is on sale at north
+        recall 2 (north) has 1 item to come back
+            B2  books
+        recall 1 (north) is closed, with 1 item missing
+            B1  books
+        * fetch B3 from the holding shelf, and scan it
+        """,
+    )
+
+    write_file("data/sales/inbox/monday", "B1\nB2\n")
+    expect_run([], """
+      * fetch B3 from the holding shelf, and scan it
+      * sales report monday: 2 sold, 0 already known, 0 refused
+      """)
+    expect_run(["where B1", "check 2", "scan B3", "scan B4 books", "scan B5 books", "status"], """
+      * fetch B3 from the holding shelf, and scan it
+      B1 was sold
+      recall 2 (north) has 0 items to come back
+      B3 -> cage 2 (north)
+      B4 -> cage 2 (north)
+      B5 -> holding shelf
+      north: 2 of 2 space taken
+      cage 2 (north) is open, with 2 items
+      side shelf: 0 items
+      holding shelf: 1 item
+      """)
+  })
+}
+
+test "nothing else changes a missing item" with scenarios {
+  line = each("scan a", "scan a books valuable", "scan a coats", "pull a", "value a 5", "keep a")
+  at_depot(() => {
+    recall_a()
+    _ = say("close 1")
+    set_config(two_shops, `"books": { "size": 2 }, "coats": {}`, 0)
+    expect_run([line, "recall north", "close 2", "where a"], """
+      ! not done: A is missing from north
+      {none_due}
+      ! not done: there is no recall 2
+      A is missing from north
+      """)
+  })
+}
+
+test "a shop can leave the config with an item missing, but not with one on a recall"
+    with scenarios {
+  (line, answer) = each(
+    ("return a", "A -> cage 2 (south)"),
+    ("sold a", "A was sold"),
+    ("writeoff a", "A was written off"),
+  )
+  at_depot(() => {
+    recall_a()
+    set_config(`"south": { "space": 10 }`, books, 14)
+    expect run_command(usual).exit_code == 2
+    set_config(two_shops, books, 14)
+    _ = say("close 1")
+    set_config(`"south": { "space": 10 }`, books, 14)
+    expect_run([line, "check 1"], "{answer}\nrecall 1 (north) has 0 items to come back")
+  })
+}
+
+test "a missing item's sale counts for its shop" with scenarios {
+  (line, shop) = each(("", "south"), ("sold a", "north"))
+  at_depot(() => {
+    recall_a()
+    _ = say("close 1\n{line}")
+
+    // Both shops are empty, and a tie goes to south.
+    set_config(`"south": { "space": 10 }, ` + north, books, 14)
+    expect_run(["scan b books"], "B -> cage 2 ({shop})")
+  })
+}
+
+test "a recall can be closed in the middle of a report that sells from it" with scenarios {
+  at_depot(() => {
+    set_config(north, books, 0)
+    _ = say("scan a books\nscan b books\nscan c books\nseal 1\ndelivered 1\nrecall north")
+    _ = say("scan d books")
+    write_file("data/sales/working/year", "A\n".repeat(150_000) + "B\n")
+    sorter = start_command(usual)
+    wait(100ms)
+    sorter.type_text("close 1\n")
+    sorter.close_input()
+    expect sorter.wait_for_exit(1m) == 0 and sorter.stdout() == """
+      recall 1 (north) is closed, with 2 items missing
+          B  books
+          C  books
+      * sales report year: 2 sold, 149999 already known, 0 refused
+
+      """
+    expect say("status").starts_with("north: 1 of 20 space taken\n")
   })
 }

@@ -31,7 +31,7 @@ pub fn Records.take_new_entries(edit self) -> List<Entry> {
 pub fn Records.apply(edit self, entry: Entry) {
   sold = if entry.event is :moved(tag, :left(:sold)) { copy @ledger.item(tag) } else { none }
   @ledger.apply(entry.event, entry.at)
-  if sold is some(item) and item.place is :sent(shop, _) {
+  if sold is some(item) and item.place is :sent(shop, _) | :missing(shop) {
     @sales.add(shop, item.goods.category, entry.at)
   }
 }

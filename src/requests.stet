@@ -16,6 +16,7 @@ pub type Request =
   | recall(shop: Name)
   | check(recall: Int)
   | keep(Tag)
+  | close(recall: Int)
   | status
   | help
 
@@ -36,6 +37,7 @@ pub const help = """
   recall SHOP                 call back all that's due from a shop
   check RECALL                print what's still on a recall
   keep TAG                    let a shop keep a recalled item
+  close RECALL                say that all that's still on a recall is missing
   status                      show the shops, the cages, the recalls and the shelves
   """
 
@@ -61,6 +63,7 @@ pub fn parse(line: Str) -> Request? {
     ["recall", shop] => :recall(try Name.of(shop))
     ["check", recall] => :check(try recall.to_int())
     ["keep", tag] => :keep(try read_tag(tag))
+    ["close", recall] => :close(try recall.to_int())
     ["status"] => :status
     ["help"] => :help
     else => none

@@ -68,9 +68,9 @@ fn random_step(edit plain: Model, edit rng: random.Rng) -> Text {
   }
 
   shelved = pick(plain, edit rng, state => state is :held | :unvalued | :valued(_))
-  sent = pick(plain, edit rng, state => state is :in_cage(_))
+  sent = pick(plain, edit rng, state => state is :in_cage(_) | :missing(_))
   cage = plain.cages.size - 1 - rng.below(min(plain.cages.size, 5))
-  match rng.below(20) {
+  match rng.below(21) {
     0 | 1 => {
       plain.scan(shelved)
       "scan T{shelved}"
@@ -122,6 +122,11 @@ fn random_step(edit plain: Model, edit rng: random.Rng) -> Text {
       thing = rng.choice(plain.recalls.flat_map(recall => recall.things) + [sent]) else sent
       plain.keep(thing)
       "keep T{thing}"
+    }
+    19 => {
+      recall = plain.recalls.size - rng.below(min(plain.recalls.size + 1, 3))
+      plain.close(recall)
+      "close {recall + 1}"
     }
     else => {
       plain.wait([1m, 4m, 15h, 7 * 24h][rng.below(4)])

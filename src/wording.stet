@@ -27,6 +27,7 @@ pub fn destination(tag: Tag, ledger: Ledger) -> Text {
     :holding_shelf => "holding shelf"
     :side_shelf => "side shelf"
     :sent(shop, number) => "cage {number} ({shop})"
+    :missing(shop) => "missing from {shop}"
     :gone(fate) => fate_text(fate)
   }
 }
@@ -52,6 +53,7 @@ fn place_text(item: Item, ledger: Ledger) -> Text {
       :delivered => "is on sale at {shop}"
       stage => "is in cage {number} ({shop}), which is {stage_text(stage)}"
     }
+    :missing(shop) => "is missing from {shop}"
     :gone(fate) if fate is :auctioned | :recycled => "went to {fate_text(fate)}"
     :gone(fate) => "was {fate_text(fate)}"
   }
@@ -73,6 +75,11 @@ fn recall_summary(number: Int, count: Int, ledger: Ledger) -> Text {
 pub fn recall_list(number: Int, ledger: Ledger) -> Text {
   tags = ledger.inventory.on_recall(number)
   recall_summary(number, tags.size, ledger) + rows_by_category(tags, ledger)
+}
+
+pub fn closed_recall(number: Int, missing: [Tag], ledger: Ledger) -> Text {
+  "recall {number} ({ledger.recalls[number]}) is closed, with {items(missing.size)} missing"
+    + rows_by_category(missing, ledger)
 }
 
 fn rows_by_category(tags: [Tag], ledger: Ledger) -> Text {
@@ -102,6 +109,7 @@ pub fn refusal(reason: Refusal, depot: Depot) -> Text {
     :unknown_shop(name) => "{name} isn't a shop; try {depot.config.shops.keys().join(", ")}"
     :unknown_recall(number) => "there is no recall {number}"
     :nothing_due(shop) => "nothing is due back from {shop}"
+    :empty_recall(number) => recall_list(number, depot.ledger())
     :wrong_place(tag) => whereabouts(tag, depot.ledger())
     :wrong_stage(number) => cage_summary(number, depot.ledger().cages.all[number])
   }
