@@ -40,6 +40,10 @@ pub type Cages { pub readonly all: Map<Int, Cage> = Map(), pub readonly open: Se
     cage.filled == cage.contents.values().sum(goods => Int(goods.size))
   }
 
+  claim every _, cage in @all {
+    (cage.delivered_on is not none) == (cage.stage is :delivered)
+  }
+
   // Once a cage is sealed it's never reopened, and its list and its shop never change.
   claim every method {
     every number, was in old @all {
@@ -76,6 +80,7 @@ pub spec fn differ_only_in(
     now.get(number) is some(cage)
       and cage.shop == was.shop
       and cage.stage == was.stage
+      and cage.delivered_on == was.delivered_on
       and every other: Tag {
         (number == changed and other == tag) or cage.contents.get(other) == was.contents.get(other)
       }

@@ -1,4 +1,5 @@
 // The depot's policy: what to record for each thing that a person does. It uses no ports.
+import time
 import ./cages { Cage, Stage }
 import ./config { Config }
 import ./inventory { Goods, Inventory, Item, Place, Valuation, Valuer }
@@ -118,12 +119,34 @@ pub type Depot { pub readonly config: Config, records: Records }
     }
   }
 
+  // An item only joins a recall as that's made, and never straight from another.
+  claim every method {
+    every tag, item in @records.ledger.inventory.items {
+      if item.stay is :on_recall(number) {
+        old @find(tag) is some(was)
+          and if was.stay is :on_recall(earlier) {
+            earlier == number
+          } else {
+            number > old @records.ledger.recalls.size
+          }
+      }
+    }
+  }
+
 spec fn Depot.find(self, tag: Tag) -> Item? { @records.ledger.inventory.items.get(tag) }
 spec fn Depot.load(self, shop: Name) -> Int { @records.ledger.inventory.load(shop) }
 
 spec fn Depot.is_on_sale(self, tag: Tag) -> Bool {
   @find(tag)?.place is some(:sent(_, number))
     and @records.ledger.cages.all.get(number)?.stage == :delivered
+}
+
+spec fn Depot.is_on_sale_or_missing(self, tag: Tag) -> Bool {
+  @is_on_sale(tag) or @find(tag)?.place is some(:missing(_))
+}
+
+spec fn Depot.is_due(self, tag: Tag, shop: Name, now: Moment) -> Bool {
+  @find(tag) is some(item) and recalls.is_due(item, shop, @config, @records.ledger.cages.all, now)
 }
 
 pub fn Depot.new(take config: Config, take records: Records) -> Depot { Depot { config, records } }
@@ -182,10 +205,12 @@ pub fn Depot.scan(edit self, tag: Tag, label: Label?, now: Moment) {
 }
 
 pub fn Depot.take_back(edit self, tag: Tag, now: Moment) {
-  claim succeeds == old @is_on_sale(tag)
+  claim succeeds == old @is_on_sale_or_missing(tag)
 
   // The shop has used up one of its chances, and it's sent on as the rules say.
-  claim if succeeds and old @find(tag) is some(was) and was.place is :sent(shop, _) {
+  claim if succeeds
+      and old @find(tag) is some(was)
+      and was.place is :sent(shop, _) | :missing(shop) {
     @find(tag) is some(item)
       and item.tried == was.tried + [shop]
       and item.goods == routing.resized(was, @config).goods
@@ -229,24 +254,59 @@ pub fn Depot.advance(edit self, number: Int, to: Stage, now: Moment) {
 
 // Puts all that's due back from a shop on a new recall, whose number is `recalls.size`.
 pub fn Depot.recall(edit self, shop: Name, now: Moment) {
+  claim if fails { identical(self, old self) }
+  claim every tag: Tag {
+    if @config.shops.has(shop) and old @is_due(tag, shop, now) { succeeds }
+  }
+
+  // It takes all that's due, and nothing whose days aren't up.
+  claim if succeeds {
+    every tag, was in old @records.ledger.inventory.items {
+      @find(tag)
+        == if old @is_due(tag, shop, now) {
+          Item { ..was, stay: :on_recall(@records.ledger.recalls.size) }
+        } else {
+          was
+        }
+    }
+  }
+
   if not @config.shops.has(shop) { fail Refusal.unknown_shop(shop) }
   due = recalls.due_at(shop, @config, @records.ledger, now)
   if due.is_empty() { fail Refusal.nothing_due(shop) }
 
   record(edit @records, :recall_opened(shop), now)
-  number = @records.ledger.recalls.size
-  for tag in due { record(edit @records, :moved(tag, :recalled(number)), now) }
+  prove identical(@records.ledger.inventory, old @records.ledger.inventory)
+  move_all(edit @records, due, :recalled(@records.ledger.recalls.size), now)
 }
 
-pub fn Depot.keep(edit self, tag: Tag, now: Moment) { @move(tag, :kept, now) }
+pub fn Depot.keep(edit self, tag: Tag, now: Moment) {
+  claim succeeds == ((old @find(tag))?.stay is some(:on_recall(_)))
+  claim if succeeds and old @find(tag) is some(was) {
+    @find(tag) == Item { ..was, stay: :kept_on(time.date(now)) }
+  }
+
+  @move(tag, :kept, now)
+}
 
 // Returns the items that were still on the recall, which are now missing.
 pub fn Depot.close(edit self, number: Int, now: Moment) -> List<Tag> {
+  claim if fails { identical(self, old self) }
+
+  // All that's on the recall goes missing from its shop, and no other item is touched.
+  claim every tag, was in old @records.ledger.inventory.items {
+    if was.stay == :on_recall(number) and was.place is :sent(shop, _) {
+      @find(tag) == Item { ..was, place: :missing(shop), stay: :as_delivered }
+    } else {
+      @find(tag) == was
+    }
+  }
+
   if not @records.ledger.recalls.has(number) { fail Refusal.unknown_recall(number) }
   tags = @records.ledger.inventory.on_recall(number)
   if tags.is_empty() { fail Refusal.empty_recall(number) }
 
-  for tag in tags { record(edit @records, :moved(tag, :went_missing), now) }
+  move_all(edit @records, tags, :went_missing, now)
   tags
 }
 
@@ -365,13 +425,13 @@ fn Depot.seal(edit self, number: Int, now: Moment) {
 }
 
 fn Depot.move(edit self, tag: Tag, move: Move, now: Moment) {
-  require move is not (:relabeled(_) | :left(:recycled | :auctioned))
+  require move is not (:relabeled(_) | :left(:recycled | :auctioned) | :recalled(_))
   claim every other: Tag { other == tag or @find(other) == old @find(other) }
-  claim if move is :returned { succeeds == old @is_on_sale(tag) }
+  claim if move is :returned { succeeds == old @is_on_sale_or_missing(tag) }
   claim if move is :returned
       and succeeds
       and old @find(tag) is some(was)
-      and was.place is :sent(shop, _) {
+      and was.place is :sent(shop, _) | :missing(shop) {
     @find(tag) is some(item)
       and item.place is :holding_shelf
       and item.tried == was.tried + [shop]
@@ -404,6 +464,37 @@ fn pack(edit records: Records, tag: Tag, number: Int, now: Moment) {
   }
 
   record(edit records, :packed(tag, number), now)
+}
+
+// These items, and no others, have joined a recall or gone missing. No shop has gained anything.
+spec fn have_moved(before: Ledger, ledger: Ledger, tags: [Tag], move: Move) -> Bool {
+  ledger.recalls.size == before.recalls.size
+    and (every shop: Name { ledger.inventory.load(shop) <= before.inventory.load(shop) })
+    and every tag: Tag {
+      if tags.has(tag) {
+        before.inventory.items.get(tag) is some(was)
+          and was.place is :sent(shop, _)
+          and ledger.inventory.items.get(tag)
+            == if move is :recalled(number) {
+              Item { ..was, stay: :on_recall(number) }
+            } else {
+              Item { ..was, place: :missing(shop), stay: :as_delivered }
+            }
+      } else {
+        ledger.inventory.items.get(tag) == before.inventory.items.get(tag)
+      }
+    }
+}
+
+fn move_all(edit records: Records, tags: [Tag], move: Move, now: Moment) {
+  require move is :recalled(_) | :went_missing
+  claim have_moved(old records.ledger, records.ledger, tags, move)
+
+  for at, tag in tags {
+    invariant have_moved(old records.ledger, records.ledger, tags[..at], move)
+
+    record(edit records, :moved(tag, move), now)
+  }
 }
 
 // Records one of the depot's own decisions.

@@ -100,6 +100,10 @@ pub fn Inventory.stock(self, shop: Name, category: Name) -> Int {
 
 // What's still on a recall, in no particular order.
 pub fn Inventory.on_recall(self, number: Int) -> List<Tag> {
+  claim every tag: Tag {
+    result.has(tag) == (@items.get(tag)?.stay == :on_recall(number))
+  }
+
   @recalled.keys().filter(tag => @items[tag].stay == :on_recall(number))
 }
 

@@ -3,7 +3,7 @@
 // that is edited.
 import time
 import ./cages { Cage, Cages, Stage }
-import ./inventory { Fate, Goods, Inventory, Item, Valuation }
+import ./inventory { Fate, Goods, Inventory, Item, Stay, Valuation }
 import ./names { Name, Price, Tag }
 
 pub type Event =
@@ -53,6 +53,22 @@ pub type Ledger {
     }
   }
 
+  claim every number: Int { @recalls.has(number) == (1 <= number <= @recalls.size) }
+
+  // A recalled or kept item is on sale, so it takes its shop's space. Its recall is that shop's.
+  claim every _, item in @inventory.items {
+    if item.stay is not :as_delivered {
+      item.place is :sent(shop, number)
+        and @cages.all.get(number)?.stage == :delivered
+        and if item.stay is :on_recall(recall) { @recalls.get(recall) == shop }
+    }
+  }
+
+  // A shop's chance isn't used up until its missing item is returned.
+  claim every _, item in @inventory.items {
+    if item.place is :missing(shop) { not item.tried.has(shop) }
+  }
+
   // No shop uses up more than one of an item's chances.
   claim every _, item in @inventory.items { has_no_repeats(item.tried) }
 
@@ -84,6 +100,16 @@ pub type Ledger {
     }
   }
 
+  // An item that turns up is sold, written off or returned, and so is never on sale there again.
+  claim every method {
+    every tag, was in old @inventory.items {
+      if was.place is :missing(shop) {
+        @inventory.items.get(tag) is some(item)
+          and (item == was or item.place is :gone(:sold | :written_off) or item.tried.has(shop))
+      }
+    }
+  }
+
   // An item that hasn't been valued can't leave the side shelf, unless it's written off.
   claim every method {
     every tag, was in old @inventory.items {
@@ -95,7 +121,10 @@ pub type Ledger {
 
 spec fn is_accounted_for(item: Item, number: Int, cage: Cage) -> Bool {
   item.place == :sent(cage.shop, number)
-    or (cage.stage is :delivered and (item.place is :gone(_) or item.tried.has(cage.shop)))
+    or (cage.stage is :delivered
+      and (item.place is :gone(_)
+        or item.place == :missing(cage.shop)
+        or item.tried.has(cage.shop)))
 }
 
 spec fn has_no_repeats(shops: [Name]) -> Bool {
@@ -104,11 +133,17 @@ spec fn has_no_repeats(shops: [Name]) -> Bool {
   }
 }
 
-// The shop that had the item on sale, if it has since left there without being sold or lost.
+// The shop that had the item on sale or missing, if it has since come back from there.
 spec fn returned_by(was: Item, item: Item, all: Map<Int, Cage>) -> Name? {
-  :sent(shop, number) = was.place else return none
-  has_left = item.place != was.place and item.place is not :gone(:sold | :written_off)
-  if has_left and all.get(number)?.stage == :delivered { shop } else { none }
+  if item.place == was.place or item.place is :missing(_) | :gone(:sold | :written_off) {
+    return none
+  }
+
+  match was.place {
+    :sent(shop, number) if all.get(number)?.stage == :delivered => shop
+    :missing(shop) => shop
+    else => none
+  }
 }
 
 spec fn has_been_packed_for(shop: Name, tag: Tag, all: Map<Int, Cage>) -> Bool {
@@ -129,6 +164,38 @@ pub fn Ledger.apply(edit self, event: Event, now: Moment) {
       was = (old @inventory.items).get(tag)
       goods_after(event, tag, was?.goods) == item.goods
         and value_after(event, tag, was?.value) == item.value
+    }
+  }
+
+  // An item's days start with its cage's delivery or when it's kept, and afresh once it has left.
+  claim if succeeds {
+    every number, cage in @cages.all {
+      cage.delivered_on
+        == if event == :cage_advanced(number, :delivered) {
+          some(time.date(now))
+        } else {
+          (old @cages.all).get(number)?.delivered_on
+        }
+    }
+  }
+
+  claim if succeeds {
+    every tag, item in @inventory.items {
+      item.stay
+        == stay_after(event, tag, (old @inventory.items).get(tag)?.stay else :as_delivered, now)
+    }
+  }
+
+  // A recalled item frees its space as it leaves its shop or goes missing, and not when it turns
+  // up.
+  claim if succeeds
+      and event is :moved(tag, move)
+      and (old @inventory.items).get(tag) is some(was) {
+    every shop: Name {
+      is_freed = was.place is :sent(from, _)
+        and from == shop
+        and move is :returned | :left(_) | :went_missing
+      @inventory.load(shop) == old @inventory.load(shop) - if is_freed { was.goods.size } else { 0 }
     }
   }
 
@@ -158,6 +225,15 @@ spec fn value_after(event: Event, tag: Tag, before: Valuation?) -> Valuation? {
     :moved(named, :valued(price)) if named == tag => Valuation { price, by: :appraiser }
     :moved(named, :valued_by_hand(price)) if named == tag => Valuation { price, by: :person }
     :moved(named, :set_aside) if named == tag => none
+    else => before
+  }
+}
+
+spec fn stay_after(event: Event, tag: Tag, before: Stay, now: Moment) -> Stay {
+  match event {
+    :moved(named, :recalled(recall)) if named == tag => :on_recall(recall)
+    :moved(named, :kept) if named == tag => :kept_on(time.date(now))
+    :moved(named, :returned | :left(_) | :went_missing) if named == tag => :as_delivered
     else => before
   }
 }

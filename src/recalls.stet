@@ -1,9 +1,28 @@
 // Decides which goods have sat unsold for long enough to be called back.
 import time
+import ./cages { Cage }
 import ./config { Config }
 import ./inventory { Item }
 import ./ledger { Ledger }
 import ./names { Name, Tag }
+
+// The rule in README.md.
+pub spec fn is_due(
+  item: Item,
+  shop: Name,
+  config: Config,
+  cages: Map<Int, Cage>,
+  now: Moment,
+) -> Bool {
+  :sent(at, number) = item.place else return false
+  delivered_on = cages.get(number)?.delivered_on else return false
+  days = (config.categories.get(item.goods.category)?.shelf_days else config.shelf_days)
+    else return false
+  first_day = if item.stay is :kept_on(day) { day } else { delivered_on }
+  at == shop
+    and item.stay is not :on_recall(_)
+    and time.days_between(first_day, time.date(now)) >= days
+}
 
 // The shop that the item is due back from, or none if it isn't due.
 fn due_from(item: Item, config: Config, ledger: Ledger, today: time.Date) -> Name? {
@@ -19,6 +38,12 @@ fn due_from(item: Item, config: Config, ledger: Ledger, today: time.Date) -> Nam
 }
 
 pub fn due_at(shop: Name, config: Config, ledger: Ledger, now: Moment) -> List<Tag> {
+  claim every tag: Tag {
+    result.has(tag)
+      == (ledger.inventory.items.get(tag) is some(item)
+        and is_due(item, shop, config, ledger.cages.all, now))
+  }
+
   today = time.date(now)
   var due = List<Tag>()
   for tag, item in ledger.inventory.items {
