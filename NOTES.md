@@ -53,6 +53,7 @@ Each has the answer that the program uses today.
 - A missing item isn't in its shop's space or stock, and is never due. A return, a sale or a write-off
   treats it as on sale there, even if that shop has left the config. Nothing else can change it.
 - A recall's list is sorted by category and then by tag, a character at a time, so B10 comes before B2.
+- A count of items is printed with commas, as in `1,000 items`.
 - Edits to `appraise` and `auction_from` cover an older item when it's next scanned from a shelf or
   returned, and that comes before recycling it. Nothing is taken out of a cage or a shop.
 - Goods that a shop got from elsewhere aren't known, so its `space` is what it sets aside for the depot.
