@@ -225,6 +225,11 @@ pub fn Depot.take_back(edit self, tag: Tag, now: Moment) {
   prove @find(tag) is some(item)
     and every shop: Name { item.tried.has(shop) or @load(shop) == old @load(shop) }
 
+  prove @find(tag) is some(item) and item.place is :holding_shelf and every shop: Name {
+    routing.can_take(shop, item, @config, @records.ledger.inventory)
+      == routing.can_take(shop, item, @config, old @records.ledger.inventory)
+  }
+
   @route(tag, now)
 }
 
@@ -336,6 +341,14 @@ fn Depot.label(edit self, tag: Tag, label: Label, now: Moment) {
     record(edit @records, :received(tag, goods), now)
   } else if before != goods {
     @relabel(tag, goods, now)
+  }
+
+  prove if old @find(tag) is some(was) {
+    @find(tag) is some(item)
+      and item.place == was.place
+      and if was.place is :side_shelf and calls_for_appraisal(label, was, @config) {
+        item.value is none
+      }
   }
 
   // Repeating a ring's category mustn't send it to the appraiser a second time.
