@@ -225,12 +225,13 @@ pub fn Depot.take_back(edit self, tag: Tag, now: Moment) {
   prove @find(tag) is some(item)
     and every shop: Name { item.tried.has(shop) or @load(shop) == old @load(shop) }
 
-  prove @find(tag) is some(item) and item.place is :holding_shelf and every shop: Name {
+  prove @find(tag) is some(item) and every shop: Name {
     routing.can_take(shop, item, @config, @records.ledger.inventory)
       == routing.can_take(shop, item, @config, old @records.ledger.inventory)
   }
 
   @route(tag, now)
+  prove @find(tag)?.place != (old @find(tag))?.place
 }
 
 pub fn Depot.value(edit self, tag: Tag, price: Price, by: Valuer, now: Moment) {
@@ -358,6 +359,9 @@ fn Depot.label(edit self, tag: Tag, label: Label, now: Moment) {
 }
 
 fn Depot.resize(edit self, tag: Tag, now: Moment) {
+  claim every other: Tag { other == tag or @find(other) == old @find(other) }
+  claim @find(tag)?.place == (old @find(tag))?.place
+
   goods = @item(tag).goods
   size = routing.current_size(goods, @config)
   if size != goods.size { @relabel(tag, Goods { ..goods, size }, now) }
