@@ -122,8 +122,8 @@ These hold for the worker's records, whatever is scanned, in whatever order and 
 - **Recalls.** `recall` takes all that's due in that shop by today's config, and nothing else. The days
   are counted from the date that was recorded for the item's delivery to that shop, or for its last
   `keep` there. That a delivery is recorded with the right time is only tested. An item is on one
-  recall at most, and only joins it as it's made. `keep` works for just the recalled items, and only
-  restarts their days.
+  recall at most, and only joins it as it's made. `keep` works for just the recalled items. It takes
+  one off its recall and restarts its days, and changes nothing else about it.
 - **Missing items.** `close` makes all that's on the recall missing, and touches no other item. A
   recalled item takes its shop's space until it's returned, sold, written off or missing, and frees
   none when it turns up. A missing item stays as it is until it's sold, written off or returned.
