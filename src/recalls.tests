@@ -21,10 +21,11 @@ fn say(lines: Str) -> Text {
   run.stdout
 }
 
-// Sets the clock to a day of January 2027, in UTC.
+// Sets the clock to a day of January 2027, in UTC. It's a second into the minute, since
+// `move_clock` can land a millisecond early.
 fn set_clock(day: Int, hour: Int, minute: Int = 0) {
   date = time.Date.of(2027, 1, day) else panic("it's in January")
-  move_clock(date.start_of_day() + hour * 1h + minute * 1m - Clock.now())
+  move_clock(date.start_of_day() + hour * 1h + minute * 1m + 1s - Clock.now())
 }
 
 test "delivered on the 1st with 14 days, an item is due from the 15th" with scenarios {

@@ -189,7 +189,8 @@ test "weeks at the depot agree with a plain model" (seed: u32) with scenarios {
       Exec.register("appraise", Script { steps: [:stdout("{kind.appraised_at}")] }, [kind.name])
     }
 
-    var plain = Model { now: monday }, rng = random.new(seed)
+    // `move_clock` can land a millisecond early, which at midnight would be the day before.
+    var plain = Model { now: monday + 1s }, rng = random.new(seed)
     for _ in 0..8 {
       sorter = start_sorter(edit plain)
       for _ in 0..50 {
