@@ -3,13 +3,12 @@
 ## Open questions
 Each has the answer that the program uses today.
 
-- **When is an item due if its cage was delivered, or it was kept, while the clock was far ahead?** Not
-  until its days have passed from that date, even with a `shelf_days` of 0, because of rule 10. The
-  shop can still return it unasked.
-- **Can a missing item that's found on its shop's shelf be put back on sale?** No: `keep` is refused, as
-  the ticket says. It takes none of that shop's space, and can be sold, returned or written off.
-- **Should there be a list of all that's missing?** There's none. `close` prints a recall's missing items
-  once, and after that, or after a crash just before it prints, only `where` tells of them.
+- **Can a cage be diverted to a shop that has already tried one of its items?** No. The ticket doesn't list
+  this refusal, but rule 1 outranks it, and nobody unpacks the cage. It's checked after the ticket's four,
+  and names the first such item on the list: `north has already tried B1`. So a cage of returned goods may
+  have no shop that it can be diverted to.
+- **Can a cage be diverted if an edit to `auction_from` or `appraise` has since come to cover one of its
+  items?** Yes, just as it can still be delivered. The edit covers that item if it's returned.
 
 ## Rules that must always hold
 1. An unsold item never goes back to a shop that has already tried it.
@@ -27,6 +26,8 @@ Each has the answer that the program uses today.
 11. A recalled item counts against its shop's space until it's returned, sold, written off or missing,
     and frees that space just once.
 12. An item that turns up after going missing is never sent back to that shop.
+13. A diverted cage's goods count against just one shop's space, and never overfill it.
+14. Diverting a cage uses up none of its items' chances.
 
 ## Other rules
 - Tags, shops and categories are ASCII letters, digits and hyphens. Case is ignored in what's typed.
@@ -37,7 +38,9 @@ Each has the answer that the program uses today.
 - Scanning a shelved item with a category corrects its category.
 - An item that's scanned from a shelf or returned takes the size that the config now gives its category,
   and calls to fetch go by that size too. If its category has left the config, it keeps its size.
-- Goods in cages, vans and shops keep the size at which they were sent, and free just that much.
+- Goods in cages, vans and shops keep the size at which they were packed, and free just that much.
+- A diverted cage has to fit in the new shop's free space both with all its goods at the sizes at which
+  they were packed, and with all at today's. An item whose category has left the config keeps its size.
 - An item that a shop has sent back has had enough chances once `chances` shops have tried it, or once
   every shop has tried it or is too small for it. If it's on the holding shelf by then, it's called for,
   and recycled when it's scanned.
@@ -47,11 +50,16 @@ Each has the answer that the program uses today.
   Its category's own number wins. If its category has left the config, the general one applies.
 - Its days start on the UTC day when its cage was marked `delivered`, or when it was last kept, and start
   afresh in each shop. In an older journal they start on the day of delivery too.
+- An item that was delivered or kept while the clock was far ahead isn't due until its days have passed
+  from that date, even with a `shelf_days` of 0. The shop can still return it unasked.
 - Only `recall` recalls anything. A recall's number is never used again, nothing joins it later, and no
   config edit cancels it. A shop can have several, and can still return goods unasked.
 - An item leaves its recall when it's returned, sold, written off, kept or missing. Keeping it uses no chance.
 - A missing item isn't in its shop's space or stock, and is never due. A return, a sale or a write-off
-  treats it as on sale there, even if that shop has left the config. Nothing else can change it.
+  treats it as on sale there, even if that shop has left the config. Nothing else can change it, so one
+  that's found on its shop's shelf can't be put back on sale.
+- Nothing lists all that's missing. `close` prints a recall's missing items once, and after that, or after
+  a crash just before it prints, only `where` tells of them.
 - A recall's list is sorted by category and then by tag, a character at a time, so B10 comes before B2.
 - A count of items is printed with commas, as in `1,000 items`.
 - Edits to `appraise` and `auction_from` cover an older item when it's next scanned from a shelf or
@@ -59,6 +67,8 @@ Each has the answer that the program uses today.
 - Goods that a shop got from elsewhere aren't known, so its `space` is what it sets aside for the depot.
 - A tie between shops goes to the first in the config.
 - A shop has one open cage. It's full when it has no room left, or none for the shop's next item.
+- A cage that's sealed or on a van can be diverted, any number of times. It keeps its number, its stage and
+  its list, and is then the new shop's in every way. The old shop hasn't tried its goods, and may get them later.
 - An empty cage is never sealed. One that's dated far in the future counts as overdue.
 - `loaded` may be skipped, but nothing in a cage can be sold, returned or written off before `delivered`.
 - A sale is dated when the worker hears of it, by the day in UTC. A report that repeats one is harmless.
