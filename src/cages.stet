@@ -28,6 +28,10 @@ pub fn Cage.can_advance(self, to: Stage) -> Bool {
   can_follow(@stage, to) and not @contents.is_empty()
 }
 
+pub fn Cage.can_divert_to(self, shop: Name) -> Bool {
+  @stage is :sealed | :loaded and @shop != shop
+}
+
 // A cage that was started while the clock was far ahead is overdue too, or it could wait for years.
 pub fn Cage.is_overdue(self, now: Moment, max_wait: Duration) -> Bool {
   not @contents.is_empty() and (now - @started >= max_wait or @started - now >= max_wait)
@@ -44,11 +48,12 @@ pub type Cages { pub readonly all: Map<Int, Cage> = Map(), pub readonly open: Se
     (cage.delivered_on is not none) == (cage.stage is :delivered)
   }
 
-  // Once a cage is sealed it's never reopened, and its list and its shop never change.
+  // Once a cage is sealed it's never reopened, and its list never changes. Its shop changes only
+  // while it's sealed or on a van.
   claim every method {
     every number, was in old @all {
       @all.get(number) is some(cage)
-        and cage.shop == was.shop
+        and (cage.shop == was.shop or (was.stage is :sealed | :loaded and cage.stage == was.stage))
         and (was.stage is :open
           or (cage.stage is not :open and identical(cage.contents, was.contents)))
     }
@@ -114,4 +119,10 @@ pub fn Cages.advance(edit self, number: Int, to: Stage, now: Moment) {
   @all[number].stage = to
   if to is :delivered { @all[number].delivered_on = time.date(now) }
   @open.swap_remove(number)
+}
+
+pub fn Cages.divert(edit self, number: Int, shop: Name) {
+  require @all.has(number), @all[number].can_divert_to(shop)
+
+  @all[number].shop = shop
 }

@@ -107,6 +107,11 @@ pub fn Inventory.on_recall(self, number: Int) -> List<Tag> {
   @recalled.keys().filter(tag => @items[tag].stay == :on_recall(number))
 }
 
+// Those of these items that the shop has sent back unsold.
+pub fn Inventory.tried_by(self, shop: Name, tags: [Tag]) -> List<Tag> {
+  tags.filter(tag => @items[tag].tried.has(shop))
+}
+
 // How many items were donated before this one. That's its position, since none is ever removed.
 pub fn Inventory.arrival(self, tag: Tag) -> Int {
   @items.position(tag) else panic("it has been scanned")
@@ -137,4 +142,11 @@ pub fn Inventory.put(edit self, tag: Tag, item: Item) {
   if item.awaits_scan() { @awaiting_scan.add(tag) } else { @awaiting_scan.swap_remove(tag) }
   if item.stay is :on_recall(_) { @recalled.add(tag) } else { @recalled.swap_remove(tag) }
   @items[tag] = item
+}
+
+// Counts all that's on a cage's list as heading for this shop.
+pub fn Inventory.redirect(edit self, contents: Map<Tag, Goods>, number: Int, shop: Name) {
+  for tag, _ in contents {
+    @put(tag, Item { ..copy @items[tag], place: :sent(shop, number) })
+  }
 }

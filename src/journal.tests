@@ -71,6 +71,7 @@ test "a journal that breaks a rule, or can't be read, is refused" {
     round_of([:cage_opened("north"), :packed("B", 2)]),
     round_of([:cage_opened("north"), :cage_opened("north")]),
     round_of([:pulled("B")]),
+    round_of([:cage_diverted(1, "south")]),
     round_of([:moved("A", :kept)]),
     round_of([:moved("A", :went_missing)]),
     round_of([:moved("A", :recalled(1))]),

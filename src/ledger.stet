@@ -14,6 +14,7 @@ pub type Event =
   | cage_opened(shop: Name)
   | cage_advanced(cage: Int, Stage)
   | recall_opened(shop: Name)
+  | cage_diverted(cage: Int, shop: Name)
 
 // What can happen to an item that isn't in a cage.
 pub type Move =
@@ -209,6 +210,7 @@ pub fn Ledger.apply(edit self, event: Event, now: Moment) {
       @cages.advance(number, to, now)
     }
     :recall_opened(shop) => @recalls[@recalls.size + 1] = shop
+    :cage_diverted(number, shop) => @divert(number, shop)
     else => fail Impossible {}
   }
 }
@@ -274,6 +276,17 @@ fn Ledger.pull(edit self, tag: Tag) {
   }
 
   @inventory.put(tag, Item { ..item, place: :holding_shelf })
+}
+
+fn Ledger.divert(edit self, number: Int, shop: Name) {
+  cage = @cages.all.get(number) else fail Impossible {}
+  if not cage.can_divert_to(shop)
+      or not @inventory.tried_by(shop, cage.contents.keys()).is_empty() {
+    fail Impossible {}
+  }
+
+  @inventory.redirect(cage.contents, number, shop)
+  @cages.divert(number, shop)
 }
 
 fn Ledger.move_item(edit self, tag: Tag, move: Move, now: Moment) {

@@ -59,3 +59,33 @@ test "the appraiser's value can be dropped on the side shelf, but a person's can
   ledger.play([:moved("B", :valued_by_hand(4.00))])
   expect ledger.play([:moved("B", :set_aside)]) fails Impossible {}
 }
+
+test "a diverted cage's goods are the new shop's, and the old one may be sent them later" {
+  var ledger = with_cage_at([:sealed])
+  if each(false, true) { ledger.play([:cage_advanced(1, :loaded)]) }
+  before = ledger.cages.all[1]
+  ledger.play([:cage_diverted(1, "south")])
+  expect ledger.cages.all[1] == Cage { ..before, shop: "south" }
+  expect ledger.item("A") == Item { goods: book, place: :sent("south", 1) }
+  for (shop, count) in [("north", 0), ("south", 1)] {
+    expect ledger.inventory.load(shop) == count and ledger.inventory.stock(shop, "books") == count
+  }
+
+  ledger.play([:cage_advanced(1, :delivered), :moved("A", :returned)])
+  ledger.play([:cage_opened("north"), :packed("A", 2)])
+  expect ledger.item("A") == Item { goods: book, place: :sent("north", 2), tried: ["south"] }
+}
+
+test "only a sealed or loaded cage can be diverted, and only to another shop" {
+  (count, number, shop) = each((0, 1, "south"), (3, 1, "south"), (1, 1, "north"), (1, 2, "south"))
+  var ledger = with_cage_at([Stage.sealed, Stage.loaded, Stage.delivered][..count])
+  expect ledger.play([:cage_diverted(number, shop)]) fails Impossible {}
+}
+
+test "a cage can't be diverted to a shop that has tried one of its items" {
+  var ledger = with_cage_at([:sealed, :delivered])
+  ledger.play([:moved("A", :returned), :cage_opened("south"), :packed("B", 2), :packed("A", 2)])
+  ledger.play([:cage_advanced(2, :sealed)])
+  expect ledger.play([:cage_diverted(2, "north")]) fails Impossible {}
+  ledger.play([:cage_diverted(2, "west")])
+}
