@@ -49,6 +49,10 @@ spec fn lacks_value(item: Item, config: Config) -> Bool {
   item.value is none and config.categories.get(item.goods.category)?.appraise == true
 }
 
+spec fn is_in_same_cage(was: Item, item: Item) -> Bool {
+  was.place is :sent(_, before) and item.place is :sent(_, number) and number == before
+}
+
 pub type Refusal =
   | unknown_item(Tag)
   | unknown_category(Name)
@@ -59,6 +63,8 @@ pub type Refusal =
   | empty_recall(Int)
   | wrong_place(Tag)
   | wrong_stage(cage: Int)
+  | no_room(shop: Name, cage: Int)
+  | already_tried(shop: Name, tag: Tag)
 
 pub type Depot { pub readonly config: Config, records: Records }
   // Nothing is sent to a shop unless it fits beside all that is there, in cages and in vans.
@@ -69,11 +75,12 @@ pub type Depot { pub readonly config: Config, records: Records }
     }
   }
 
-  // An item is sent at the size that the config now gives it, and keeps that size while it's away.
+  // An item is packed at the size that the config now gives it, and keeps that size while it's
+  // away, even if its cage is diverted.
   claim every pub method {
     every tag, item in @records.ledger.inventory.items {
       if item.place is :sent(_, _) {
-        if old @find(tag) is some(was) and was.place == item.place {
+        if old @find(tag) is some(was) and is_in_same_cage(was, item) {
           item.goods == was.goods
         } else {
           item.goods == routing.resized(item, @config).goods
@@ -96,7 +103,8 @@ pub type Depot { pub readonly config: Config, records: Records }
   // recycled. Nothing goes to auction for less than the config says.
   claim every method {
     every tag, item in @records.ledger.inventory.items {
-      if (old @find(tag))?.place != item.place {
+      if not (old @find(tag) is some(was)
+          and (was.place == item.place or is_in_same_cage(was, item))) {
         match item.place {
           :sent(_, _) | :gone(:recycled) => {
             not is_precious(item, @config) and not lacks_value(item, @config)
@@ -256,6 +264,24 @@ pub fn Depot.pull(edit self, tag: Tag, now: Moment) {
 pub fn Depot.advance(edit self, number: Int, to: Stage, now: Moment) {
   if @records.ledger.cage(number) is none { fail Refusal.unknown_cage(number) }
   @records.add(:cage_advanced(number, to), now) catch _ { fail Refusal.wrong_stage(number) }
+}
+
+// Sends a cage that's sealed or on a van to another shop, with its goods as they were packed.
+pub fn Depot.divert(edit self, number: Int, shop: Name, now: Moment) {
+  cage = @records.ledger.cage(number) else fail Refusal.unknown_cage(number)
+  if not @config.shops.has(shop) { fail Refusal.unknown_shop(shop) }
+  if not cage.can_divert_to(shop) { fail Refusal.wrong_stage(number) }
+
+  filled_today = cage.contents.values().sum(goods => Int(routing.current_size(goods, @config)))
+  free = routing.free_space(shop, @config, @records.ledger.inventory)
+  if max(cage.filled, filled_today) > free { fail Refusal.no_room(shop, number) }
+
+  // Nobody unpacks the cage, so one item that has been there before rules the shop out.
+  if @records.ledger.inventory.tried_by(shop, cage.contents.keys()).min() is some(tag) {
+    fail Refusal.already_tried(shop, tag)
+  }
+
+  record(edit @records, :cage_diverted(number, shop), now)
 }
 
 // Puts all that's due back from a shop on a new recall, whose number is `recalls.size`.

@@ -198,6 +198,18 @@ test "once auction_from is cut to an item's value, it goes to no other shop" {
   expect depot.scan_or_take_back("rings") == :gone(:auctioned)
 }
 
+test "a cut to auction_from covers an item in a diverted cage only once it's returned" {
+  var depot = new_depot()
+  _ = depot.donate("A", "rings")
+  depot.value("A", 40.00, :person, monday)
+  _ = depot.rescan("A")
+  depot.advance(1, :sealed, monday)
+  depot = depot.restarted(Config { ..three_shops(), auction_from: 40.00 })
+  depot.divert(1, "south", monday)
+  depot.deliver(1)
+  expect depot.scan_or_take_back("rings") == :gone(:auctioned)
+}
+
 fn with_size(category: Name, size: Int) -> Config {
   var config = three_shops()
   config.categories[category].size = u32(size)
@@ -247,4 +259,16 @@ test "appraisal and auction come before recycling an item that's too big for the
   depot = depot.restarted(Config { ..config, auction_from: 40.00 })
   expect depot.scan_or_take_back("coats")
     == if is_valued { Place.gone(:auctioned) } else { Place.side_shelf }
+}
+
+test "a cage that fills a shop at both its packed sizes and today's can be diverted there" {
+  var depot = new_depot(), config = with_size("coats", 1)
+  _ = depot.donate("A", "coats")
+  for tag in ["B", "C", "D"] { _ = depot.donate(Tag(tag), "books") }
+  expect depot.ledger().cages.all[1].contents.keys() == ["A", "D"]
+  config.categories["books"].size = 3
+  config.shops["west"].space = 4 + u32(depot.ledger().inventory.load("west"))
+  depot = depot.restarted(config)
+  depot.divert(1, "west", monday)
+  expect depot.ledger().inventory.load("west") == config.shops["west"].space
 }

@@ -113,6 +113,7 @@ fn carry_out(request: Request, edit depot: Depot, now: Moment) -> Text {
     :sell(tag) => depot.sell(tag, now)
     :write_off(tag) => depot.write_off(tag, now)
     :advance(number, stage) => depot.advance(number, stage, now)
+    :divert(number, shop) => depot.divert(number, shop, now)
     :locate(tag) => if depot.ledger().item(tag) is none { fail Refusal.unknown_item(tag) }
     :list(number) => if depot.ledger().cage(number) is none { fail Refusal.unknown_cage(number) }
     :recall(shop) => depot.recall(shop, now)
@@ -136,7 +137,7 @@ fn reply_to(request: Request, missing: [Tag], depot: Depot, now: Moment) -> Text
       wording.whereabouts(tag, ledger)
     }
     :advance(number, _) => wording.cage_summary(number, ledger.cages.all[number])
-    :list(number) => wording.cage_list(number, ledger.cages.all[number])
+    :divert(number, _) | :list(number) => wording.cage_list(number, ledger.cages.all[number])
     :recall(_) => wording.recall_list(ledger.recalls.size, ledger)
     :check(number) => wording.recall_list(number, ledger)
     :close(number) => wording.closed_recall(number, missing, ledger)

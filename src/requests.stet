@@ -12,6 +12,7 @@ pub type Request =
   | write_off(Tag)
   | locate(Tag)
   | advance(cage: Int, Stage)
+  | divert(cage: Int, shop: Name)
   | list(cage: Int)
   | recall(shop: Name)
   | check(recall: Int)
@@ -33,6 +34,7 @@ pub const help = """
   seal CAGE                   seal a cage now
   loaded CAGE                 say that a sealed cage is on a van
   delivered CAGE              say that a cage has reached its shop
+  divert CAGE SHOP            send a sealed or loaded cage to another shop
   list CAGE                   print a cage's list
   recall SHOP                 call back all that's due from a shop
   check RECALL                print what's still on a recall
@@ -59,6 +61,7 @@ pub fn parse(line: Str) -> Request? {
     ["seal", cage] => :advance(try cage.to_int(), :sealed)
     ["loaded", cage] => :advance(try cage.to_int(), :loaded)
     ["delivered", cage] => :advance(try cage.to_int(), :delivered)
+    ["divert", cage, shop] => :divert(try cage.to_int(), try Name.of(shop))
     ["list", cage] => :list(try cage.to_int())
     ["recall", shop] => :recall(try Name.of(shop))
     ["check", recall] => :check(try recall.to_int())

@@ -112,6 +112,8 @@ pub fn refusal(reason: Refusal, depot: Depot) -> Text {
     :empty_recall(number) => recall_list(number, depot.ledger())
     :wrong_place(tag) => whereabouts(tag, depot.ledger())
     :wrong_stage(number) => cage_summary(number, depot.ledger().cages.all[number])
+    :no_room(shop, number) => "{shop} has no room for cage {number}"
+    :already_tried(shop, tag) => "{shop} has already tried {tag}"
   }
 }
 
