@@ -171,8 +171,7 @@ pub fn Model.write_off(edit self, index: Int) {
 pub fn Model.recall(edit self, shop: Shop) {
   things = @due_at(shop)
   if not @charity.spaces.has(shop) {
-    shops = @charity.spaces.map((known, _) => known.name).join(", ")
-    @answer = "! not done: {shop.name} isn't a shop; try {shops}\n"
+    @refuse_shop(shop)
   } else if things.is_empty() {
     @answer = "! not done: nothing is due back from {shop.name}\n"
   } else {
@@ -224,6 +223,22 @@ pub fn Model.advance(edit self, index: Int, from: [Text], to: Str) {
   }
 
   @answer = "{@summary(index)}\n"
+}
+
+pub fn Model.divert(edit self, index: Int, shop: Shop) {
+  if not @charity.spaces.has(shop) { return @refuse_shop(shop) }
+  cage = @cages[index]
+  things = @things.filter(thing => thing.state == :in_cage(index)).sorted_by(thing => thing.tag[..])
+  if cage.stage == "open" or cage.stage == "delivered" or cage.shop == shop {
+    @answer = "! not done: {@summary(index)}\n"
+  } else if @filled(index) > @free(shop) or things.sum(thing => @size_today(thing)) > @free(shop) {
+    @answer = "! not done: {shop.name} has no room for cage {index + 1}\n"
+  } else if things.first_where(thing => thing.tried.has(shop)) is some(thing) {
+    @answer = "! not done: {shop.name} has already tried {thing.tag}\n"
+  } else {
+    @cages[index].shop = shop
+    @answer = @listing(index)
+  }
 }
 
 pub fn Model.wait(edit self, time: Duration) {
@@ -347,6 +362,11 @@ fn items(count: Int) -> Text {
 
 fn Model.locate(edit self, index: Int) { @answer = @describe(@things[index]) }
 fn Model.refuse(edit self, index: Int) { @answer = "! not done: {@describe(@things[index])}" }
+
+fn Model.refuse_shop(edit self, shop: Shop) {
+  shops = @charity.spaces.map((known, _) => known.name).join(", ")
+  @answer = "! not done: {shop.name} isn't a shop; try {shops}\n"
+}
 
 fn Model.direct(edit self, index: Int) {
   place: Text = match @things[index].state {

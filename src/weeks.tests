@@ -70,7 +70,7 @@ fn random_step(edit plain: Model, edit rng: random.Rng) -> Text {
   shelved = pick(plain, edit rng, state => state is :held | :unvalued | :valued(_))
   sent = pick(plain, edit rng, state => state is :in_cage(_) | :missing(_))
   cage = plain.cages.size - 1 - rng.below(min(plain.cages.size, 5))
-  match rng.below(21) {
+  match rng.below(23) {
     0 | 1 => {
       plain.scan(shelved)
       "scan T{shelved}"
@@ -127,6 +127,13 @@ fn random_step(edit plain: Model, edit rng: random.Rng) -> Text {
       recall = plain.recalls.size - rng.below(min(plain.recalls.size + 1, 3))
       plain.close(recall)
       "close {recall + 1}"
+    }
+    20 | 21 => {
+      all = List.filled_by(plain.cages.size, index => index)
+      on_their_way = all.filter(index => plain.cages[index].stage is "sealed" | "on a van")
+      (diverted, shop) = (rng.choice(on_their_way + [cage]) else cage, Shop.all[rng.below(3)])
+      plain.divert(diverted, shop)
+      "divert {diverted + 1} {shop.name}"
     }
     else => {
       plain.wait([1m, 4m, 15h, 7 * 24h][rng.below(4)])
