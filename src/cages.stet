@@ -123,6 +123,10 @@ pub fn Cages.advance(edit self, number: Int, to: Stage, now: Moment) {
 
 pub fn Cages.divert(edit self, number: Int, shop: Name) {
   require @all.has(number), @all[number].can_divert_to(shop)
+  claim identical(@all[number], Cage { ..(old @all)[number], shop })
+  claim every other: Int {
+    other == number or identical(@all.get(other), (old @all).get(other))
+  }
 
   @all[number].shop = shop
 }

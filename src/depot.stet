@@ -3,7 +3,7 @@ import time
 import ./cages { Cage, Stage }
 import ./config { Config }
 import ./inventory { Goods, Inventory, Item, Place, Valuation, Valuer }
-import ./ledger { Event, Ledger, Move }
+import ./ledger { Event, Ledger, Move, is_diverted }
 import ./names { Name, Price, Tag }
 import ./recalls
 import ./records { Entry, Records }
@@ -49,8 +49,8 @@ spec fn lacks_value(item: Item, config: Config) -> Bool {
   item.value is none and config.categories.get(item.goods.category)?.appraise == true
 }
 
-spec fn is_in_same_cage(was: Item, item: Item) -> Bool {
-  was.place is :sent(_, before) and item.place is :sent(_, number) and number == before
+spec fn size_today(goods: Goods, config: Config) -> Int {
+  if config.categories.get(goods.category) is some(category) { category.size } else { goods.size }
 }
 
 pub type Refusal =
@@ -80,7 +80,8 @@ pub type Depot { pub readonly config: Config, records: Records }
   claim every pub method {
     every tag, item in @records.ledger.inventory.items {
       if item.place is :sent(_, _) {
-        if old @find(tag) is some(was) and is_in_same_cage(was, item) {
+        if old @find(tag) is some(was)
+            and (was.place == item.place or old @is_in_sealed_cage(tag)) {
           item.goods == was.goods
         } else {
           item.goods == routing.resized(item, @config).goods
@@ -103,9 +104,9 @@ pub type Depot { pub readonly config: Config, records: Records }
   // recycled. Nothing goes to auction for less than the config says.
   claim every method {
     every tag, item in @records.ledger.inventory.items {
-      if not (old @find(tag) is some(was)
-          and (was.place == item.place or is_in_same_cage(was, item))) {
+      if (old @find(tag))?.place != item.place {
         match item.place {
+          :sent(_, _) if old @is_in_sealed_cage(tag) => true  // Its cage was diverted.
           :sent(_, _) | :gone(:recycled) => {
             not is_precious(item, @config) and not lacks_value(item, @config)
           }
@@ -144,6 +145,11 @@ pub type Depot { pub readonly config: Config, records: Records }
 spec fn Depot.find(self, tag: Tag) -> Item? { @records.ledger.inventory.items.get(tag) }
 spec fn Depot.load(self, shop: Name) -> Int { @records.ledger.inventory.load(shop) }
 
+spec fn Depot.is_in_sealed_cage(self, tag: Tag) -> Bool {
+  @find(tag)?.place is some(:sent(_, number))
+    and @records.ledger.cages.all.get(number)?.stage is some(:sealed | :loaded)
+}
+
 spec fn Depot.is_on_sale(self, tag: Tag) -> Bool {
   @find(tag)?.place is some(:sent(_, number))
     and @records.ledger.cages.all.get(number)?.stage == :delivered
@@ -155,6 +161,17 @@ spec fn Depot.is_on_sale_or_missing(self, tag: Tag) -> Bool {
 
 spec fn Depot.is_due(self, tag: Tag, shop: Name, now: Moment) -> Bool {
   @find(tag) is some(item) and recalls.is_due(item, shop, @config, @records.ledger.cages.all, now)
+}
+
+spec fn Depot.can_divert(self, number: Int, shop: Name) -> Bool {
+  cage = @records.ledger.cages.all.get(number) else return false
+  found = @config.shops.get(shop) else return false
+  free = found.space - @load(shop)
+  cage.stage is :sealed | :loaded
+    and cage.shop != shop
+    and cage.contents.values().sum(goods => Int(goods.size)) <= free
+    and cage.contents.values().sum(goods => size_today(goods, @config)) <= free
+    and every tag, _ in cage.contents { @find(tag) is some(item) and not item.tried.has(shop) }
 }
 
 pub fn Depot.new(take config: Config, take records: Records) -> Depot { Depot { config, records } }
@@ -268,6 +285,19 @@ pub fn Depot.advance(edit self, number: Int, to: Stage, now: Moment) {
 
 // Sends a cage that's sealed or on a van to another shop, with its goods as they were packed.
 pub fn Depot.divert(edit self, number: Int, shop: Name, now: Moment) {
+  claim succeeds == old @can_divert(number, shop)
+  claim if fails { identical(self, old self) }
+
+  // Only the cage's shop changes. Its items keep their sizes and their chances, and no others move.
+  claim if succeeds {
+    is_diverted(old @records.ledger, @records.ledger, number, shop)
+  }
+
+  // The new shop isn't overfilled.
+  claim if succeeds {
+    @config.shops.get(shop) is some(found) and @load(shop) <= found.space
+  }
+
   cage = @records.ledger.cage(number) else fail Refusal.unknown_cage(number)
   if not @config.shops.has(shop) { fail Refusal.unknown_shop(shop) }
   if not cage.can_divert_to(shop) { fail Refusal.wrong_stage(number) }
@@ -281,7 +311,9 @@ pub fn Depot.divert(edit self, number: Int, shop: Name, now: Moment) {
     fail Refusal.already_tried(shop, tag)
   }
 
+  prove @can_divert(number, shop)
   record(edit @records, :cage_diverted(number, shop), now)
+  prove is_diverted(old @records.ledger, @records.ledger, number, shop)
 }
 
 // Puts all that's due back from a shop on a new recall, whose number is `recalls.size`.
@@ -309,6 +341,7 @@ pub fn Depot.recall(edit self, shop: Name, now: Moment) {
 
   record(edit @records, :recall_opened(shop), now)
   prove identical(@records.ledger.inventory, old @records.ledger.inventory)
+  prove @records.ledger.recalls.size == old @records.ledger.recalls.size + 1
   move_all(edit @records, due, :recalled(@records.ledger.recalls.size), now)
 }
 
@@ -387,6 +420,9 @@ fn Depot.label(edit self, tag: Tag, label: Label, now: Moment) {
 fn Depot.resize(edit self, tag: Tag, now: Moment) {
   claim every other: Tag { other == tag or @find(other) == old @find(other) }
   claim @find(tag)?.place == (old @find(tag))?.place
+  claim if old @find(tag) is some(was) and was.place is :holding_shelf {
+    succeeds and @find(tag) == routing.resized(was, @config)
+  }
 
   goods = @item(tag).goods
   size = routing.current_size(goods, @config)

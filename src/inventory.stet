@@ -109,6 +109,8 @@ pub fn Inventory.on_recall(self, number: Int) -> List<Tag> {
 
 // Those of these items that the shop has sent back unsold.
 pub fn Inventory.tried_by(self, shop: Name, tags: [Tag]) -> List<Tag> {
+  claim result.is_empty() == every tag in tags { not @items[tag].tried.has(shop) }
+
   tags.filter(tag => @items[tag].tried.has(shop))
 }
 
@@ -144,9 +146,59 @@ pub fn Inventory.put(edit self, tag: Tag, item: Item) {
   @items[tag] = item
 }
 
-// Counts all that's on a cage's list as heading for this shop.
-pub fn Inventory.redirect(edit self, contents: Map<Tag, Goods>, number: Int, shop: Name) {
+// The items on this list are now sent to `to`, and their space is taken there and not at `from`.
+pub spec fn is_redirected(
+  before: Inventory,
+  inventory: Inventory,
+  contents: Map<Tag, Goods>,
+  number: Int,
+  from: Name,
+  to: Name,
+) -> Bool {
+  size = contents.values().sum(goods => Int(goods.size))
+  (every shop: Name {
+    inventory.load(shop)
+      == before.load(shop)
+        + (if shop == to { size } else { 0 })
+        - (if shop == from { size } else { 0 })
+  })
+    and every tag: Tag {
+      if contents.has(tag) {
+        before.items.get(tag) is some(was)
+          and inventory.items.get(tag) == Item { ..was, place: :sent(to, number) }
+      } else {
+        inventory.items.get(tag) == before.items.get(tag)
+      }
+    }
+}
+
+// Counts all that's on a cage's list as heading for another shop.
+pub fn Inventory.redirect(edit self, contents: Map<Tag, Goods>, number: Int, from: Name, to: Name) {
+  proved require every tag, goods in contents {
+    @items.get(tag) is some(item) and item.goods == goods and item.place == :sent(from, number)
+  }
+
+  claim is_redirected(old self, self, contents, number, from, to)
+
+  spec size = contents.values().sum(goods => Int(goods.size))
   for tag, _ in contents {
-    @put(tag, Item { ..copy @items[tag], place: :sent(shop, number) })
+    invariant every shop: Name {
+      moved = size - _rest.entry_list().sum(line => Int(line.value.size))
+      @load(shop)
+        == old @load(shop)
+          + (if shop == to { moved } else { 0 })
+          - (if shop == from { moved } else { 0 })
+    }
+
+    invariant every other: Tag {
+      if contents.has(other) and not _rest.has(other) {
+        (old @items).get(other) is some(was)
+          and @items.get(other) == Item { ..was, place: :sent(to, number) }
+      } else {
+        @items.get(other) == (old @items).get(other)
+      }
+    }
+
+    @put(tag, Item { ..copy @items[tag], place: :sent(to, number) })
   }
 }

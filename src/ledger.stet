@@ -3,7 +3,7 @@
 // that is edited.
 import time
 import ./cages { Cage, Cages, Stage }
-import ./inventory { Fate, Goods, Inventory, Item, Stay, Valuation }
+import ./inventory { Fate, Goods, Inventory, Item, Stay, Valuation, is_redirected }
 import ./names { Name, Price, Tag }
 
 pub type Event =
@@ -168,6 +168,14 @@ pub fn Ledger.apply(edit self, event: Event, now: Moment) {
     }
   }
 
+  // Only a divert changes a cage's shop.
+  claim if succeeds {
+    every number, was in old @cages.all {
+      @cages.all.get(number)?.shop
+        == if event is :cage_diverted(named, shop) and named == number { shop } else { was.shop }
+    }
+  }
+
   // An item's days start with its cage's delivery or when it's kept, and afresh once it has left.
   claim if succeeds {
     every number, cage in @cages.all {
@@ -278,15 +286,46 @@ fn Ledger.pull(edit self, tag: Tag) {
   @inventory.put(tag, Item { ..item, place: :holding_shelf })
 }
 
+// The cage and its items are this shop's, and the space that they take has moved with them. No
+// other cage or item has changed, and nothing else about these.
+pub spec fn is_diverted(before: Ledger, ledger: Ledger, number: Int, shop: Name) -> Bool {
+  cage = before.cages.all.get(number) else return false
+  is_redirected(before.inventory, ledger.inventory, cage.contents, number, cage.shop, shop)
+    and identical(ledger.cages.all.get(number), some(Cage { ..cage, shop }))
+    and every other: Int {
+      other == number or identical(ledger.cages.all.get(other), before.cages.all.get(other))
+    }
+}
+
 fn Ledger.divert(edit self, number: Int, shop: Name) {
+  claim if succeeds { is_diverted(old self, self, number, shop) }
+
   cage = @cages.all.get(number) else fail Impossible {}
   if not cage.can_divert_to(shop)
       or not @inventory.tried_by(shop, cage.contents.keys()).is_empty() {
     fail Impossible {}
   }
 
-  @inventory.redirect(cage.contents, number, shop)
+  // The items that are in this cage are just those on its list.
+  prove every tag, item in @inventory.items {
+    cage.contents.has(tag) == (item.place is :sent(_, packed_in) and packed_in == number)
+  }
+
+  prove every tag, item in @inventory.items {
+    if cage.contents.has(tag) { not item.tried.has(shop) }
+  }
+
+  @inventory.redirect(cage.contents, number, cage.shop, shop)
+  prove every _, item in @inventory.items {
+    if item.place is :sent(to, packed_in) {
+      if packed_in == number { to == shop } else { @cages.all.get(packed_in)?.shop == to }
+    }
+  }
+
   @cages.divert(number, shop)
+  prove every _, item in @inventory.items {
+    if item.place is :sent(to, packed_in) { @cages.all.get(packed_in)?.shop == to }
+  }
 }
 
 fn Ledger.move_item(edit self, tag: Tag, move: Move, now: Moment) {
