@@ -38,6 +38,7 @@ Here `>` marks what's typed. A line that begins with `*` is news, and one with `
 | `value TAG PRICE` | say what an item on the side shelf is worth |
 | `sold TAG`, `writeoff TAG` | say that an item was sold, or is lost or broken |
 | `seal CAGE`, `loaded CAGE`, `delivered CAGE` | seal a cage early, or say how far it has got |
+| `divert CAGE SHOP` | send a cage that's sealed or on a van to another shop, and print its list |
 | `recall SHOP` | put all that's due back from a shop on a new recall, and print it |
 | `keep TAG` | let a shop keep a recalled item, whose days then start again |
 | `close RECALL` | say that the van has been unloaded, so all that's still on the recall is missing |
@@ -56,8 +57,13 @@ before too, and `status` shows it.
 If none has room, it waits on the holding shelf, and the worker calls for it when one does. A
 returned item is recycled once it has used up its `chances`, or every shop has either tried it or is
 too small to hold it even when empty. A shop that's full, or closed with a `space` of 0, is waited for.
-So **take a shop that has closed for good out of the config**, once its goods have been returned, sold
-or written off, or are missing.
+So **take a shop that has closed for good out of the config**, once its goods have been diverted,
+returned, sold or written off, or are missing.
+
+**Diverting a cage.** Nobody unpacks it. It keeps its number and its stage, and is then the new shop's
+cage in every way. The old shop gets its space back, and hasn't tried the goods. They keep the sizes at
+which they were packed, and have to fit in the new shop's free space both at those and at today's. A
+divert is also refused if the new shop has already tried any item in the cage.
 
 **Recalls.** An item is due back once it has been on sale for its `shelf_days`, counted from the UTC
 day when its cage was marked `delivered`, or when it was last kept. Delivered on the 1st with 14, it's
@@ -99,13 +105,18 @@ name, and the worker says so.
 ## What's proved
 
 These hold for the worker's records, whatever is scanned, in whatever order and with any config:
-- **Returns.** An item is never put in a cage for a shop that has already had it, even if it went
-  missing there. A shop is known by its name, so this doesn't follow one that's renamed.
+- **Returns.** An item is never put in a cage for a shop that has already had it, or diverted to one,
+  even if it went missing there. A shop is known by its name, so this doesn't follow one that's renamed.
 - **Space.** Nothing is sent to a shop unless it fits beside all that's on its shelves, in its cages
-  and in vans. It's sent at the size that the config now gives its category, if that's still there,
+  and in vans. It's packed at the size that the config now gives its category, if that's still there,
   and counts at that size until it leaves or goes missing.
 - **Lists.** Until it's delivered, a cage's list has exactly the items that are recorded as being in
   it. Once it's sealed, the list never changes. A scan moves no item but the one that's scanned.
+- **Diverts.** `divert` works just when the cage is sealed or on a van, the shop is another one in the
+  config that has tried none of its items, and they fit there at both their packed sizes and today's.
+  Otherwise it changes nothing. The goods' space moves from the old shop to the new one, which isn't
+  overfilled. Their sizes and chances, the cage's stage and list, and every other item and cage stay as
+  they were. Which reason a refusal gives is only tested.
 - **Valuables.** A new, pulled or held item that's scanned as `valuable` goes to the side shelf. It
   can't leave before it's valued, unless it's written off. Nothing is put in a cage or recycled if
   it's valued at `auction_from` or more, or has no value though its category is always appraised.
@@ -144,8 +155,8 @@ These are proved of one step each. That the steps are joined up rightly is only 
 
 - When cages are sealed, the words, counts and lists that are printed, the reading of what's typed, and
   that a missing item can be sold or written off. Besides examples, random weeks run through the whole
-  program, with corrected labels, appraisals, recalls, restarts, power cuts and edits to the config.
-  All that it prints is compared with a plain model.
+  program, with corrected labels, appraisals, recalls, diverts, restarts, power cuts and edits to the
+  config. All that it prints is compared with a plain model.
 - That no answer or sale is forgotten, and that a restart keeps their dates. This is tested with
   simulated kills, power cuts and disk errors. The log under the journal, server/wal, is trusted.
 - That the appraiser's price is for the category that the item has when the price comes, that a report
@@ -156,6 +167,7 @@ These are proved of one step each. That the steps are joined up rightly is only 
 - How long recalls take. A scan waits for the command before it. With a million items on sale in one
   shop, `status` took under 0.2 s, `check` of them all 1 s, and `recall` or `close` of them all 2 s and
   630 MB.
+- How long a divert takes. For a cage of a million items it took under 1 s and 450 MB.
 
 ## What's checked as it runs
 
