@@ -314,6 +314,14 @@ pub fn Depot.divert(edit self, number: Int, shop: Name, now: Moment) {
   prove @can_divert(number, shop)
   record(edit @records, :cage_diverted(number, shop), now)
   prove is_diverted(old @records.ledger, @records.ledger, number, shop)
+
+  // These two steps lead to the depot's own claims, which otherwise take a long search.
+  prove every other: Name { other == shop or @load(other) <= old @load(other) }
+  prove every tag, item in @records.ledger.inventory.items {
+    old @find(tag) is some(was)
+      and (item == was
+        or (old @is_in_sealed_cage(tag) and item == Item { ..was, place: :sent(shop, number) }))
+  }
 }
 
 // Puts all that's due back from a shop on a new recall, whose number is `recalls.size`.
