@@ -104,52 +104,64 @@ name, and the worker says so.
 
 ## What's proved
 
-These hold for the worker's records, whatever is scanned, in whatever order and with any config:
+These rules hold for the worker's records, whatever is typed, in whatever order and with any config:
 - **Returns.** An item is never put in a cage for a shop that has already had it, or diverted to one,
-  even if it went missing there. A shop is known by its name, so this doesn't follow one that's renamed.
-- **Space.** Nothing is sent to a shop unless it fits beside all that's on its shelves, in its cages
-  and in vans. It's packed at the size that the config now gives its category, if that's still there,
-  and counts at that size until it leaves or goes missing.
+  even if it went missing there. A shop that's renamed counts as a new one.
+- **Space.** Nothing is sent to a shop unless it fits beside the depot's goods on that shop's shelves,
+  in its cages and in vans. An item is packed at the size that the config gives its category then, or at
+  its last size if the category has been removed. It counts at that size until it leaves or goes
+  missing. So after a size is raised, a shop can be sent more than would fit at the new sizes.
 - **Lists.** Until it's delivered, a cage's list has exactly the items that are recorded as being in
   it. Once it's sealed, the list never changes. A scan moves no item but the one that's scanned.
-- **Diverts.** `divert` works just when the cage is sealed or on a van, the shop is another one in the
-  config that has tried none of its items, and they fit there at both their packed sizes and today's.
-  Otherwise it changes nothing. The goods' space moves from the old shop to the new one, which isn't
-  overfilled. Their sizes and chances, the cage's stage and list, and every other item and cage stay as
-  they were. Which reason a refusal gives is only tested.
-- **Valuables.** A new, pulled or held item that's scanned as `valuable` goes to the side shelf. It
-  can't leave before it's valued, unless it's written off. Nothing is put in a cage or recycled if
-  it's valued at `auction_from` or more, or has no value though its category is always appraised.
-  Nothing goes to auction for less. If an item's category is corrected on the side shelf, the
-  appraiser's value is dropped and it waits again, but a person's stands. The value itself is taken on
-  trust, and that it's put down to whoever gave it is only tested.
-- **Chances.** An item's chances are used up by just the shops that sent it back, one each. Nothing is
-  recycled before any shop has tried it, or while it has a chance left and some shop that's new to it
-  is closed or big enough.
+- **Diverts.** `divert` works if all of these hold, and otherwise changes nothing:
+  - The cage is sealed or on a van.
+  - The shop is another one in the config, and has tried none of the cage's items.
+  - The goods fit in its free space, both at their packed sizes and at today's.
+
+  The goods then take the new shop's space, without overfilling it, and free the old one's. They keep
+  their sizes and chances, the cage keeps its stage and list, and no other item or cage changes.
+- **Valuables.** A new, pulled or held item that's scanned as `valuable` goes to the side shelf, and
+  stays until it's valued or written off. If its category is corrected there, an appraiser's value is
+  dropped and it waits again, but a person's stands. The value itself is taken on trust.
+- **Auction.** Nothing goes to auction for less than `auction_from`. Nothing is put in a cage or recycled
+  if it's valued at that or more, or if its category is always appraised and it has no value. An edit to
+  the config doesn't reach goods that are already in a cage, which can still be delivered or diverted.
+- **Chances.** Each shop that sends an item back uses up one of its chances, and nothing else does.
+  An item is recycled only after some shop has sent it back, and only if it has no chance left or
+  every shop has tried it or is too small for it. A closed shop doesn't count as too small.
 - **Every item gets a place.** A scan of a new or shelved item is accepted if its category is known,
   and so is a return of one that's on sale or missing. Unless it's for the side shelf or auction, the
-  item is recycled if it has no chance left, and is only held if no shop that's new to it has room. One
-  that no shop has tried is held even if it's too big for them all.
+  item is recycled if the rule for chances allows that. Otherwise it goes in a cage, or on the holding
+  shelf if no shop that's new to it has room. One that no shop has tried is held even if it's too big
+  for them all.
 - **Recalls.** `recall` takes all that's due in that shop by today's config, and nothing else. The days
-  are counted from the date that was recorded for the item's delivery to that shop, or for its last
-  `keep` there. That a delivery is recorded with the right time is only tested. An item is on one
-  recall at most, and only joins it as it's made. `keep` works for just the recalled items. It takes
-  one off its recall and restarts its days, and changes nothing else about it.
-- **Missing items.** `close` makes all that's on the recall missing, and touches no other item. A
-  recalled item takes its shop's space until it's returned, sold, written off or missing, and frees
-  none when it turns up. A missing item stays as it is until it's sold, written off or returned.
+  are counted from the recorded date of the item's delivery to that shop, or of its last `keep` there.
+  An item is never on two recalls, and never joins one later. It takes its shop's space until it's
+  returned, sold, written off or missing. `keep` works only for a recalled item. It takes the item off
+  its recall and restarts its days, and changes nothing else about it.
+- **Missing items.** `close` makes all that's on the recall missing, and touches no other item. A missing
+  item stays as it is until it's sold, written off or returned, and that frees no more space.
 
-These are proved of one step each. That the steps are joined up rightly is only tested.
-- Given the sales that were recorded, the shop that's picked has the highest score by the formula
-  above, in floating point. Recording the sales, and breaking a tie, are only tested.
-- The items that are picked for fetching include every valued one on the side shelf, every
-  returned one that has no shop left to wait for, and none that could only go back on its shelf at
-  today's size. Which held items get the free space, and that each one that's picked is called for,
-  are only tested.
-- The worker prints a round's text only after the journal has accepted that round's entries, and
-  files a report that it has read only after that. That the desk hands over every entry is only tested.
-- Opening or filing a report never asks to load more than 10,000,000 bytes of a file. That one of that
-  size is read, and that a larger one is moved and announced, are only tested.
+These are each proved of one part of the worker. That the parts are joined up rightly is only tested.
+- **Choosing a shop.** Given the sales that were recorded, the shop that's picked has the highest score
+  by the formula above, apart from rounding. Recording the sales, and breaking a tie, are only tested.
+- **Fetching.** Every valued item on the side shelf is picked to be fetched, and so is every returned
+  one on the holding shelf that has no shop left to wait for. None is picked that could only go back on
+  its shelf. Which held items get the free space is only tested.
+- **Saving.** An answer is printed only after the journal has accepted the changes that go with it. That
+  every change is handed over and written rightly is only tested. It's also only tested that a report's
+  sales are saved before it moves to `done`.
+- **Large reports.** Opening or filing a report never asks to load more than 10,000,000 bytes of a file.
+  That one of that size is read, and that a larger one is moved and announced, are only tested.
+
+**Where the proofs stop.** These gaps apply to all of the rules.
+- They're about the records. Reading what's typed, printing the answer or the reason for a refusal, and
+  getting the same records back after a restart are only tested.
+- No command can break a rule. But that `sold`, `writeoff`, `pull`, `seal`, `loaded` and `delivered` record
+  the right thing is only tested. So are the times of sales and deliveries, and who gave a value.
+- They don't rule out a crash, even where a rule says that a command works or is accepted. Each decision
+  is checked against the records as it's made, and if they rule it out, the worker stops without saving
+  or printing it.
 
 ## What's only tested
 
@@ -175,5 +187,3 @@ These are proved of one step each. That the steps are joined up rightly is only 
 - The journal is checked against the rules for lists, returns, recalls and the side shelf as it's
   replayed, but not against those that depend on the config. It's never trimmed: with a million items,
   a start took about a second and 475 MB, and a typical scan 2 ms.
-- The proofs are about calls that return. If the depot ever decided on something that its records
-  rule out, the worker would stop before saving or printing that round.
