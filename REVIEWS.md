@@ -51,3 +51,59 @@ Each was seen. All look deliberate, but could hurt. The worst is first.
    held, and then scanned as a sofa went to a shop, though the appraiser gives sofas 75.00.
 8. **A report in a subfolder of the inbox, or a link to one, is ignored without a word.** If the inbox is
    itself a link to a folder outside `data`, no report is read, and only standard error says so.
+
+## 2027-01-08, a second look (at bf7d9fc)
+
+One small bug, in running the appraiser. This review looked where the one above didn't, and that one's bug
+and questions are still open.
+
+### Tried, with the built program
+- The clock and `writeoff`: 123,000 random commands over 500 starts, with edited configs and kills, against
+  a new model. The clock was moved 15,000 times: to either side of midnight and of a cage's deadline, backwards,
+  and into 2038 and 2100, in three time zones. They had 5,248 overdue cages, 834 recalls and 3,283 write-offs.
+  No answer differed, and every call to fetch was for an item that could move on.
+- A disk error or a kill at each of 29 system calls, in a run with a scan and a report, and a journal that
+  couldn't grow. No answer or sale was lost, though a report's refused lines can then be listed twice.
+- 100 journals written by four earlier builds, a new journal given to an old build, and either journal file
+  removed or emptied between runs.
+- A real terminal: Ctrl-C, Ctrl-D, Ctrl-S, a hang-up mid-line, a suspended worker and a slow reader. Also
+  `nohup`, closed standard streams, odd `--data` paths, and the program replaced while running.
+- The appraiser's retry after a real five minutes, a kill during an appraisal, and 12,000 appraisals in a row.
+- Piping in 200,000 scans that all had to be held took 15 s.
+- Not tried: real power cuts, and shops that upload as another user.
+
+### Bug
+1. **An appraiser that logs its output through `tee` can have its price thrown away.**
+   - Input: this script as `appraise`, and `scan R1 jewellery` typed to
+     `tmp/main --config example/depot.json --data data --appraiser ./appraise`.
+
+         #!/bin/bash
+         exec > >(tee -a appraisals.log)
+         echo 75.00
+
+   - Right answer: `* R1 is on the side shelf, valued at 75.00`. README.md says that the appraiser is any
+     program that prints a price, and `./appraise R1 jewellery | cat` printed it 100 times in 100.
+   - What it did: said `* R1 isn't valued yet: the appraiser didn't print a price`, in 95 runs of 100. The
+     item then waits five minutes for another try. With `sleep 0.1` before the `echo`, it was 5 items in 200.
+     No wrong price was seen.
+
+### For the owner to decide
+Each was seen, and an owner could have wanted it, but it could hurt. The worst is first.
+1. **One shop's report can sell another shop's item, for good.** A report named `north` had A7, a slip for A1.
+   It was refused while A7 was in a cage for south. Tried again after that cage was delivered, it gave `1 sold`,
+   and `return A7` is now refused. A report doesn't say whose it is, so nothing can catch this.
+2. **A large item can be held for ever while later small ones pass it.** A sofa of 30 was held for a full shop
+   of 40, and then 200 books. Each of 200 sales called for a book, and none for the sofa. Nothing says how long
+   an item has waited. Should space be saved up for the earliest one?
+3. **A mistaken `delivered` can't be undone, and no page says so.** The cage can't then be loaded or diverted.
+   Returning its goods uses up a chance that they never had, and bars them from that shop.
+4. **A delivery while the clock is behind makes its goods due at once.** With `shelf_days` of 14, a cage was
+   marked delivered while the clock said 1970. Once the clock was put right, `recall` took its goods, with no
+   warning. NOTES.md covers only a clock that's ahead.
+5. **A folder in done/ can stop a shop's reports.** With an archive folder `done/north`, the first report named
+   `north` is read but can't be filed, and is announced again at each try. The next one of that name is never
+   read, and the exit code is 0. Only standard error says that anything is wrong.
+6. **A command that's cut off by the end of piped input is carried out.** `writeoff A1` with no line end, cut
+   from `writeoff A12`, wrote off A1. It's the same question as the stalled upload above.
+7. **Cutting `cage_size` doesn't seal a cage that it makes full.** One with 3 items of size 1 stayed open at a
+   `cage_size` of 3, and waits for its shop's next item or its deadline.
