@@ -527,6 +527,33 @@ test "a report's refused lines are kept, and can be sent in again" with scenario
   })
 }
 
+test "a stalled upload doesn't sell the item whose tag it stopped at" with scenarios {
+  at_depot(() => {
+    write_file(
+      "depot.json",
+      `{ "shops": { "north": { "space": 10 } }, "categories": { "books": {} } }`,
+    )
+    scans = "scan A1 books\nscan A2 books\nscan A3 books\nscan A12 books\n"
+    _ = run_command(usual, input: "{scans}seal 1\ndelivered 1\n")
+    write_file("data/sales/inbox/monday", "A2\nA1")
+    expect run_command(usual).stdout
+      == "* sales report monday: 1 sold, 0 already known, 1 refused\n"
+    refused = "# A1 may have been cut short\n"
+    expect read_file("data/sales/refused/monday") == refused
+
+    write_file("data/sales/inbox/again", refused)
+    expect run_command(usual).stdout == "* sales report again: 0 sold, 0 already known, 0 refused\n"
+
+    write_file("data/sales/inbox/tuesday", "A1\nA3")
+    expect run_command(usual, input: "where A1\nwhere A2\n").stdout == """
+      A1 is on sale at north
+      A2 was sold
+      * sales report tuesday: 2 sold, 0 already known, 0 refused
+
+      """
+  })
+}
+
 test "a report isn't read while it's growing or hidden" with scenarios {
   at_depot(() => {
     stock_north()
