@@ -28,6 +28,7 @@ Each has the answer that the program uses today.
 12. An item that turns up after going missing is never sent back to that shop.
 13. A diverted cage's goods count against just one shop's space, and never overfill it.
 14. Diverting a cage uses up none of its items' chances.
+15. A report of scanned tags, wherever it's cut off, never sells an item that the whole report doesn't name.
 
 ## Other rules
 - Tags, shops and categories are ASCII letters, digits and hyphens. Case is ignored in what's typed.
@@ -96,6 +97,8 @@ Each has the answer that the program uses today.
   just that moment can leave it in refused/ unannounced.
 - Refused lines go on the end of a file of that name in refused/, even one that's over the limit, so they
   then have to be copied out to be tried again. If it's read-only, the report is retried until it's removed.
+- A last line that may have been cut short is refused even if its own tag is already sold or has never
+  been scanned. It's kept with the tag in capitals.
 - A report's lines aren't limited, so five million short ones can hold up a scan for about 0.5 s.
 - After its input has ended, the worker waits for a report that's still being written.
 - If the journal has been cut short, the worker says so on standard error, and starts with what's left.

@@ -85,6 +85,17 @@ it has stayed the same for a second, so begin its name with a dot until a slow u
 then moves to `data/sales/done`. Lines that couldn't be used are kept with their reasons in
 `data/sales/refused`, and you can move that file to the inbox to try them again.
 
+**If an upload stalls** for over a second under a name with no dot, the part that has come is read as
+a report. If that ends in a tag with nothing at all after it, and a longer tag that has been scanned
+begins the same way, the line is refused. It's kept as `# A1 may have been cut short`, so trying it again
+sells nothing. A whole report with no line end after its last tag can be refused in the same way.
+
+A stall can still lose that line's sale and all the sales after it, and nothing says so unless the line
+is refused. Those items stay on sale. To recover them, put the whole report in the inbox again, with a
+line end after its last tag, or type `sold` for each. Repeating a sale in a report does no harm. The copy
+in `done` may be whole, if the upload went on into it, but check it against the shop's. Don't resume an
+upload into a new file, since the tail of a tag could then be read as another tag.
+
 A report can have up to **10,000,000 bytes**. A larger one isn't read, and sells nothing. Once it has
 stopped changing, it's moved as it is to `data/sales/refused`, where it replaces any file of the same
 name, and the worker says so.
@@ -173,6 +184,8 @@ These are each proved of one part of the worker. That the parts are joined up ri
   simulated kills, power cuts and disk errors. The log under the journal, server/wal, is trusted.
 - That the appraiser's price is for the category that the item has when the price comes, that a report
   is read only once it has stopped changing, and that both are finished at the end of the input.
+- That a report of scanned tags, wherever it's cut off, sells no item that the whole report doesn't name.
+  Random reports are cut at every byte.
 - The rest of the appraiser and the reports, and that scans don't wait for them. A report is loaded and
   filed in one go, which held up a scan for about 0.1 s at a million lines, and 0.5 s at five million,
   the most that the limit allows. A file of 200 MB held one up for under 0.01 s.
