@@ -1,5 +1,7 @@
 // These tests cut the journal short between runs of the real main, on a simulated machine.
-import server/scenarios { read_file_bytes, run_command, write_file }
+import server/scenarios {
+  power_loss, read_file_bytes, run_command, start_command, wait, write_file,
+}
 import ./main
 import ./samples
 
@@ -44,5 +46,67 @@ test "a journal that's cut at a line's end is warned of once, and what's left is
     expect run.stderr.contains("has been cut short")
     expect run_command(usual, input: "scan A2 books\n").stderr == ""
     expect run_command(usual).stderr == ""
+  })
+}
+
+type Stop = end_of_input | signal | kill
+type Scans = Int where 0 <= it <= 2
+data Run { scans: Scans, stop: Stop }
+type Runs = List<Run> where 1 <= it.size <= 3
+
+// Returns the lines that ask where each scanned item is.
+fn play(runs: Runs) -> Text {
+  var questions = ""
+  for index, run in runs {
+    sorter = start_command(usual)
+    wait(100ms)
+    for count in 0..run.scans {
+      sorter.type_text("scan T{index}-{count} books\n")
+      wait(100ms)
+      questions += "where T{index}-{count}\n"
+    }
+
+    match run.stop {
+      :end_of_input => sorter.close_input()
+      :signal => sorter.signal(:term)
+      :kill => sorter.signal(:kill)
+    }
+
+    expect sorter.wait_for_exit(2s) is not none and sorter.stdout().count("->") == run.scans
+    expect index == 0 or sorter.stderr() == ""
+  }
+
+  questions
+}
+
+test "however the runs ended and wherever the journal is cut, no scan is lost in silence" (
+  runs: Runs,
+  line: u8,
+  bytes_more: u8?,
+) with scenarios {
+  at_depot(() => {
+    questions = play(runs)
+
+    // The first two lines are a heading, and a journal without them is refused as damaged.
+    journal = read_journal()
+    ends = line_ends(journal)[1..]
+    write_file(journal_file, journal.first_items(ends[line % ends.size] + (bytes_more else 0)))
+
+    run = run_command(usual, input: questions)
+    expect run.exit_code == 0
+    expect run.stderr.contains("has been cut short") == run.stdout.contains("never been scanned")
+    expect run_command(usual, input: questions).stderr == ""
+  })
+}
+
+test "whatever fails, a journal that nobody has cut isn't said to be" with scenarios {
+  at_depot(() => {
+    _ = run_command(usual, input: "scan a books\n")
+    failed = simulate(() => run_command(usual, input: "scan b books\n"))
+    next = run_command(usual, input: "scan c books\n")
+    power_loss()
+    last = run_command(usual)
+    expect next.exit_code == 0 and last.exit_code == 0
+    expect not "{failed.stderr}{next.stderr}{last.stderr}".contains("has been cut short")
   })
 }
