@@ -101,7 +101,8 @@ Each has the answer that the program uses today.
   been scanned. It's kept with the tag in capitals.
 - A report's lines aren't limited, so five million short ones can hold up a scan for about 0.5 s.
 - After its input has ended, the worker waits for a report that's still being written.
-- If the journal has been cut short, the worker says so on standard error, and starts with what's left.
+- A cut inside one of the journal's lines can get two warnings. One at a line's end that loses no save gets none.
+- If `journal.count` can't be read or written, that's a failure of the journal.
 - Only one worker can use a data folder at a time.
 - The exit code is 2 for a bad option or config, and 1 if the journal, the input or the output fails.
   A refused line doesn't change it.

@@ -100,6 +100,19 @@ A report can have up to **10,000,000 bytes**. A larger one isn't read, and sells
 stopped changing, it's moved as it is to `data/sales/refused`, where it replaces any file of the same
 name, and the worker says so.
 
+**If the journal has been cut short,** as by a broken copy, the worker says so on standard error, once,
+and starts with what's left. The latest scans are then forgotten, and their cages' numbers may be used
+again, so compare the cages with their lists before you go on. A journal that has lost even its two-line
+heading is refused as damaged.
+
+The worker can tell because `data/journal.count` says how many saves the journal had, so copy the whole
+folder, and stop the worker first. **These losses can't be noticed:**
+- Restoring an older copy of the whole folder, or of the journal together with its count.
+- A cut at a line's end if the count is missing or damaged too. An earlier version's data has no count
+  until this version first starts on it.
+- A cut at a line's end that loses only saves that the count missed. Those are the last before a kill, the
+  last few before a power cut, and any by an earlier version. The next start brings the count up to date.
+
 **The config** is read at each start. example/depot.json has every field.
 
 | Field | Meaning | Default |
@@ -182,6 +195,8 @@ These are each proved of one part of the worker. That the parts are joined up ri
   config. All that it prints is compared with a plain model.
 - That no answer or sale is forgotten, and that a restart keeps their dates. This is tested with
   simulated kills, power cuts and disk errors. The log under the journal, server/wal, is trusted.
+- That a start warns if a cut to the journal has lost a save, and that no stop, kill, power cut or disk error
+  causes that warning.
 - That the appraiser's price is for the category that the item has when the price comes, that a report
   is read only once it has stopped changing, and that both are finished at the end of the input.
 - That a report of scanned tags, wherever it's cut off, sells no item that the whole report doesn't name.

@@ -1,6 +1,6 @@
 // These tests cut the journal short between runs of the real main, on a simulated machine.
 import server/scenarios {
-  power_loss, read_file_bytes, run_command, start_command, wait, write_file,
+  power_loss, read_file_bytes, remove_file, run_command, start_command, wait, write_file,
 }
 import ./main
 import ./samples
@@ -46,6 +46,22 @@ test "a journal that's cut at a line's end is warned of once, and what's left is
     expect run.stderr.contains("has been cut short")
     expect run_command(usual, input: "scan A2 books\n").stderr == ""
     expect run_command(usual).stderr == ""
+  })
+}
+
+test "a journal with no count, as an earlier version left it, opens quietly and gets one"
+    with scenarios {
+  // After none, these are what a power cut could leave.
+  count = each(none, some(""), some("0000000000000000009 0000000000000000002\n"))
+  at_depot(() => {
+    for tag in ["A1", "A2"] { _ = run_command(usual, input: "scan {tag} books\n") }
+    remove_file("data/journal.count")
+    if count is some(text) { write_file("data/journal.count", text) }
+    run = run_command(usual, input: "where A2\n")
+    expect run.stdout == "A2 is in cage 2 (south), which is open\n" and run.stderr == ""
+    keep_lines(4)
+    expect run_command(usual).stderr
+      == "sorter: the journal has been cut short, to 1 of its 2 saves\n"
   })
 }
 
