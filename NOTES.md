@@ -9,6 +9,8 @@ Each has the answer that the program uses today.
   have no shop that it can be diverted to.
 - **Can a cage be diverted if an edit to `auction_from` or `appraise` has since come to cover one of its
   items?** Yes, just as it can still be delivered. The edit covers that item if it's returned.
+- **Do an appraiser's helpers get their two seconds if `--appraisal-timeout` runs out first?** No. They're
+  stopped then, and what has been printed counts, so long as the appraiser itself had exited.
 
 ## Rules that must always hold
 1. An unsold item never goes back to a shop that has already tried it.

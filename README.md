@@ -76,8 +76,11 @@ is missing, and its space is freed. If a missing item turns up, `return`, `sold`
 reports treat it as on sale at that shop.
 
 **The appraiser** is any program that's given a tag and a category, and prints a price. It gets one
-item at a time, for up to `--appraisal-timeout` (10m). Without one, a person types `value`. If an
-item on the side shelf is then scanned as another category, it waits to be valued again, unless its
+item at a time, for up to `--appraisal-timeout` (10m). What its helpers print, such as a `tee` that keeps
+a log, counts too, for up to **two seconds** after the appraiser itself exits, within that timeout. Any
+that are left are then stopped. Without an appraiser, a person types `value`.
+
+If an item on the side shelf is scanned as another category, it waits to be valued again, unless its
 latest value was typed by a person.
 
 **Sales reports** are files with a tag on each line, dropped in `data/sales/inbox`. One is read when
@@ -201,6 +204,7 @@ These are each proved of one part of the worker. That the parts are joined up ri
   is read only once it has stopped changing, and that both are finished at the end of the input.
 - That a report of scanned tags, wherever it's cut off, sells no item that the whole report doesn't name.
   Random reports are cut at every byte.
+- That what an appraiser's helpers print is heard, and that they're then stopped. This uses real programs.
 - The rest of the appraiser and the reports, and that scans don't wait for them. A report is loaded and
   filed in one go, which held up a scan for about 0.1 s at a million lines, and 0.5 s at five million,
   the most that the limit allows. A file of 200 MB held one up for under 0.01 s.

@@ -8,6 +8,9 @@ import ./names { Name, Price, Tag, read_price }
 
 const retry_delay = 5m
 
+// How long the processes that the program leaves behind may go on printing, such as a `tee`.
+const helpers_time = 2s
+
 // A program that prints more than this isn't printing a price, and is stopped.
 const max_output_bytes = 4096
 
@@ -63,7 +66,7 @@ pub fn Appraiser.keep_busy(edit self, inventory: Inventory) {
   if not @is_idle() { return }
   program = @program else return
   job = @next_job(inventory) else return
-  options = exec.Start { output: :pipe, error: :inherit, group: :tree(0s) }
+  options = exec.Start { output: :pipe, error: :inherit, group: :tree(helpers_time) }
   started =
     exec.start("{program} {exec.any_argument(job.tag)} {exec.any_argument(job.category)}", options)
   if not @child.add(job.tag, started, @time_limit) { panic("only one appraisal runs at a time") }
@@ -92,12 +95,18 @@ pub fn Appraiser.collect(edit self, inventory: Inventory) -> Outcome? {
         @output.extend(chunk)
         if @output.size > max_output_bytes { @child.stop(tag) }
       }
-      :exited(_, run) => return @finish(run.status, inventory)
+      :exited(_, run) => return @finish(own_status(run), inventory)
       :error(_, _) | :writable(_) => {}
     }
   }
 
   none
+}
+
+// The time limit may have stopped only the helpers of a program that had already exited.
+fn own_status(run: exec.RunResult) -> exec.ExitStatus {
+  if run.status is :timed_out and run.stop_result is some(:exited(code)) { return :exited(code) }
+  run.status
 }
 
 fn Appraiser.finish(edit self, status: exec.ExitStatus, inventory: Inventory) -> Outcome? {
