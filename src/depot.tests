@@ -188,6 +188,25 @@ test "once a category calls for appraisal, its older items are valued before the
   expect depot.scan_or_take_back("books") == :side_shelf
 }
 
+test "an item that an earlier version left with another category's price is valued afresh" {
+  var records = Records.new()
+  events: List<Event> = [
+    :received("A", Goods { category: "books", size: 1 }),
+    :moved("A", :set_aside),
+    :moved("A", :valued(8.50)),
+    :moved("A", :fetched),
+    :moved("A", :relabeled(Goods { category: "coats", size: 3 })),
+    :cage_opened("north"),
+    :packed("A", 1),
+  ]
+
+  for event in events { records.add(event, monday) }
+  config = Config { ..three_shops(), chances: each(1, 2), auction_from: each(8.50, 50.00) }
+  var depot = Depot.new(config, records)
+  depot.pull_or_deliver()
+  expect depot.scan_or_take_back(each("coats", "books")) == :side_shelf
+}
+
 test "once auction_from is cut to an item's value, it goes to no other shop" {
   var depot = new_depot()
   _ = depot.donate("A", "rings")

@@ -493,6 +493,35 @@ test "a corrected category drops the appraiser's value, but not a person's" with
   })
 }
 
+test "a held item's corrected category drops the appraiser's value, but not a person's"
+    with scenarios {
+  at_depot(() => {
+    write_file(
+      "depot.json",
+      `{ "shops": { "north": { "space": 0 } }, "categories": { "books": {}, "sofas": { "size": 30 } } }`,
+    )
+    Exec.register("appraise", says_after(1s, "8.50"), ["books"])
+    Exec.register("appraise", says_after(1s, "75.00"), ["sofas"])
+    input = "scan V1 books valuable\nscan V2 books valuable\nvalue V2 8.50\n"
+    expect run_command(with_appraiser, input: input).stdout
+      .contains("* V1 is on the side shelf, valued at 8.50\n")
+    rescans = "scan V1\nscan V2\nscan V1 books\nscan V2 sofas\nscan V1 sofas\n"
+    expect run_command(with_appraiser, input: rescans).stdout == """
+      * fetch V1 from the side shelf, and scan it
+      * fetch V2 from the side shelf, and scan it
+      V1 -> holding shelf
+      V2 -> holding shelf
+      V1 -> holding shelf
+      V2 -> holding shelf
+      V1 -> side shelf
+      * V1 is on the side shelf, valued at 75.00
+      * fetch V1 from the side shelf, and scan it
+
+      """
+    expect run_command(usual, input: "scan V1").stdout.ends_with("V1 -> auction\n")
+  })
+}
+
 test "an appraisal that a signal cut short is finished by the next run" with scenarios {
   at_depot(() => {
     Exec.register("appraise", says_after(30s, "9"))
