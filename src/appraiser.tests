@@ -29,7 +29,10 @@ fn SideShelf.set_aside(edit self, tag: Tag, kind: Kind) {
 
 fn SideShelf.value(edit self, tag: Tag, price: Price, by: Valuer) {
   item = @inventory.items.get(tag) else return
-  @inventory.put(tag, Item { ..item, value: Valuation { price, by } })
+  @inventory.put(tag, Item {
+    ..item,
+    value: Valuation { price, by, category: item.goods.category },
+  })
 }
 
 // Runs the worker's rounds, and checks each piece of news against the item as it now is.

@@ -49,6 +49,10 @@ spec fn lacks_value(item: Item, config: Config) -> Bool {
   item.value is none and config.categories.get(item.goods.category)?.appraise == true
 }
 
+spec fn is_mispriced(item: Item) -> Bool {
+  item.value is some(value) and value.by is :appraiser and value.category != item.goods.category
+}
+
 spec fn size_today(goods: Goods, config: Config) -> Int {
   if config.categories.get(goods.category) is some(category) { category.size } else { goods.size }
 }
@@ -117,11 +121,21 @@ pub type Depot { pub readonly config: Config, records: Records }
     }
   }
 
-  // Unless a person has valued it, an item on the side shelf can't change its category without
-  // waiting to be valued again. So none leaves on the appraiser's price for another category.
+  // Nothing is put in a cage, auctioned or recycled on the appraiser's price for another category,
+  // however it came by that price.
+  claim every method {
+    every tag, item in @records.ledger.inventory.items {
+      if item.place is :sent(_, _) | :gone(:auctioned | :recycled) and is_mispriced(item) {
+        (old @find(tag))?.place == item.place or old @is_in_sealed_cage(tag)
+      }
+    }
+  }
+
+  // An item that the appraiser has valued, or has yet to, can't change its category without waiting
+  // to be valued again.
   claim every method {
     every tag, was in old @records.ledger.inventory.items {
-      if was.place is :side_shelf and was.value?.by != :person {
+      if was.is_unvalued() or was.value?.by == :appraiser {
         @find(tag) is some(item)
           and (item.goods.category == was.goods.category or item.is_unvalued())
       }
@@ -262,7 +276,9 @@ pub fn Depot.take_back(edit self, tag: Tag, now: Moment) {
 pub fn Depot.value(edit self, tag: Tag, price: Price, by: Valuer, now: Moment) {
   claim succeeds == ((old @find(tag))?.place == :side_shelf)
   claim if succeeds {
-    @find(tag) is some(item) and item.place is :side_shelf and item.value == Valuation { price, by }
+    @find(tag) is some(item)
+      and item.place is :side_shelf
+      and item.value == Valuation { price, by, category: item.goods.category }
   }
 
   match by {

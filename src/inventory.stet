@@ -6,7 +6,9 @@ import ./names { Name, Price, Space, Tag }
 pub data Goods { category: Name, size: Space }
 
 pub type Valuer = appraiser | person
-pub data Valuation { price: Price, by: Valuer }
+
+// `category` is the one that the item had when it was valued.
+pub data Valuation { price: Price, by: Valuer, category: Name }
 
 pub type Fate = sold | auctioned | recycled | written_off
 

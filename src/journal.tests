@@ -48,7 +48,7 @@ test "an older journal still opens, and its values count as the appraiser's" {
   records = reopened_with(codec.from_hex(older_round) else panic("it's hex"))
   expect records.ledger.item("B") == Item {
     goods: Goods { category: "rings", size: 1 },
-    value: Valuation { price: 8.50, by: :appraiser },
+    value: Valuation { price: 8.50, by: :appraiser, category: "books" },
   }
 }
 
@@ -59,7 +59,8 @@ test "a person's value is still theirs when it's replayed" {
     :moved("B", :valued(8.50)),
     :moved("B", :valued_by_hand(8.50)),
   ]))
-  expect records.ledger.item("B")?.value == Valuation { price: 8.50, by: :person }
+  expect records.ledger.item("B")?.value
+    == Valuation { price: 8.50, by: :person, category: "books" }
 }
 
 test "a journal that breaks a rule, or can't be read, is refused" {

@@ -164,7 +164,7 @@ pub fn Ledger.apply(edit self, event: Event, now: Moment) {
     every tag, item in @inventory.items {
       was = (old @inventory.items).get(tag)
       goods_after(event, tag, was?.goods) == item.goods
-        and value_after(event, tag, was?.value) == item.value
+        and value_after(event, tag, item.goods.category, was?.value) == item.value
     }
   }
 
@@ -230,10 +230,14 @@ spec fn goods_after(event: Event, tag: Tag, before: Goods?) -> Goods? {
   }
 }
 
-spec fn value_after(event: Event, tag: Tag, before: Valuation?) -> Valuation? {
+spec fn value_after(event: Event, tag: Tag, category: Name, before: Valuation?) -> Valuation? {
   match event {
-    :moved(named, :valued(price)) if named == tag => Valuation { price, by: :appraiser }
-    :moved(named, :valued_by_hand(price)) if named == tag => Valuation { price, by: :person }
+    :moved(named, :valued(price)) if named == tag => Valuation { price, by: :appraiser, category }
+    :moved(named, :valued_by_hand(price)) if named == tag => Valuation {
+      price,
+      by: :person,
+      category,
+    }
     :moved(named, :set_aside) if named == tag => none
     else => before
   }
@@ -345,14 +349,18 @@ fn Ledger.move_item(edit self, tag: Tag, move: Move, now: Moment) {
 
 // Returns the item as this move leaves it, or none if the move can't be made from where it is.
 fn after(item: Item, move: Move, now: Moment) -> Item? {
+  category = item.goods.category
   match (item.place, move) {
     (:holding_shelf | :side_shelf, :relabeled(goods)) => Item { ..item, goods }
     (:holding_shelf, :set_aside) => Item { ..item, place: :side_shelf, value: none }
     (:side_shelf, :set_aside) if item.value?.by == :appraiser => Item { ..item, value: none }
-    (:side_shelf, :valued(price)) => Item { ..item, value: Valuation { price, by: :appraiser } }
+    (:side_shelf, :valued(price)) => Item {
+      ..item,
+      value: Valuation { price, by: :appraiser, category },
+    }
     (:side_shelf, :valued_by_hand(price)) => Item {
       ..item,
-      value: Valuation { price, by: :person },
+      value: Valuation { price, by: :person, category },
     }
     (:side_shelf, :fetched) if item.value is not none => Item { ..item, place: :holding_shelf }
     (:sent(shop, _) | :missing(shop), :returned) => Item {

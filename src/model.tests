@@ -89,9 +89,8 @@ pub fn Model.relabel(edit self, index: Int, kind: Kind, may_be_valuable: Bool) {
   if thing.state is :held | :unvalued | :valued(_) {
     is_newly_suspect = @charity.appraised.has(kind) and thing.kind != kind
     if thing.state is :held and (may_be_valuable or is_newly_suspect) { thing.state = :unvalued }
-    if thing.state is :valued(_) and thing.kind != kind and not thing.is_worth_typed {
-      thing.state = :unvalued
-    }
+    is_appraised = thing.worth is not none and not thing.is_worth_typed
+    if is_appraised and thing.kind != kind { thing.state = :unvalued }
 
     thing.kind = kind
   }
