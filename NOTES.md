@@ -22,7 +22,7 @@ Each has the answer that the program uses today.
    Nothing is recycled before any shop has tried it.
 6. A volunteer never waits for the appraiser, or for a long sales report.
 7. What a volunteer has been told is never forgotten, even if the power fails.
-8. No item leaves the side shelf on the appraiser's price for another category.
+8. No item leaves either shelf on the appraiser's price for another category.
 9. Nothing is sent to a shop unless it fits there at the size that the config now gives it.
 10. No item is recalled before its days in that shop are up, or is on two recalls at once.
 11. A recalled item counts against its shop's space until it's returned, sold, written off or missing,
@@ -80,11 +80,9 @@ Each has the answer that the program uses today.
 - A value can be corrected until the item leaves the side shelf. The program never overrides a person.
 - An item that's scanned from the holding shelf as `valuable`, or as another category that's always
   appraised, is valued afresh.
-- If an item on the side shelf is scanned as another category, it waits to be valued again, unless its
-  latest value was typed by a person. A value from a journal that doesn't say whose it was counts as
-  the appraiser's.
-- If a category is corrected on the holding shelf, the appraiser's value stands, unless the item is valued
-  afresh as above.
+- A value from a journal that doesn't say whose it was counts as the appraiser's.
+- An item that an earlier version left with the appraiser's price for another category is valued afresh when
+  it's next scanned from a shelf or returned. If it's held, it's called for. It isn't taken out of a cage or a shop.
 - A failed appraisal is reported once, and tried again every five minutes, after the other items.
   Once the input has ended, an item gets one more try at most.
 - Calling for an item doesn't reserve its space, so a scan in between may take it.

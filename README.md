@@ -80,8 +80,8 @@ item at a time, for up to `--appraisal-timeout` (10m). What its helpers print, s
 a log, counts too, for up to **two seconds** after the appraiser itself exits, within that timeout. Any
 that are left are then stopped. Without an appraiser, a person types `value`.
 
-If an item on the side shelf is scanned as another category, it waits to be valued again, unless its
-latest value was typed by a person.
+If an item on either shelf is scanned as another category, and its latest value was the appraiser's, it
+waits on the side shelf to be valued afresh.
 
 **Sales reports** are files with a tag on each line, dropped in `data/sales/inbox`. One is read when
 it has stayed the same for a second, so begin its name with a dot until a slow upload is complete. It
@@ -148,8 +148,10 @@ These rules hold for the worker's records, whatever is typed, in whatever order 
   The goods then take the new shop's space, without overfilling it, and free the old one's. They keep
   their sizes and chances, the cage keeps its stage and list, and no other item or cage changes.
 - **Valuables.** A new, pulled or held item that's scanned as `valuable` goes to the side shelf, and
-  stays until it's valued or written off. If its category is corrected there, an appraiser's value is
-  dropped and it waits again, but a person's stands. The value itself is taken on trust.
+  stays until it's valued or written off. If its category is corrected there, a person's value stands.
+  The appraiser's is dropped on either shelf, and the item waits again. Nothing is put in a cage, auctioned
+  or recycled on a price that the appraiser gave while it had another category. The value itself is taken
+  on trust.
 - **Auction.** Nothing goes to auction for less than `auction_from`. Nothing is put in a cage or recycled
   if it's valued at that or more, or if its category is always appraised and it has no value. An edit to
   the config doesn't reach goods that are already in a cage, which can still be delivered or diverted.

@@ -17,15 +17,16 @@ spec fn calls_for_appraisal(label: Label, before: Item?, config: Config) -> Bool
   is_suspect = config.categories.get(label.category)?.appraise == true
   was = before else return label.may_be_valuable or is_suspect
   is_corrected = was.goods.category != label.category
+  is_price_stale = is_corrected and was.value?.by == :appraiser
   match was.place {
-    :holding_shelf => label.may_be_valuable or (is_suspect and is_corrected)
-    :side_shelf => is_corrected and was.value?.by == :appraiser
+    :holding_shelf => label.may_be_valuable or (is_suspect and is_corrected) or is_price_stale
+    :side_shelf => is_price_stale
     :sent(_, _) | :missing(_) | :gone(_) => false
   }
 }
 
 spec fn has_to_wait(before: Item?, label: Label?, config: Config) -> Bool {
-  (before is some(was) and was.is_unvalued())
+  (before is some(was) and (was.is_unvalued() or is_mispriced(was)))
     or (label is some(said) and calls_for_appraisal(said, before, config))
 }
 
@@ -246,15 +247,20 @@ pub fn Depot.scan(edit self, tag: Tag, label: Label?, now: Moment) {
 pub fn Depot.take_back(edit self, tag: Tag, now: Moment) {
   claim succeeds == old @is_on_sale_or_missing(tag)
 
-  // The shop has used up one of its chances, and it's sent on as the rules say.
+  // The shop has used up one of its chances. It's sent on as the rules say, unless it was appraised
+  // as something else.
   claim if succeeds
       and old @find(tag) is some(was)
       and was.place is :sent(shop, _) | :missing(shop) {
     @find(tag) is some(item)
       and item.tried == was.tried + [shop]
       and item.goods == routing.resized(was, @config).goods
-      and item.value == was.value
-      and is_fair(item.place, item, @config, old @records.ledger.inventory)
+      and if is_mispriced(was) {
+        item.is_unvalued()
+      } else {
+        item.value == was.value
+          and is_fair(item.place, item, @config, old @records.ledger.inventory)
+      }
   }
 
   @move(tag, :returned, now)
@@ -429,9 +435,10 @@ fn Depot.label(edit self, tag: Tag, label: Label, now: Moment) {
 
   prove if old @find(tag) is some(was) {
     @find(tag) is some(item)
-      and item.place == was.place
-      and if was.place is :side_shelf and calls_for_appraisal(label, was, @config) {
-        item.value is none
+      and if was.goods.category != label.category and was.value?.by == :appraiser {
+        item.is_unvalued()
+      } else {
+        item.place == was.place and item.value == was.value
       }
   }
 
@@ -457,9 +464,7 @@ fn Depot.resize(edit self, tag: Tag, now: Moment) {
 // of its own, since older journals have items that were relabeled and then fetched.
 fn Depot.relabel(edit self, tag: Tag, goods: Goods, now: Moment) {
   was = @item(tag)
-  is_price_stale = was.place is :side_shelf
-    and was.value?.by == :appraiser
-    and was.goods.category != goods.category
+  is_price_stale = was.value?.by == :appraiser and was.goods.category != goods.category
   @records.add(:moved(tag, :relabeled(goods)), now) catch _ { fail Refusal.wrong_place(tag) }
   if is_price_stale { record(edit @records, :moved(tag, :set_aside), now) }
 }
@@ -475,7 +480,8 @@ fn Depot.route(edit self, tag: Tag, now: Moment) {
 
   claim every other: Tag { other == tag or @find(other) == old @find(other) }
   claim if old @find(tag) is some(was) {
-    @find(tag) is some(routed) and identical(routed, Item { ..was, place: routed.place })
+    value = if is_mispriced(was) { none } else { was.value }
+    @find(tag) is some(routed) and identical(routed, Item { ..was, place: routed.place, value })
   }
 
   item = @item(tag)
@@ -494,6 +500,7 @@ fn Depot.route(edit self, tag: Tag, now: Moment) {
 }
 
 spec fn is_fair(destination: Place, item: Item, config: Config, inventory: Inventory) -> Bool {
+  if is_mispriced(item) { return destination is :side_shelf }
   if is_precious(item, config) { return destination is :gone(:auctioned) }
   if lacks_value(item, config) { return destination is :side_shelf }
   if routing.is_out_of_chances(item, config) { return destination is :gone(:recycled) }

@@ -121,6 +121,20 @@ test "a corrected category keeps a value only if the latest was a person's" {
     == if is_kept { Place.sent("north", 1) } else { Place.side_shelf }
 }
 
+test "a held item's corrected category drops its value if the latest was the appraiser's" {
+  var depot = new_depot()
+  _ = depot.donate("A", "books", may_be_valuable: true)
+  latest = each(Valuer.all)
+  depot.value("A", 8.50, each(Valuer.all), monday)
+  depot.value("A", 8.50, latest, monday)
+  _ = depot.rescan("A")
+  depot.pull("A", monday)
+  category: Name = each("books", "coats")
+  is_kept = category == "books" or latest is :person
+  expect depot.donate("A", category)
+    == if is_kept { Place.sent("north", 1) } else { Place.side_shelf }
+}
+
 test "an item that was pulled or held is set aside if it's then scanned as valuable" {
   var depot = only_west()
   expect depot.donate("A", "coats") == :sent("west", 1)

@@ -51,9 +51,11 @@ fn is_too_small(shop: Shop, size: Space) -> Bool { 0 < shop.space < size }
 pub type Course = appraise | auction | recycle | sell
 
 // This is asked each time that an item is sent on, since the config may have been edited since the
-// last. Nothing is recycled that may be worth more.
+// last. Nothing is recycled that may be worth more. An older journal can have an item that kept the
+// appraiser's price when its category was corrected.
 pub fn course(item: Item, config: Config) -> Course {
   match item.value {
+    some(value) if value.by is :appraiser and value.category != item.goods.category => :appraise
     some(value) if value.price >= config.auction_from => :auction
     none if config.categories.get(item.goods.category)?.appraise == true => :appraise
     else => if is_out_of_chances(item, config) { :recycle } else { :sell }
