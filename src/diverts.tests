@@ -212,6 +212,47 @@ test "the goods have to fit both at their packed sizes and at today's" with scen
   })
 }
 
+test "goods that were packed too small count at their corrected size" with scenarios {
+  at_depot(() => {
+    set_config([("north", 10), ("south", 0)], coat: 3)
+    _ = say("scan S1 coats\nseal 1\nscan S2 coats\nseal 2")
+    set_config([("north", 10), ("south", 40)], coat: 30)
+    expect_run(
+      [
+        "status", "divert 1 south", "divert 2 south", "scan S3 coats", "scan B1 books", "status",
+        "delivered 1", "sold S1",
+      ],
+      """
+        * cage 1 (north) is sealed, with 1 item
+            S1  coats
+        * cage 2 (north) is sealed, with 1 item
+            S2  coats
+        north: 60 of 10 space taken
+        south: 0 of 40 space taken
+        cage 1 (north) is sealed, with 1 item
+        cage 2 (north) is sealed, with 1 item
+        side shelf: 0 items
+        holding shelf: 0 items
+        cage 1 (south) is sealed, with 1 item
+            S1  coats
+        ! not done: south has no room for cage 2
+        S3 -> holding shelf
+        B1 -> cage 3 (south)
+        north: 30 of 10 space taken
+        south: 31 of 40 space taken
+        cage 1 (south) is sealed, with 1 item
+        cage 2 (north) is sealed, with 1 item
+        cage 3 (south) is open, with 1 item
+        side shelf: 0 items
+        holding shelf: 1 item
+        cage 1 (south) is delivered, with 1 item
+        S1 was sold
+        * fetch S3 from the holding shelf, and scan it
+        """,
+    )
+  })
+}
+
 test "a cage isn't diverted to a shop that has tried one of its items" with scenarios {
   at_depot(() => {
     set_config([("north", 9), ("south", 0), ("east", 0)], coat: 2)

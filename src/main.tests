@@ -260,6 +260,15 @@ test "a held sofa is called for and scanned at its corrected size" with scenario
   })
 }
 
+test "scans alone can't overfill a shop after a size is raised" with scenarios {
+  at_depot(() => {
+    set_sofa_config(north: 40, south: 0, sofa: 3)
+    _ = run_command(usual, input: sofa_to_north)
+    set_sofa_config(north: 40, south: 0, sofa: 30)
+    expect run_command(usual, input: "scan s2 sofas\n").stdout == "S2 -> holding shelf\n"
+  })
+}
+
 test "a returned sofa is recycled if it's too big for the other shop, but a new piano is held"
     with scenarios {
   at_depot(() => {
