@@ -58,6 +58,11 @@ spec fn size_today(goods: Goods, config: Config) -> Int {
   if config.categories.get(goods.category) is some(category) { category.size } else { goods.size }
 }
 
+// What goods in a cage, a van or a shop count for against that shop.
+spec fn size_in_shop(goods: Goods, config: Config) -> Int {
+  max(goods.size, size_today(goods, config))
+}
+
 pub type Refusal =
   | unknown_item(Tag)
   | unknown_category(Name)
@@ -160,6 +165,17 @@ pub type Depot { pub readonly config: Config, records: Records }
 spec fn Depot.find(self, tag: Tag) -> Item? { @records.ledger.inventory.items.get(tag) }
 spec fn Depot.load(self, shop: Name) -> Int { @records.ledger.inventory.load(shop) }
 
+// The load that every decision goes by has each item at the larger of its packed size and today's.
+pub proof fn load_is_all_goods(depot: Depot, shop: Name) {
+  claim depot.load(shop) == depot.records.ledger.inventory.items.values().sum(item => {
+    if item.place is :sent(to, _) and to == shop {
+      size_in_shop(item.goods, depot.config)
+    } else {
+      0
+    }
+  })
+}
+
 spec fn Depot.is_in_sealed_cage(self, tag: Tag) -> Bool {
   @find(tag)?.place is some(:sent(_, number))
     and @records.ledger.cages.all.get(number)?.stage is some(:sealed | :loaded)
@@ -184,8 +200,7 @@ spec fn Depot.can_divert(self, number: Int, shop: Name) -> Bool {
   free = found.space - @load(shop)
   cage.stage is :sealed | :loaded
     and cage.shop != shop
-    and cage.contents.values().sum(goods => Int(goods.size)) <= free
-    and cage.contents.values().sum(goods => size_today(goods, @config)) <= free
+    and cage.contents.values().sum(goods => size_in_shop(goods, @config)) <= free
     and every tag, _ in cage.contents { @find(tag) is some(item) and not item.tried.has(shop) }
 }
 

@@ -230,7 +230,7 @@ pub fn Model.divert(edit self, index: Int, shop: Shop) {
   things = @things.filter(thing => thing.state == :in_cage(index)).sorted_by(thing => thing.tag[..])
   if cage.stage == "open" or cage.stage == "delivered" or cage.shop == shop {
     @answer = "! not done: {@summary(index)}\n"
-  } else if @filled(index) > @free(shop) or things.sum(thing => @size_today(thing)) > @free(shop) {
+  } else if things.sum(thing => @size_in_shop(thing)) > @free(shop) {
     @answer = "! not done: {shop.name} has no room for cage {index + 1}\n"
   } else if things.first_where(thing => thing.tried.has(shop)) is some(thing) {
     @answer = "! not done: {shop.name} has already tried {thing.tag}\n"
@@ -380,6 +380,7 @@ fn Model.direct(edit self, index: Int) {
 }
 
 fn Model.size_today(self, thing: Thing) -> Int { @charity.sizes.get(thing.kind) else thing.size }
+fn Model.size_in_shop(self, thing: Thing) -> Int { max(thing.size, @size_today(thing)) }
 fn Model.resize(edit self, index: Int) { @things[index].size = @size_today(@things[index]) }
 
 fn Model.route(edit self, index: Int) {
@@ -466,7 +467,7 @@ fn Model.is_at(self, shop: Shop, thing: Thing) -> Bool {
 }
 
 pub fn Model.load(self, shop: Shop) -> Int {
-  @things.sum(thing => if @is_at(shop, thing) { thing.size } else { 0 })
+  @things.sum(thing => if @is_at(shop, thing) { @size_in_shop(thing) } else { 0 })
 }
 
 fn Model.free(self, shop: Shop) -> Int { @charity.spaces[shop] - @load(shop) }
