@@ -23,7 +23,8 @@ Each has the answer that the program uses today.
 6. A volunteer never waits for the appraiser, or for a long sales report.
 7. What a volunteer has been told is never forgotten, even if the power fails.
 8. No item leaves either shelf on the appraiser's price for another category.
-9. Nothing is sent to a shop unless it fits there at the size that the config now gives it.
+9. Nothing is sent or diverted to a shop unless all its goods then fit, each at the larger of its packed
+   size and today's.
 10. No item is recalled before its days in that shop are up, or is on two recalls at once.
 11. A recalled item counts against its shop's space until it's returned, sold, written off or missing,
     and frees that space just once.
@@ -41,9 +42,7 @@ Each has the answer that the program uses today.
 - Scanning a shelved item with a category corrects its category.
 - An item that's scanned from a shelf or returned takes the size that the config now gives its category,
   and calls to fetch go by that size too. If its category has left the config, it keeps its size.
-- Goods in cages, vans and shops keep the size at which they were packed, and free just that much.
-- A diverted cage has to fit in the new shop's free space both with all its goods at the sizes at which
-  they were packed, and with all at today's. An item whose category has left the config keeps its size.
+- Goods in cages, vans and shops keep their packed size, so a raised size that's put back frees the extra space.
 - An item that a shop has sent back has had enough chances once `chances` shops have tried it, or once
   every shop has tried it or is too small for it. If it's on the holding shelf by then, it's called for,
   and recycled when it's scanned.

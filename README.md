@@ -60,10 +60,15 @@ too small to hold it even when empty. A shop that's full, or closed with a `spac
 So **take a shop that has closed for good out of the config**, once its goods have been diverted,
 returned, sold or written off, or are missing.
 
+**Space.** An item in a cage, a van or a shop counts against that shop at the larger of its packed size and
+the size that the config now gives its category. If that has left the config, the packed size stands. So
+after a size is raised, `status` may say `60 of 40 space taken`. Nothing is taken back, but the shop is
+sent no more until there's room. Cages fill by packed sizes.
+
 **Diverting a cage.** Nobody unpacks it. It keeps its number and its stage, and is then the new shop's
-cage in every way. The old shop gets its space back, and hasn't tried the goods. They keep the sizes at
-which they were packed, and have to fit in the new shop's free space both at those and at today's. A
-divert is also refused if the new shop has already tried any item in the cage.
+cage in every way. The old shop gets its space back, and hasn't tried the goods. They have to fit in
+the new shop's free space, each at the larger of its packed size and today's. A divert is also refused if
+the new shop has already tried any item in the cage.
 
 **Recalls.** An item is due back once it has been on sale for its `shelf_days`, counted from the UTC
 day when its cage was marked `delivered`, or when it was last kept. Delivered on the 1st with 14, it's
@@ -134,16 +139,16 @@ folder, and stop the worker first. **These losses can't be noticed:**
 These rules hold for the worker's records, whatever is typed, in whatever order and with any config:
 - **Returns.** An item is never put in a cage for a shop that has already had it, or diverted to one,
   even if it went missing there. A shop that's renamed counts as a new one.
-- **Space.** Nothing is sent to a shop unless it fits beside the depot's goods on that shop's shelves,
-  in its cages and in vans. An item is packed at the size that the config gives its category then, or at
-  its last size if the category has been removed. It counts at that size until it leaves or goes
-  missing. So after a size is raised, a shop can be sent more than would fit at the new sizes.
+- **Space.** Nothing is sent or diverted to a shop unless all of the depot's goods then fit there: those on
+  its shelves, in its cages and in vans, each at the larger of its packed size and today's. An item is
+  packed at the size that the config gives its category then, or at its last size if the category has
+  been removed. It counts until it leaves or goes missing.
 - **Lists.** Until it's delivered, a cage's list has exactly the items that are recorded as being in
   it. Once it's sealed, the list never changes. A scan moves no item but the one that's scanned.
 - **Diverts.** `divert` works if all of these hold, and otherwise changes nothing:
   - The cage is sealed or on a van.
   - The shop is another one in the config, and has tried none of the cage's items.
-  - The goods fit in its free space, both at their packed sizes and at today's.
+  - The goods fit in its free space, each at the larger of its packed size and today's.
 
   The goods then take the new shop's space, without overfilling it, and free the old one's. They keep
   their sizes and chances, the cage keeps its stage and list, and no other item or cage changes.

@@ -77,6 +77,9 @@ pub type Refusal =
   | already_tried(shop: Name, tag: Tag)
 
 pub type Depot { pub readonly config: Config, records: Records }
+  // The shops' loads are measured by this config.
+  claim identical(@records.ledger.inventory.categories, @config.categories)
+
   // Nothing is sent to a shop unless it fits beside all that is there, in cages and in vans.
   claim every method {
     every shop: Name {
@@ -204,7 +207,10 @@ spec fn Depot.can_divert(self, number: Int, shop: Name) -> Bool {
     and every tag, _ in cage.contents { @find(tag) is some(item) and not item.tried.has(shop) }
 }
 
-pub fn Depot.new(take config: Config, take records: Records) -> Depot { Depot { config, records } }
+pub fn Depot.new(take config: Config, take records: Records) -> Depot {
+  records.measure_by(config.categories)
+  Depot { config, records }
+}
 
 pub fn Depot.ledger(self) -> read Ledger { @records.ledger }
 pub fn Depot.take_new_entries(edit self) -> List<Entry> { @records.take_new_entries() }
@@ -339,9 +345,9 @@ pub fn Depot.divert(edit self, number: Int, shop: Name, now: Moment) {
   if not @config.shops.has(shop) { fail Refusal.unknown_shop(shop) }
   if not cage.can_divert_to(shop) { fail Refusal.wrong_stage(number) }
 
-  filled_today = cage.contents.values().sum(goods => Int(routing.current_size(goods, @config)))
+  needed = cage.contents.values().sum(goods => goods.footprint(@config.categories))
   free = routing.free_space(shop, @config, @records.ledger.inventory)
-  if max(cage.filled, filled_today) > free { fail Refusal.no_room(shop, number) }
+  if needed > free { fail Refusal.no_room(shop, number) }
 
   // Nobody unpacks the cage, so one item that has been there before rules the shop out.
   if @records.ledger.inventory.tried_by(shop, cage.contents.keys()).min() is some(tag) {
@@ -486,6 +492,7 @@ fn Depot.relabel(edit self, tag: Tag, goods: Goods, now: Moment) {
 
 // Sends an item on from the holding shelf. It stays there if no shop that's new to it has room.
 fn Depot.route(edit self, tag: Tag, now: Moment) {
+  proved require @find(tag) is some(held) and held.goods.size == size_today(held.goods, @config)
   claim if (old @records.ledger.inventory.items).get(tag) is some(was)
       and was.place is :holding_shelf {
     succeeds
@@ -579,7 +586,11 @@ fn pack(edit records: Records, tag: Tag, number: Int, now: Moment) {
     and every shop: Name {
       records.ledger.inventory.load(shop)
         == old records.ledger.inventory.load(shop)
-          + (if shop == cage.shop { was.goods.size } else { 0 })
+          + (if shop == cage.shop {
+            was.goods.footprint(records.ledger.inventory.categories)
+          } else {
+            0
+          })
     }
 
   claim every other: Tag {

@@ -274,7 +274,25 @@ test "a scan doesn't resize an item that's in a cage or a shop" {
   if each(false, true) { depot.deliver(1) }
   depot = depot.restarted(with_size("coats", 4))
   expect depot.rescan("A") fails :wrong_place("A")
-  expect depot.ledger().inventory.load("north") == 3
+  expect depot.item("A").goods.size == 3 and depot.ledger().inventory.load("north") == 4
+}
+
+test "a raised size takes a shop's space only while it stands, and cages fill by packed sizes" {
+  var depot = only_west(), config = only_west().config
+  _ = depot.donate("A", "books")
+  config.shops["west"].space = 10
+  config.categories["books"].size = 3
+  depot = depot.restarted(config)
+  expect depot.donate("B", "books") == :sent("west", 1) and depot.stage(1) == :sealed
+  expect depot.ledger().inventory.load("west") == 6
+
+  if each(true, false) {
+    config.categories["books"].size = 1
+  } else {
+    config.categories.swap_remove("books")
+  }
+
+  expect depot.restarted(config).ledger().inventory.load("west") == 4
 }
 
 test "appraisal and auction come before recycling an item that's too big for the other shops" {
@@ -294,13 +312,19 @@ test "appraisal and auction come before recycling an item that's too big for the
     == if is_valued { Place.gone(:auctioned) } else { Place.side_shelf }
 }
 
-test "a cage that fills a shop at both its packed sizes and today's can be diverted there" {
+test "a diverted cage needs room for each item at the larger of its packed size and today's" {
   var depot = new_depot(), config = with_size("coats", 1)
   _ = depot.donate("A", "coats")
   for tag in ["B", "C", "D"] { _ = depot.donate(Tag(tag), "books") }
   expect depot.ledger().cages.all[1].contents.keys() == ["A", "D"]
   config.categories["books"].size = 3
-  config.shops["west"].space = 4 + u32(depot.ledger().inventory.load("west"))
+  load = depot.restarted(config).ledger().inventory.load("west")
+
+  // The cage comes to 4 at its packed sizes, and at today's too.
+  config.shops["west"].space = u32(load + 5)
+  depot = depot.restarted(config)
+  expect depot.divert(1, "west", monday) fails :no_room("west", 1)
+  config.shops["west"].space = u32(load + 6)
   depot = depot.restarted(config)
   depot.divert(1, "west", monday)
   expect depot.ledger().inventory.load("west") == config.shops["west"].space

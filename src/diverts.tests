@@ -187,7 +187,7 @@ test "the goods have to fit both at their packed sizes and at today's" with scen
           A2  coats
       north: 0 of 4 space taken
       south: 0 of 5 space taken
-      east: 4 of 6 space taken
+      east: 6 of 6 space taken
       cage 1 (east) is sealed, with 2 items
       side shelf: 0 items
       holding shelf: 0 items

@@ -1,8 +1,9 @@
 // The items, the cages and the recalls together. They change only by an Event, and the ledger
-// refuses one that couldn't have happened. It doesn't read the config, so old events replay after
-// that is edited.
+// refuses one that couldn't have happened. That doesn't depend on the config, so old events replay
+// after it's edited.
 import time
 import ./cages { Cage, Cages, Stage }
+import ./config { Category }
 import ./inventory { Fate, Goods, Inventory, Item, Stay, Valuation, is_redirected }
 import ./names { Name, Price, Tag }
 
@@ -156,6 +157,10 @@ pub fn Ledger.new() -> Ledger { Ledger { inventory: Inventory.new(), cages: Cage
 pub fn Ledger.item(self, tag: Tag) -> read Item? { @inventory.items.get(tag) }
 pub fn Ledger.cage(self, number: Int) -> read Cage? { @cages.all.get(number) }
 
+pub fn Ledger.measure_by(edit self, categories: Map<Name, Category>) {
+  @inventory.measure_by(categories)
+}
+
 pub fn Ledger.apply(edit self, event: Event, now: Moment) {
   claim if fails { identical(self, old self) }
 
@@ -204,7 +209,8 @@ pub fn Ledger.apply(edit self, event: Event, now: Moment) {
       is_freed = was.place is :sent(from, _)
         and from == shop
         and move is :returned | :left(_) | :went_missing
-      @inventory.load(shop) == old @inventory.load(shop) - if is_freed { was.goods.size } else { 0 }
+      freed = if is_freed { was.goods.footprint(@inventory.categories) } else { 0 }
+      @inventory.load(shop) == old @inventory.load(shop) - freed
     }
   }
 

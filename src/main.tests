@@ -247,10 +247,11 @@ test "a held sofa is called for and scanned at its corrected size" with scenario
   at_depot(() => {
     set_sofa_config(north: 12, south: 10, sofa: 3)
     _ = run_command(usual, input: "{sofa_to_north}scan s2 sofas\npull s2\n")
-    set_sofa_config(north: 12, south: 10, sofa: each(11, 30))
+    sofa = each(11, 30)
+    set_sofa_config(north: 12, south: 10, sofa: sofa)
     expect run_command(usual, input: "scan s2\nstatus\n").stdout == """
       S2 -> holding shelf
-      north: 3 of 12 space taken
+      north: {sofa} of 12 space taken
       south: 0 of 10 space taken
       cage 2 (south) is open, with 0 items
       side shelf: 0 items

@@ -1,5 +1,7 @@
 // All that the depot knows, which follows from the events that it has recorded.
+import ./config { Category }
 import ./ledger { Event, Ledger }
+import ./names { Name }
 import ./sales { Sales }
 
 pub data Entry { at: Moment, event: Event }
@@ -11,6 +13,10 @@ pub type Records {
 }
 
 pub fn Records.new() -> Records { Records { ledger: Ledger.new(), sales: Sales.new() } }
+
+pub fn Records.measure_by(edit self, categories: Map<Name, Category>) {
+  @ledger.measure_by(categories)
+}
 
 // Applies an event that is happening now, and keeps it for `take_new_entries`.
 pub fn Records.add(edit self, event: Event, now: Moment) {

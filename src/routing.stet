@@ -4,7 +4,7 @@ import ./inventory { Goods, Inventory, Item }
 import ./names { Name, Space, Tag }
 import ./sales { Sales }
 
-// This is negative if the shop's space was cut after goods were sent to it.
+// This can be negative if the shop's space was cut, or a size raised, after goods were sent to it.
 pub fn free_space(shop: Name, config: Config, inventory: Inventory) -> Int {
   config.shops[shop].space - inventory.load(shop)
 }
