@@ -3,14 +3,10 @@
 ## Open questions
 Each has the answer that the program uses today.
 
-- **Can a cage be diverted to a shop that has already tried one of its items?** No. The ticket doesn't list
-  this refusal, but rule 1 outranks it, and nobody unpacks the cage. It's checked after the ticket's four,
-  and names the first such item on the list: `north has already tried B1`. So a cage of returned goods may
-  have no shop that it can be diverted to.
-- **Can a cage be diverted if an edit to `auction_from` or `appraise` has since come to cover one of its
-  items?** Yes, just as it can still be delivered. The edit covers that item if it's returned.
 - **Do an appraiser's helpers get their two seconds if `--appraisal-timeout` runs out first?** No. They're
   stopped then, and what has been printed counts, so long as the appraiser itself had exited.
+- **Is a typed line refused if the input ends just after its tag, as a report's can be?** No. So piped input
+  that's cut off at `writeoff A1`, on its way to `writeoff A12`, writes off A1.
 
 ## Rules that must always hold
 1. An unsold item never goes back to a shop that has already tried it.
@@ -71,6 +67,8 @@ Each has the answer that the program uses today.
 - A shop has one open cage. It's full when it has no room left, or none for the shop's next item.
 - A cage that's sealed or on a van can be diverted, any number of times. It keeps its number, its stage and
   its list, and is then the new shop's in every way. The old shop hasn't tried its goods, and may get them later.
+- A divert to a shop that has tried one of the cage's items is refused after the other checks, and names the
+  first such item on the list: `north has already tried B1`. So a cage may have no shop to be diverted to.
 - An empty cage is never sealed. One that's dated far in the future counts as overdue.
 - `loaded` may be skipped, but nothing in a cage can be sold, returned or written off before `delivered`.
 - A sale is dated when the worker hears of it, by the day in UTC. A report that repeats one is harmless.

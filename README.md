@@ -214,7 +214,8 @@ These are each proved of one part of the worker. That the parts are joined up ri
 - That what an appraiser's helpers print is heard, and that they're then stopped. This uses real programs.
 - The rest of the appraiser and the reports, and that scans don't wait for them. A report is loaded and
   filed in one go, which held up a scan for about 0.1 s at a million lines, and 0.5 s at five million,
-  the most that the limit allows. A file of 200 MB held one up for under 0.01 s.
+  the most that the limit allows. A file of 200 MB held one up for under 0.01 s, and checking a bare last
+  tag against a million items for under 0.05 s.
 - How long recalls take. A scan waits for the command before it. With a million items on sale in one
   shop, `status` took under 0.2 s, `check` of them all 1 s, and `recall` or `close` of them all 2 s and
   630 MB.
