@@ -258,6 +258,7 @@ pub fn Depot.scan(edit self, tag: Tag, label: Label?, now: Moment) {
     :side_shelf if @item(tag).is_unvalued() => {}
     :side_shelf => {
       @move(tag, :fetched, now)
+      prove every shop: Name { @load(shop) == old @load(shop) }
       @route(tag, now)
     }
     :holding_shelf => @route(tag, now)
@@ -441,6 +442,11 @@ fn Depot.label(edit self, tag: Tag, label: Label, now: Moment) {
     @find(tag) is some(item) and is_labeled(item, label, @config)
   }
 
+  claim if old @find(tag) is some(was) and was.place is not (:holding_shelf | :side_shelf) {
+    @find(tag)?.place == was.place
+  }
+
+  claim every shop: Name { @load(shop) == old @load(shop) }
   claim identical(@config, old @config)
   claim every other: Tag { other == tag or @find(other) == old @find(other) }
 
@@ -472,6 +478,7 @@ fn Depot.label(edit self, tag: Tag, label: Label, now: Moment) {
 fn Depot.resize(edit self, tag: Tag, now: Moment) {
   claim every other: Tag { other == tag or @find(other) == old @find(other) }
   claim @find(tag)?.place == (old @find(tag))?.place
+  claim every shop: Name { @load(shop) == old @load(shop) }
   claim if old @find(tag) is some(was) and was.place is :holding_shelf {
     succeeds and @find(tag) == routing.resized(was, @config)
   }

@@ -181,6 +181,10 @@ pub fn Ledger.apply(edit self, event: Event, now: Moment) {
     }
   }
 
+  claim if succeeds and event is :cage_diverted(number, shop) {
+    is_diverted(old self, self, number, shop)
+  }
+
   // An item's days start with its cage's delivery or when it's kept, and afresh once it has left.
   claim if succeeds {
     every number, cage in @cages.all {
