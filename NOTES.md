@@ -1,13 +1,5 @@
 # Notes
 
-## Open questions
-Each has the answer that the program uses today.
-
-- **Do an appraiser's helpers get their two seconds if `--appraisal-timeout` runs out first?** No. They're
-  stopped then, and what has been printed counts, so long as the appraiser itself had exited.
-- **Is a typed line refused if the input ends just after its tag, as a report's can be?** No. So piped input
-  that's cut off at `writeoff A1`, on its way to `writeoff A12`, writes off A1.
-
 ## Rules that must always hold
 1. An unsold item never goes back to a shop that has already tried it.
 2. A shop is never sent more than it has space for, counting its shelves, its cages and the vans.
@@ -103,3 +95,16 @@ Each has the answer that the program uses today.
 - Only one worker can use a data folder at a time.
 - The exit code is 2 for a bad option or config, and 1 if the journal, the input or the output fails.
   A refused line doesn't change it.
+
+## Limits
+- An appraiser's helpers are stopped early if `--appraisal-timeout` runs out during their two seconds.
+  What has been printed by then counts, so long as the appraiser itself had exited.
+- A typed line is carried out even if the input ends just after its tag. So piped input that's cut off at
+  `writeoff A1`, on its way to `writeoff A12`, writes off A1.
+- All that follows a `#` on a report's line is ignored, and a bare CR doesn't end a line.
+- A report doesn't say whose it is, so a mistyped tag can sell another shop's item.
+- Nothing in a subfolder of the inbox is read. A folder in done/ with a report's name stops later reports
+  of that name.
+- A mistaken `delivered` can't be undone. One typed while the clock is behind makes its goods due early.
+- Cutting `cage_size` doesn't seal a cage that it makes full.
+- A large held item can wait for ever while later small ones pass it.
