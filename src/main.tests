@@ -803,3 +803,196 @@ test "a scan is answered in the middle of a long report and an appraisal" with s
     expect_news(sorter, 30s, "fetch R from the side shelf, and scan it")
   })
 }
+
+fn expect_run(lines: [Str], printed: Str) {
+  run = run_command(usual, input: lines.join("\n"))
+  expect run.exit_code == 0 and run.stdout == "{printed}\n"
+}
+
+test "a cage is sealed when it's full or the next item doesn't fit, but not by a cut to cage_size"
+    with scenarios {
+  at_depot(() => {
+    write_file(
+      "depot.json",
+      `{"shops": {"north": {"space": 10}, "south": {"space": 10}}, "categories": {"books": {}, "coats": {"size": 3}}, "cage_size": 4}`,
+    )
+    expect_run(
+      [
+        "scan B1 books", "scan B2 books", "seal 2", "delivered 2", "sold B2", "scan B3 books",
+        "scan B4 books", "scan C1 coats", "scan C2 coats", "pull B1",
+      ],
+      """
+        B1 -> cage 1 (north)
+        B2 -> cage 2 (south)
+        cage 2 (south) is sealed, with 1 item
+        * cage 2 (south) is sealed, with 1 item
+            B2  books
+        cage 2 (south) is delivered, with 1 item
+        B2 was sold
+        B3 -> cage 3 (south)
+        B4 -> cage 3 (south)
+        C1 -> cage 1 (north)
+        * cage 1 (north) is sealed, with 2 items
+            B1  books
+            C1  coats
+        C2 -> cage 4 (south)
+        * cage 3 (south) is sealed, with 2 items
+            B3  books
+            B4  books
+        ! not done: B1 is in cage 1 (north), which is sealed
+        """,
+    )
+
+    write_file(
+      "depot.json",
+      `{"shops": {"north": {"space": 10}, "south": {"space": 10}}, "categories": {"books": {}, "coats": {"size": 3}}, "cage_size": 3}`,
+    )
+    expect_run(["list 4", "delivered 3", "loaded 3", "status"], """
+      * cage 1 (north) is sealed, with 2 items
+          B1  books
+          C1  coats
+      * cage 3 (south) is sealed, with 2 items
+          B3  books
+          B4  books
+      cage 4 (south) is open, with 1 item
+          C2  coats
+      cage 3 (south) is delivered, with 2 items
+      ! not done: cage 3 (south) is delivered, with 2 items
+      north: 4 of 10 space taken
+      south: 5 of 10 space taken
+      cage 1 (north) is sealed, with 2 items
+      cage 4 (south) is open, with 1 item
+      side shelf: 0 items
+      holding shelf: 0 items
+      """)
+
+    write_file(
+      "depot.json",
+      `{"shops": {"north": {"space": 10}}, "categories": {"books": {}, "coats": {"size": 3}}, "cage_size": 3}`,
+    )
+    refused = run_command(usual, input: "status\n")
+    expect refused.exit_code == 2 and refused.stdout == "" and refused.stderr.contains("south")
+  })
+}
+
+test "the appraiser's answer sends an item to auction or a shop, or leaves it for a person"
+    with scenarios {
+  at_depot(() => {
+    write_file(
+      "depot.json",
+      `{"shops": {"north": {"space": 10}}, "categories": {"rings": {"appraise": true}}}`,
+    )
+    Exec.register("appraise", says_after(1s, "50\n"), ["R1"])
+    Exec.register("appraise", says_after(1s, "49.99\n"), ["R2"])
+    Exec.register("appraise", Script { code: 3, steps: [:stdout("80\n")] }, ["R3"])
+    Exec.register("appraise", says_after(1s, "priceless\n"), ["R4"])
+    input = "scan R1 rings\nscan R2 rings\nscan R3 rings\nscan R4 rings\n"
+    run = run_command(with_appraiser, input: input)
+    expect run.exit_code == 0 and run.stdout == """
+      R1 -> side shelf
+      R2 -> side shelf
+      R3 -> side shelf
+      R4 -> side shelf
+      * R1 is on the side shelf, valued at 50.00
+      * fetch R1 from the side shelf, and scan it
+      * R2 is on the side shelf, valued at 49.99
+      * fetch R2 from the side shelf, and scan it
+      * R3 isn't valued yet: the appraiser exited with code 3
+      * R4 isn't valued yet: the appraiser didn't print a price
+
+      """
+
+    expect_run(
+      ["scan R1", "scan R2", "scan R3", "value R2 60", "scan R1", "writeoff R4", "value R3 7.5"],
+      """
+        * fetch R1 from the side shelf, and scan it
+        * fetch R2 from the side shelf, and scan it
+        R1 -> auction
+        R2 -> cage 1 (north)
+        R3 -> side shelf
+        ! not done: R2 is in cage 1 (north), which is open
+        ! not done: R1 went to auction
+        R4 was written off
+        R3 is on the side shelf, valued at 7.50
+        * fetch R3 from the side shelf, and scan it
+        """,
+    )
+  })
+}
+
+test "odd lines are understood or refused, whether they're typed or in a report" with scenarios {
+  at_depot(() => {
+    write_file(
+      "depot.json",
+      `{"shops": {"north": {"space": 10}}, "categories": {"books": {}, "coats": {"size": 3}}}`,
+    )
+    expect_run(
+      [
+        "hello", "", "scan A1 hats", "scan A1", "scan -A1 books", "  SCAN a1 Books\r",
+        "scan A2 books", "scan A3 books", "scan A4 books", "scan A5 books", "seal 1", "delivered 1",
+        "writeoff A5",
+      ],
+      """
+        ! not understood: type help to see what you can say
+        ! not done: hats isn't a category; try books, coats
+        ! not done: A1 has never been scanned with a category
+        ! not understood: type help to see what you can say
+        A1 -> cage 1 (north)
+        A2 -> cage 1 (north)
+        A3 -> cage 1 (north)
+        A4 -> cage 1 (north)
+        A5 -> cage 1 (north)
+        cage 1 (north) is sealed, with 5 items
+        * cage 1 (north) is sealed, with 5 items
+            A1  books
+            A2  books
+            A3  books
+            A4  books
+            A5  books
+        cage 1 (north) is delivered, with 5 items
+        A5 was written off
+        """,
+    )
+
+    write_file(
+      "data/sales/inbox/monday",
+      "# north\rA3\n a1\r\nA2 # till 2\n#A3\nA1\nA5\nZ9\nA3,2.50\n",
+    )
+    write_file("data/sales/inbox/.tuesday", "A4\n")
+    write_file("data/sales/inbox/old/friday", "A4\n")
+    expect_run([], "* sales report monday: 2 sold, 1 already known, 3 refused")
+    expect_run(["where A1", "where A2", "where A3", "where A4", "where A5"], """
+      A1 was sold
+      A2 was sold
+      A3 is on sale at north
+      A4 is on sale at north
+      A5 was written off
+      """)
+  })
+}
+
+test "help lists all that can be said" with scenarios {
+  at_depot(() => {
+    expect_run(["help"], """
+      scan TAG CATEGORY           find a place for a donation
+      scan TAG CATEGORY valuable  set it aside for the appraiser
+      scan TAG                    find a place for an item from the side or holding shelf
+      return TAG                  find a place for an item that a shop didn't sell
+      pull TAG                    take an item out of an open cage
+      value TAG PRICE             say what an item on the side shelf is worth
+      sold TAG                    say that a shop has sold an item
+      writeoff TAG                say that an item is lost or broken
+      where TAG                   show where an item is
+      seal CAGE                   seal a cage now
+      loaded CAGE                 say that a sealed cage is on a van
+      delivered CAGE              say that a cage has reached its shop
+      divert CAGE SHOP            send a sealed or loaded cage to another shop
+      list CAGE                   print a cage's list
+      recall SHOP                 call back all that's due from a shop
+      check RECALL                print what's still on a recall
+      keep TAG                    let a shop keep a recalled item
+      close RECALL                say that all that's still on a recall is missing
+      status                      show the shops, the cages, the recalls and the shelves
+      """)
+  })
+}
