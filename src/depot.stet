@@ -9,10 +9,7 @@ import ./recalls
 import ./records { Entry, Records }
 import ./routing
 
-part depot/specs
-
-// What a volunteer says about an item as they scan it.
-pub data Label { category: Name, may_be_valuable: Bool = false }
+part depot/scans, depot/packing, depot/specs
 
 pub type Refusal =
   | unknown_item(Tag)
@@ -128,113 +125,8 @@ pub fn Depot.item(self, tag: Tag) -> Item {
   @records.ledger.item(tag) else fail Refusal.unknown_item(tag)
 }
 
-// Finds a place for a new donation, or for an item from one of the depot's shelves. Only a new one
-// needs a label.
-pub fn Depot.scan(edit self, tag: Tag, label: Label?, now: Moment) {
-  claim succeeds == can_scan(old @find(tag), label, @config)
-
-  // An item that may be valuable waits on the side shelf, whether it's new, pulled or held, and so
-  // does one that was appraised as something else. Any other keeps its value, and is sent on as the
-  // rules say.
-  claim if succeeds {
-    @find(tag) is some(item)
-      and if has_to_wait(old @find(tag), label, @config) {
-        item.is_unvalued()
-      } else {
-        item.value == (old @find(tag))?.value
-          and is_fair(item.place, item, @config, old @records.ledger.inventory)
-      }
-  }
-
-  // It takes up the space of the category that it's scanned as.
-  claim if succeeds and label is some(said) {
-    @find(tag) is some(item) and is_labeled(item, said, @config)
-  }
-
-  // With no label it keeps its category, and takes the size that the config now gives that.
-  claim if succeeds and label is none and old @find(tag) is some(was) {
-    @find(tag)?.goods == routing.resized(was, @config).goods
-  }
-
-  // It doesn't use up a chance.
-  claim if @find(tag) is some(item) { item.tried == ((old @find(tag))?.tried else []) }
-
-  // No other item is touched, so a cage's list gains only what was scanned.
-  claim every other: Tag { other == tag or @find(other) == old @find(other) }
-
-  if label is some(given) { @label(tag, given, now) } else { @resize(tag, now) }
-  match @item(tag).place {
-    :side_shelf if @item(tag).is_unvalued() => {}
-    :side_shelf => {
-      @move(tag, :fetched, now)
-      prove every shop: Name { @load(shop) == old @load(shop) }
-      @route(tag, now)
-    }
-    :holding_shelf => @route(tag, now)
-    :sent(_, _) | :missing(_) | :gone(_) => fail Refusal.wrong_place(tag)
-  }
-}
-
-pub fn Depot.take_back(edit self, tag: Tag, now: Moment) {
-  claim succeeds == old @is_on_sale_or_missing(tag)
-
-  // The shop has used up one of its chances. It's sent on as the rules say, unless it was appraised
-  // as something else.
-  claim if succeeds
-      and old @find(tag) is some(was)
-      and was.place is :sent(shop, _) | :missing(shop) {
-    @find(tag) is some(item)
-      and item.tried == was.tried + [shop]
-      and item.goods == routing.resized(was, @config).goods
-      and if is_mispriced(was) {
-        item.is_unvalued()
-      } else {
-        item.value == was.value
-          and is_fair(item.place, item, @config, old @records.ledger.inventory)
-      }
-  }
-
-  @move(tag, :returned, now)
-  @resize(tag, now)
-
-  // The return only frees space in a shop that can't have the item again.
-  prove @find(tag) is some(item)
-    and every shop: Name { item.tried.has(shop) or @load(shop) == old @load(shop) }
-
-  prove @find(tag) is some(item) and every shop: Name {
-    routing.can_take(shop, item, @config, @records.ledger.inventory)
-      == routing.can_take(shop, item, @config, old @records.ledger.inventory)
-  }
-
-  @route(tag, now)
-  prove @find(tag)?.place != (old @find(tag))?.place
-}
-
-pub fn Depot.value(edit self, tag: Tag, price: Price, by: Valuer, now: Moment) {
-  claim succeeds == ((old @find(tag))?.place == :side_shelf)
-  claim if succeeds {
-    @find(tag) is some(item)
-      and item.place is :side_shelf
-      and item.value == Valuation { price, by, category: item.goods.category }
-  }
-
-  match by {
-    :appraiser => @move(tag, :valued(price), now)
-    :person => @move(tag, :valued_by_hand(price), now)
-  }
-}
-
 pub fn Depot.sell(edit self, tag: Tag, now: Moment) { @move(tag, :left(:sold), now) }
 pub fn Depot.write_off(edit self, tag: Tag, now: Moment) { @move(tag, :left(:written_off), now) }
-
-pub fn Depot.pull(edit self, tag: Tag, now: Moment) {
-  @records.add(:pulled(tag), now) catch _ { fail @refusal_for(tag) }
-}
-
-pub fn Depot.advance(edit self, number: Int, to: Stage, now: Moment) {
-  if @records.ledger.cage(number) is none { fail Refusal.unknown_cage(number) }
-  @records.add(:cage_advanced(number, to), now) catch _ { fail Refusal.wrong_stage(number) }
-}
 
 // Sends a cage that's sealed or on a van to another shop, with its goods as they were packed.
 pub fn Depot.divert(edit self, number: Int, shop: Name, now: Moment) {
@@ -336,132 +228,6 @@ pub fn Depot.close(edit self, number: Int, now: Moment) -> List<Tag> {
   tags
 }
 
-pub fn Depot.seal_overdue(edit self, now: Moment) {
-  for number in @records.ledger.cages.open.keys().sorted() {
-    if @cage(number).is_overdue(now, @config.cage_wait()) { @seal(number, now) }
-  }
-}
-
-fn Depot.label(edit self, tag: Tag, label: Label, now: Moment) {
-  claim if succeeds and calls_for_appraisal(label, old @find(tag), @config) {
-    @find(tag) is some(item) and item.is_unvalued()
-  }
-
-  claim if succeeds {
-    @find(tag) is some(item) and is_labeled(item, label, @config)
-  }
-
-  claim if old @find(tag) is some(was) and was.place is not (:holding_shelf | :side_shelf) {
-    @find(tag)?.place == was.place
-  }
-
-  claim every shop: Name { @load(shop) == old @load(shop) }
-  claim identical(@config, old @config)
-  claim every other: Tag { other == tag or @find(other) == old @find(other) }
-
-  category =
-    @config.categories.get(label.category) else fail Refusal.unknown_category(label.category)
-  goods = Goods { category: label.category, size: category.size }
-  before = copy @records.ledger.item(tag)?.goods
-  if before is none {
-    record(edit @records, :received(tag, goods), now)
-  } else if before != goods {
-    @relabel(tag, goods, now)
-  }
-
-  prove if old @find(tag) is some(was) {
-    @find(tag) is some(item)
-      and if was.goods.category != label.category and was.value?.by == :appraiser {
-        item.is_unvalued()
-      } else {
-        item.place == was.place and item.value == was.value
-      }
-  }
-
-  // Repeating a ring's category mustn't send it to the appraiser a second time.
-  needs_appraisal =
-    label.may_be_valuable or (category.appraise and before?.category != label.category)
-  if needs_appraisal and @item(tag).place is :holding_shelf { @move(tag, :set_aside, now) }
-}
-
-fn Depot.resize(edit self, tag: Tag, now: Moment) {
-  claim every other: Tag { other == tag or @find(other) == old @find(other) }
-  claim @find(tag)?.place == (old @find(tag))?.place
-  claim every shop: Name { @load(shop) == old @load(shop) }
-  claim if old @find(tag) is some(was) and was.place is :holding_shelf {
-    succeeds and @find(tag) == routing.resized(was, @config)
-  }
-
-  goods = @item(tag).goods
-  size = routing.current_size(goods, @config)
-  if size != goods.size { @relabel(tag, Goods { ..goods, size }, now) }
-}
-
-// The appraiser's price is only for the category that it was asked about. Dropping it is an event
-// of its own, since older journals have items that were relabeled and then fetched.
-fn Depot.relabel(edit self, tag: Tag, goods: Goods, now: Moment) {
-  was = @item(tag)
-  is_price_stale = was.value?.by == :appraiser and was.goods.category != goods.category
-  @records.add(:moved(tag, :relabeled(goods)), now) catch _ { fail Refusal.wrong_place(tag) }
-  if is_price_stale { record(edit @records, :moved(tag, :set_aside), now) }
-}
-
-// Sends an item on from the holding shelf. It stays there if no shop that's new to it has room.
-fn Depot.route(edit self, tag: Tag, now: Moment) {
-  proved require @find(tag) is some(held) and held.goods.size == size_today(held.goods, @config)
-  claim if (old @records.ledger.inventory.items).get(tag) is some(was)
-      and was.place is :holding_shelf {
-    succeeds
-      and @records.ledger.inventory.items.get(tag) is some(routed)
-      and is_fair(routed.place, was, @config, old @records.ledger.inventory)
-  }
-
-  claim every other: Tag { other == tag or @find(other) == old @find(other) }
-  claim if old @find(tag) is some(was) {
-    value = if is_mispriced(was) { none } else { was.value }
-    @find(tag) is some(routed) and identical(routed, Item { ..was, place: routed.place, value })
-  }
-
-  item = @item(tag)
-  match routing.course(item, @config) {
-    :appraise => return record(edit @records, :moved(tag, :set_aside), now)
-    :auction => return record(edit @records, :moved(tag, :left(:auctioned)), now)
-    :recycle => return record(edit @records, :moved(tag, :left(:recycled)), now)
-    :sell => {}
-  }
-
-  shop =
-    routing.best_shop(item, @config, @records.ledger.inventory, @records.sales, now) else return
-  number = @cage_with_room(shop, item.goods, now)
-  pack(edit @records, tag, number, now)
-  if @room_in(number) <= 0 { @seal(number, now) }
-}
-
-// A cage that the next item doesn't fit in is full, so it's sealed and another is opened.
-fn Depot.cage_with_room(edit self, shop: Name, goods: Goods, now: Moment) -> Int {
-  claim @records.ledger.cages.all.get(result)?.shop == shop
-  claim identical(@records.ledger.inventory, old @records.ledger.inventory)
-
-  if @records.ledger.cages.open_for(shop) is some(number) {
-    // An empty cage takes anything, since an item whose category has left the config may be over
-    // `cage_size`.
-    if goods.size <= @room_in(number) or @cage(number).contents.is_empty() { return number }
-    @seal(number, now)
-  }
-
-  record(edit @records, :cage_opened(shop), now)
-  @records.ledger.cages.all.size
-}
-
-fn Depot.cage(self, number: Int) -> read Cage { @records.ledger.cages.all[number] }
-fn Depot.room_in(self, number: Int) -> Int { @config.cage_size - @cage(number).filled }
-
-fn Depot.seal(edit self, number: Int, now: Moment) {
-  claim identical(@records.ledger.inventory, old @records.ledger.inventory)
-
-  record(edit @records, :cage_advanced(number, :sealed), now)
-}
-
 fn Depot.move(edit self, tag: Tag, move: Move, now: Moment) {
   require move is not (:relabeled(_) | :left(:recycled | :auctioned) | :recalled(_))
   claim every other: Tag { other == tag or @find(other) == old @find(other) }
@@ -482,30 +248,6 @@ fn Depot.move(edit self, tag: Tag, move: Move, now: Moment) {
 
 fn Depot.refusal_for(self, tag: Tag) -> Refusal {
   if @records.ledger.item(tag) is none { :unknown_item(tag) } else { :wrong_place(tag) }
-}
-
-// This is apart from `route` so that its claims can say just what packing does to the shops.
-fn pack(edit records: Records, tag: Tag, number: Int, now: Moment) {
-  claim (old records.ledger.inventory.items).get(tag) is some(was)
-    and (old records.ledger.cages.all).get(number) is some(cage)
-    and records.ledger.inventory.items.get(tag) == Item { ..was, place: :sent(cage.shop, number) }
-    and every shop: Name {
-      records.ledger.inventory.load(shop)
-        == old records.ledger.inventory.load(shop)
-          + (if shop == cage.shop {
-            was.goods.footprint(records.ledger.inventory.categories)
-          } else {
-            0
-          })
-    }
-
-  claim every other: Tag {
-    other == tag
-      or records.ledger.inventory.items.get(other)
-        == (old records.ledger.inventory.items).get(other)
-  }
-
-  record(edit records, :packed(tag, number), now)
 }
 
 fn move_all(edit records: Records, tags: [Tag], move: Move, now: Moment) {
