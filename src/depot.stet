@@ -1,4 +1,6 @@
-// The depot's policy: what to record for each thing that a person does. It uses no ports.
+// The depot's policy: what to record for each thing that a person does. It uses no ports. This
+// file has what all of the actions share, and the claims that each has to keep. Most of the actions
+// are in the parts.
 import time
 import ./cages { Cage, Stage }
 import ./config { Config }
@@ -9,7 +11,7 @@ import ./recalls
 import ./records { Entry, Records }
 import ./routing
 
-part depot/scans, depot/packing, depot/specs
+part depot/scans, depot/packing, depot/diverts, depot/recalling, depot/specs
 
 pub type Refusal =
   | unknown_item(Tag)
@@ -128,106 +130,6 @@ pub fn Depot.item(self, tag: Tag) -> Item {
 pub fn Depot.sell(edit self, tag: Tag, now: Moment) { @move(tag, :left(:sold), now) }
 pub fn Depot.write_off(edit self, tag: Tag, now: Moment) { @move(tag, :left(:written_off), now) }
 
-// Sends a cage that's sealed or on a van to another shop, with its goods as they were packed.
-pub fn Depot.divert(edit self, number: Int, shop: Name, now: Moment) {
-  claim succeeds == old @can_divert(number, shop)
-  claim if fails { identical(self, old self) }
-
-  // Only the cage's shop changes. Its items keep their sizes and their chances, and no others move.
-  claim if succeeds {
-    is_diverted(old @records.ledger, @records.ledger, number, shop)
-  }
-
-  // The new shop isn't overfilled.
-  claim if succeeds {
-    @config.shops.get(shop) is some(found) and @load(shop) <= found.space
-  }
-
-  cage = @records.ledger.cage(number) else fail Refusal.unknown_cage(number)
-  if not @config.shops.has(shop) { fail Refusal.unknown_shop(shop) }
-  if not cage.can_divert_to(shop) { fail Refusal.wrong_stage(number) }
-
-  needed = cage.contents.values().sum(goods => goods.footprint(@config.categories))
-  free = routing.free_space(shop, @config, @records.ledger.inventory)
-  if needed > free { fail Refusal.no_room(shop, number) }
-
-  // Nobody unpacks the cage, so one item that has been there before rules the shop out.
-  if @records.ledger.inventory.tried_by(shop, cage.contents.keys()).min() is some(tag) {
-    fail Refusal.already_tried(shop, tag)
-  }
-
-  prove @can_divert(number, shop)
-  record(edit @records, :cage_diverted(number, shop), now)
-  prove is_diverted(old @records.ledger, @records.ledger, number, shop)
-
-  // These two steps lead to the depot's own claims, which otherwise take a long search.
-  prove every other: Name { other == shop or @load(other) <= old @load(other) }
-  prove every tag, item in @records.ledger.inventory.items {
-    old @find(tag) is some(was)
-      and (item == was
-        or (old @is_in_sealed_cage(tag) and item == Item { ..was, place: :sent(shop, number) }))
-  }
-}
-
-// Puts all that's due back from a shop on a new recall, whose number is `recalls.size`.
-pub fn Depot.recall(edit self, shop: Name, now: Moment) {
-  claim if fails { identical(self, old self) }
-  claim every tag: Tag {
-    if @config.shops.has(shop) and old @is_due(tag, shop, now) { succeeds }
-  }
-
-  // It takes all that's due, and nothing whose days aren't up.
-  claim if succeeds {
-    every tag, was in old @records.ledger.inventory.items {
-      @find(tag)
-        == if old @is_due(tag, shop, now) {
-          Item { ..was, stay: :on_recall(@records.ledger.recalls.size) }
-        } else {
-          was
-        }
-    }
-  }
-
-  if not @config.shops.has(shop) { fail Refusal.unknown_shop(shop) }
-  due = recalls.due_at(shop, @config, @records.ledger, now)
-  if due.is_empty() { fail Refusal.nothing_due(shop) }
-
-  record(edit @records, :recall_opened(shop), now)
-  prove identical(@records.ledger.inventory, old @records.ledger.inventory)
-  prove @records.ledger.recalls.size == old @records.ledger.recalls.size + 1
-  move_all(edit @records, due, :recalled(@records.ledger.recalls.size), now)
-}
-
-pub fn Depot.keep(edit self, tag: Tag, now: Moment) {
-  claim succeeds == ((old @find(tag))?.stay is some(:on_recall(_)))
-  claim if succeeds and old @find(tag) is some(was) {
-    @find(tag) == Item { ..was, stay: :kept_on(time.date(now)) }
-  }
-
-  @move(tag, :kept, now)
-}
-
-// Returns the items that were still on the recall, which are now missing.
-pub fn Depot.close(edit self, number: Int, now: Moment) -> List<Tag> {
-  claim if fails { identical(self, old self) }
-
-  // All that's on the recall goes missing from its shop, and no other item is touched.
-  claim every tag, was in old @records.ledger.inventory.items {
-    if was.stay == :on_recall(number) and was.place is :sent(shop, _) {
-      @find(tag) == Item { ..was, place: :missing(shop), stay: :as_delivered }
-    } else {
-      @find(tag) == was
-    }
-  }
-
-  if not @records.ledger.recalls.has(number) { fail Refusal.unknown_recall(number) }
-  tags = @records.ledger.inventory.on_recall(number)
-  if tags.is_empty() { fail Refusal.empty_recall(number) }
-
-  move_all(edit @records, tags, :went_missing, now)
-  tags
-}
-
 fn Depot.move(edit self, tag: Tag, move: Move, now: Moment) {
   require move is not (:relabeled(_) | :left(:recycled | :auctioned) | :recalled(_))
   claim every other: Tag { other == tag or @find(other) == old @find(other) }
@@ -248,17 +150,6 @@ fn Depot.move(edit self, tag: Tag, move: Move, now: Moment) {
 
 fn Depot.refusal_for(self, tag: Tag) -> Refusal {
   if @records.ledger.item(tag) is none { :unknown_item(tag) } else { :wrong_place(tag) }
-}
-
-fn move_all(edit records: Records, tags: [Tag], move: Move, now: Moment) {
-  require move is :recalled(_) | :went_missing
-  claim have_moved(old records.ledger, records.ledger, tags, move)
-
-  for at, tag in tags {
-    invariant have_moved(old records.ledger, records.ledger, tags[..at], move)
-
-    record(edit records, :moved(tag, move), now)
-  }
 }
 
 // Records one of the depot's own decisions.
