@@ -1,6 +1,7 @@
 import exec { FakeExec, FakeStreams, Script, Scripts }
 import tasks
 import ./inventory { Goods, Item, Valuation, Valuer }
+import ./samples { three_shops }
 
 with Exec, Scripts = FakeExec.new(), Net = FakeStreams.new()
 
@@ -63,7 +64,8 @@ test "however the side shelf changes, each item soon gets the news for its prese
     Exec.register("appraise", Script { steps: [:sleep(5s), :stdout(said)] }, [kind.name])
   }
 
-  var appraiser = Appraiser.new("appraise", 1m), shelf = SideShelf { inventory: Inventory.new() }
+  var appraiser = Appraiser.new("appraise", 1m)
+  var shelf = SideShelf { inventory: Inventory.new(three_shops()) }
   for step in steps {
     match step {
       :set_aside(thing, kind) => shelf.set_aside(tag_of(thing), kind)

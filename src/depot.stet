@@ -26,9 +26,9 @@ pub type Refusal =
   | no_room(shop: Name, cage: Int)
   | already_tried(shop: Name, tag: Tag)
 
-pub type Depot { pub readonly config: Config, records: Records }
+pub type Depot { pub readonly config: Frozen<Config>, records: Records }
   // The shops' loads are measured by this config.
-  claim identical(@records.ledger.inventory.categories, @config.categories)
+  claim identical(@records.ledger.inventory.config, @config)
 
   // Nothing is sent to a shop unless it fits beside all that is there, in cages and in vans.
   claim every method {
@@ -115,9 +115,9 @@ pub type Depot { pub readonly config: Config, records: Records }
     }
   }
 
-pub fn Depot.new(take config: Config, take records: Records) -> Depot {
-  records.measure_by(config.categories)
-  Depot { config, records }
+// The depot goes by the config that the records were made with.
+pub fn Depot.new(take records: Records) -> Depot {
+  Depot { config: records.ledger.inventory.config, records }
 }
 
 pub fn Depot.ledger(self) -> read Ledger { @records.ledger }

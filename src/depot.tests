@@ -1,10 +1,10 @@
 import ./samples { monday, three_shops }
 
-fn new_depot() -> Depot { Depot.new(three_shops(), Records.new()) }
+fn new_depot() -> Depot { Depot.new(Records.new(three_shops())) }
 
 fn only_west() -> Depot {
   shops = three_shops().shops.filter((name, _) => name == "west")
-  Depot.new(Config { ..three_shops(), shops }, Records.new())
+  Depot.new(Records.new(Config { ..three_shops(), shops }))
 }
 
 // A scan never leaves an item on the side shelf once it has a value.
@@ -25,6 +25,13 @@ fn Depot.stage(self, number: Int) -> Stage? { @ledger().cage(number)?.stage }
 fn Depot.deliver(edit self, number: Int) {
   if @stage(number) == :open { @advance(number, :sealed, monday) }
   @advance(number, :delivered, monday)
+}
+
+// Replays all that has been recorded, as a start does. The entries are kept for the next restart.
+fn Depot.restarted(self, take config: Config) -> Depot {
+  var stopped = copy @records, records = Records.new(config)
+  for entry in stopped.take_new_entries() { records.add(entry.event, entry.at) }
+  Depot.new(records)
 }
 
 test "an unsold item tries another shop, and is recycled after its last chance" {
@@ -173,11 +180,9 @@ test "an item that has become too big for any cage travels alone" {
   _ = depot.donate("A", "coats")
   depot.pull("A", monday)
   categories = depot.config.categories.filter((name, _) => name == "books")
-  depot = Depot.new(Config { ..depot.config, categories, cage_size: 2 }, depot.records)
+  depot = depot.restarted(Config { ..depot.config, categories, cage_size: 2 })
   expect depot.rescan("A") == :sent("north", 1) and depot.stage(1) == :sealed
 }
-
-fn Depot.restarted(self, take config: Config) -> Depot { Depot.new(config, @records) }
 
 // A is on the holding shelf, or on sale at north.
 fn Depot.pull_or_deliver(edit self) {
@@ -203,7 +208,8 @@ test "once a category calls for appraisal, its older items are valued before the
 }
 
 test "an item that an earlier version left with another category's price is valued afresh" {
-  var records = Records.new()
+  config = Config { ..three_shops(), chances: each(1, 2), auction_from: each(8.50, 50.00) }
+  var records = Records.new(config)
   events: List<Event> = [
     :received("A", Goods { category: "books", size: 1 }),
     :moved("A", :set_aside),
@@ -215,8 +221,7 @@ test "an item that an earlier version left with another category's price is valu
   ]
 
   for event in events { records.add(event, monday) }
-  config = Config { ..three_shops(), chances: each(1, 2), auction_from: each(8.50, 50.00) }
-  var depot = Depot.new(config, records)
+  var depot = Depot.new(records)
   depot.pull_or_deliver()
   expect depot.scan_or_take_back(each("coats", "books")) == :side_shelf
 }
@@ -278,7 +283,7 @@ test "a scan doesn't resize an item that's in a cage or a shop" {
 }
 
 test "a raised size takes a shop's space only while it stands, and cages fill by packed sizes" {
-  var depot = only_west(), config = only_west().config
+  var depot = only_west(), config: Config = only_west().config
   _ = depot.donate("A", "books")
   config.shops["west"].space = 10
   config.categories["books"].size = 3

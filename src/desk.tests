@@ -1,7 +1,7 @@
 import ./records { Records }
 import ./samples { monday, three_shops }
 
-fn new_desk() -> Desk { Desk.new(Depot.new(three_shops(), Records.new())) }
+fn new_desk() -> Desk { Desk.new(Depot.new(Records.new(three_shops()))) }
 
 // Types the lines that begin with "> ", and expects the rest to be printed.
 fn expect_dialogue(dialogue: Str) {
@@ -178,7 +178,7 @@ test "however lines fall into rounds, an item that's worth fetching has just one
   var config = three_shops()
   for _, edit shop in config.shops { shop.space = 3 }
   config.shops.swap_remove("west")
-  var desk = Desk.new(Depot.new(config, Records.new())), asked = Set<Text>()
+  var desk = Desk.new(Depot.new(Records.new(config))), asked = Set<Text>()
   for step in steps + [:end_round] {
     match step {
       :say(saying, thing) => {

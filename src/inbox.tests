@@ -112,7 +112,7 @@ test "a huge file in refused/ isn't loaded and rewritten when lines are added to
   before = io.stat("sales/refused/north") else panic("it was moved there")
 
   some(:opened(opened)) = inbox.receive("A B") else panic("it's small")
-  var report = opened, depot = Depot.new(three_shops(), Records.new())
+  var report = opened, depot = Depot.new(Records.new(three_shops()))
   report.apply(1, edit depot, monday)
   inbox.put_away(report)
   expect io.stat("sales/refused/north")?.is_same_file(before) == true

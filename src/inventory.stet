@@ -1,7 +1,7 @@
 // Every item that has been scanned and where it is, with running totals for each shop. Which moves
 // are allowed is up to the ledger.
 import time
-import ./config { Category }
+import ./config { Config }
 import ./names { Name, Price, Space, Tag }
 
 pub data Goods { category: Name, size: Space }
@@ -43,12 +43,12 @@ pub fn Item.awaits_scan(self) -> Bool {
 
 // The space that goods take once they're sent to a shop: the larger of their packed size and
 // today's. If their category has left the config, the packed size stands.
-pub fn Goods.footprint(self, categories: Map<Name, Category>) -> Int {
-  max(@size, categories.get(@category)?.size else @size)
+pub fn Goods.footprint(self, config: Config) -> Int {
+  max(@size, config.categories.get(@category)?.size else @size)
 }
 
-pub spec fn space_taken(item: Item, shop: Name, categories: Map<Name, Category>) -> Int {
-  if item.place is :sent(to, _) and to == shop { item.goods.footprint(categories) } else { 0 }
+pub spec fn space_taken(item: Item, shop: Name, config: Config) -> Int {
+  if item.place is :sent(to, _) and to == shop { item.goods.footprint(config) } else { 0 }
 }
 
 pub spec fn is_stock(item: Item, shop: Name, category: Name) -> Bool {
@@ -60,8 +60,8 @@ pub type Inventory {
   pub readonly unvalued: Set<Tag> = Set(),
   pub readonly awaiting_scan: Set<Tag> = Set(),
   pub readonly recalled: Set<Tag> = Set(),
-  // Today's categories, by which the loads are measured.
-  pub readonly categories: Map<Name, Category> = Map(),
+  // The loads go by this config's sizes. It never changes, and the depot shares it.
+  pub readonly config: Frozen<Config>,
   loads: Map<Name, Int> = Map(),
   stocks: Map<(Name, Name), Int> = Map(),
 }
@@ -79,7 +79,7 @@ pub type Inventory {
 
   // Goods count against a shop's space from the moment that they're scanned into its cage.
   claim every shop: Name {
-    (@loads.get(shop) else 0) == @items.values().sum(item => space_taken(item, shop, @categories))
+    (@loads.get(shop) else 0) == @items.values().sum(item => space_taken(item, shop, @config))
   }
 
   claim every shop: Name {
@@ -89,35 +89,15 @@ pub type Inventory {
     }
   }
 
-pub fn Inventory.new() -> Inventory {
+pub fn Inventory.new(take config: Config) -> Inventory {
   claim result.items.is_empty()
 
-  Inventory {}
-}
-
-pub fn Inventory.measure_by(edit self, categories: Map<Name, Category>) {
-  claim identical(@categories, categories) and identical(@items, old @items)
-
-  var loads = Map<Name, Int>()
-  for _, item in @items {
-    invariant every shop: Name {
-      (loads.get(shop) else 0)
-          + _rest.entry_list().sum(left => space_taken(left.value, shop, categories))
-        == @items.values().sum(each => space_taken(each, shop, categories))
-    }
-
-    if item.place is :sent(shop, _) {
-      loads.get_or_insert(shop, 0) += item.goods.footprint(categories)
-    }
-  }
-
-  @categories = categories
-  @loads = loads
+  Inventory { config: Frozen.of(config) }
 }
 
 // The space taken by all that's in this shop or heading there.
 pub fn Inventory.load(self, shop: Name) -> Int {
-  claim result == @items.values().sum(item => space_taken(item, shop, @categories))
+  claim result == @items.values().sum(item => space_taken(item, shop, @config))
 
   @loads.get(shop) else 0
 }
@@ -157,21 +137,21 @@ pub fn Inventory.put(edit self, tag: Tag, item: Item) {
   claim every shop: Name {
     @load(shop)
       == old @load(shop)
-        + space_taken(item, shop, @categories)
+        + space_taken(item, shop, @config)
         - if (old @items).get(tag) is some(replaced) {
-          space_taken(replaced, shop, @categories)
+          space_taken(replaced, shop, @config)
         } else {
           0
         }
   }
 
   if @items.get(tag) is some(was) and was.place is :sent(shop, _) {
-    @loads.get_or_insert(shop, 0) -= was.goods.footprint(@categories)
+    @loads.get_or_insert(shop, 0) -= was.goods.footprint(@config)
     @stocks.get_or_insert((shop, was.goods.category), 0) -= 1
   }
 
   if item.place is :sent(shop, _) {
-    @loads.get_or_insert(shop, 0) += item.goods.footprint(@categories)
+    @loads.get_or_insert(shop, 0) += item.goods.footprint(@config)
     @stocks.get_or_insert((shop, item.goods.category), 0) += 1
   }
 
@@ -190,7 +170,7 @@ pub spec fn is_redirected(
   from: Name,
   to: Name,
 ) -> Bool {
-  size = contents.values().sum(goods => goods.footprint(before.categories))
+  size = contents.values().sum(goods => goods.footprint(before.config))
   (every shop: Name {
     inventory.load(shop)
       == before.load(shop)
@@ -215,10 +195,10 @@ pub fn Inventory.redirect(edit self, contents: Map<Tag, Goods>, number: Int, fro
 
   claim is_redirected(old self, self, contents, number, from, to)
 
-  spec size = contents.values().sum(goods => goods.footprint(@categories))
+  spec size = contents.values().sum(goods => goods.footprint(@config))
   for tag, _ in contents {
     invariant every shop: Name {
-      moved = size - _rest.entry_list().sum(line => line.value.footprint(@categories))
+      moved = size - _rest.entry_list().sum(line => line.value.footprint(@config))
       @load(shop)
         == old @load(shop)
           + (if shop == to { moved } else { 0 })

@@ -1,8 +1,10 @@
+import ./samples { three_shops }
+
 const coat = Goods { category: "coats", size: 3 }
 const book = Goods { category: "books", size: 1 }
 
 test "a shop's totals follow its items as they come and go" {
-  var inventory = Inventory.new()
+  var inventory = Inventory.new(three_shops())
   inventory.put("A", Item { goods: coat, place: :sent("north", 1) })
   inventory.put("B", Item { goods: book, place: :sent("north", 1) })
   inventory.put("C", Item { goods: book })

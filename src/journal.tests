@@ -2,7 +2,7 @@ import codec
 import system { FakeDisk }
 import ./inventory { Goods, Item, Valuation }
 import ./ledger { Event }
-import ./samples { monday }
+import ./samples { monday, three_shops }
 
 with Fs, Disk, FileInfo, FileControl = FakeDisk.new()
 
@@ -22,7 +22,7 @@ fn round_of(events: [Event]) -> List<u8> {
 }
 
 fn reopened_with(last_round: [u8]) -> Records {
-  var records = Records.new()
+  var records = Records.new(three_shops())
   var journal = Journal.open("data", edit records)
   journal.log.append(round_of(first_journey))
   journal.log.append(last_round)

@@ -3,7 +3,7 @@
 // after it's edited.
 import time
 import ./cages { Cage, Cages, Stage }
-import ./config { Category }
+import ./config { Config }
 import ./inventory { Fate, Goods, Inventory, Item, Stay, Valuation, is_redirected }
 import ./names { Name, Price, Tag }
 
@@ -152,14 +152,12 @@ spec fn has_been_packed_for(shop: Name, tag: Tag, all: Map<Int, Cage>) -> Bool {
   any _, cage in all { cage.shop == shop and cage.contents.has(tag) }
 }
 
-pub fn Ledger.new() -> Ledger { Ledger { inventory: Inventory.new(), cages: Cages.new() } }
+pub fn Ledger.new(take config: Config) -> Ledger {
+  Ledger { inventory: Inventory.new(config), cages: Cages.new() }
+}
 
 pub fn Ledger.item(self, tag: Tag) -> read Item? { @inventory.items.get(tag) }
 pub fn Ledger.cage(self, number: Int) -> read Cage? { @cages.all.get(number) }
-
-pub fn Ledger.measure_by(edit self, categories: Map<Name, Category>) {
-  @inventory.measure_by(categories)
-}
 
 pub fn Ledger.apply(edit self, event: Event, now: Moment) {
   claim if fails { identical(self, old self) }
@@ -213,7 +211,7 @@ pub fn Ledger.apply(edit self, event: Event, now: Moment) {
       is_freed = was.place is :sent(from, _)
         and from == shop
         and move is :returned | :left(_) | :went_missing
-      freed = if is_freed { was.goods.footprint(@inventory.categories) } else { 0 }
+      freed = if is_freed { was.goods.footprint(@inventory.config) } else { 0 }
       @inventory.load(shop) == old @inventory.load(shop) - freed
     }
   }

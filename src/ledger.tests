@@ -1,3 +1,5 @@
+import ./samples { three_shops }
+
 const book = Goods { category: "books", size: 1 }
 
 fn Ledger.play(edit self, events: [Event]) {
@@ -6,7 +8,7 @@ fn Ledger.play(edit self, events: [Event]) {
 
 // A is in cage 1, for north, and B is on the holding shelf.
 fn with_cage_at(stages: [Stage]) -> Ledger {
-  var ledger = Ledger.new()
+  var ledger = Ledger.new(three_shops())
   ledger.play([:received("A", book), :received("B", book)])
   ledger.play([:cage_opened("north"), :packed("A", 1)])
   for stage in stages { ledger.play([:cage_advanced(1, stage)]) }

@@ -36,18 +36,21 @@ data MissingShop { shop: Text }
 
 fn serve(options: Options) {
   config = settings.json_file<Config>(options.config.path())
-  var records = Records.new()
+  var records = Records.new(config)
   journal = Journal.open(options.data.path(), edit records)
-  check_shops(config, records)
+  depot = Depot.new(records)
+  check_shops(depot)
   appraiser = Appraiser.new(options.appraiser?.setting(), options.appraisal_timeout)
   inbox = Inbox.new("{options.data.path()}/sales")
-  worker.run(Desk.new(Depot.new(config, records)), journal, appraiser, inbox)
+  worker.run(Desk.new(depot), journal, appraiser, inbox)
 }
 
 // A renamed shop would look empty, and would be sent the goods that it had already tried.
-fn check_shops(config: Config, records: Records) {
-  for _, item in records.ledger.inventory.items {
-    if item.place is :sent(shop, _) and not config.shops.has(shop) { fail MissingShop { shop } }
+fn check_shops(depot: Depot) {
+  for _, item in depot.ledger().inventory.items {
+    if item.place is :sent(shop, _) and not depot.config.shops.has(shop) {
+      fail MissingShop { shop }
+    }
   }
 }
 

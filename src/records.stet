@@ -1,7 +1,6 @@
 // All that the depot knows, which follows from the events that it has recorded.
-import ./config { Category }
+import ./config { Config }
 import ./ledger { Event, Ledger }
-import ./names { Name }
 import ./sales { Sales }
 
 pub data Entry { at: Moment, event: Event }
@@ -12,10 +11,8 @@ pub type Records {
   new_entries: List<Entry> = [],
 }
 
-pub fn Records.new() -> Records { Records { ledger: Ledger.new(), sales: Sales.new() } }
-
-pub fn Records.measure_by(edit self, categories: Map<Name, Category>) {
-  @ledger.measure_by(categories)
+pub fn Records.new(take config: Config) -> Records {
+  Records { ledger: Ledger.new(config), sales: Sales.new() }
 }
 
 // Applies an event that is happening now, and keeps it for `take_new_entries`.

@@ -26,7 +26,7 @@ data Line { thing: Thing, is_indented: Bool, is_lower_case: Bool, ending: Ending
 type Lines = List<Line> where it.size <= 4
 
 fn depot_with(standings: [(Thing, Standing)]) -> Depot {
-  var depot = Depot.new(three_shops(), Records.new())
+  var depot = Depot.new(Records.new(three_shops()))
   for (thing, standing) in standings {
     if standing is :never_scanned { continue }
     depot.scan(

@@ -6,7 +6,7 @@ const coat = Item { goods: Goods { category: "coats", size: 3 } }
 
 // `sent` is what the shops have or are due, and `sold` lists the shops that each sold a book.
 fn choice(item: Item, sent: [(Name, Item)] = [], sold: [Name] = []) -> Name? {
-  var inventory = Inventory.new(), sales = Sales.new()
+  var inventory = Inventory.new(three_shops()), sales = Sales.new()
   for index, (shop, other) in sent {
     inventory.put("T{index}", Item { ..other, place: :sent(shop, 1) })
   }
