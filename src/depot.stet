@@ -10,6 +10,7 @@ import ./names { Name, Price, Tag }
 import ./recalls
 import ./records { Entry, Records }
 import ./routing
+import ./sizes { size_in_shop, size_today, spec_at_size_today, spec_size_in_shop, spec_size_today }
 
 part depot/scans, depot/packing, depot/diverts, depot/recalling, depot/specs
 
@@ -47,7 +48,7 @@ pub type Depot { pub readonly config: Frozen<Config>, records: Records }
             and (was.place == item.place or old @is_in_sealed_cage(tag)) {
           item.goods == was.goods
         } else {
-          item.goods == routing.resized(item, @config).goods
+          item.goods == spec_at_size_today(item, @config).goods
         }
       }
     }

@@ -3,6 +3,7 @@
 import time
 import ./config { Config }
 import ./names { Name, Price, Space, Tag }
+import ./sizes { size_in_shop }
 
 pub data Goods { category: Name, size: Space }
 
@@ -41,14 +42,8 @@ pub fn Item.awaits_scan(self) -> Bool {
   @place is :holding_shelf or (@place is :side_shelf and @value is not none)
 }
 
-// The space that goods take once they're sent to a shop: the larger of their packed size and
-// today's. If their category has left the config, the packed size stands.
-pub fn Goods.footprint(self, config: Config) -> Int {
-  max(@size, config.categories.get(@category)?.size else @size)
-}
-
 pub spec fn space_taken(item: Item, shop: Name, config: Config) -> Int {
-  if item.place is :sent(to, _) and to == shop { item.goods.footprint(config) } else { 0 }
+  if item.place is :sent(to, _) and to == shop { size_in_shop(item.goods, config) } else { 0 }
 }
 
 pub spec fn is_stock(item: Item, shop: Name, category: Name) -> Bool {
@@ -146,12 +141,12 @@ pub fn Inventory.put(edit self, tag: Tag, item: Item) {
   }
 
   if @items.get(tag) is some(was) and was.place is :sent(shop, _) {
-    @loads.get_or_insert(shop, 0) -= was.goods.footprint(@config)
+    @loads.get_or_insert(shop, 0) -= size_in_shop(was.goods, @config)
     @stocks.get_or_insert((shop, was.goods.category), 0) -= 1
   }
 
   if item.place is :sent(shop, _) {
-    @loads.get_or_insert(shop, 0) += item.goods.footprint(@config)
+    @loads.get_or_insert(shop, 0) += size_in_shop(item.goods, @config)
     @stocks.get_or_insert((shop, item.goods.category), 0) += 1
   }
 
@@ -170,7 +165,7 @@ pub spec fn is_redirected(
   from: Name,
   to: Name,
 ) -> Bool {
-  size = contents.values().sum(goods => goods.footprint(before.config))
+  size = contents.values().sum(goods => size_in_shop(goods, before.config))
   (every shop: Name {
     inventory.load(shop)
       == before.load(shop)
@@ -195,10 +190,10 @@ pub fn Inventory.redirect(edit self, contents: Map<Tag, Goods>, number: Int, fro
 
   claim is_redirected(old self, self, contents, number, from, to)
 
-  spec size = contents.values().sum(goods => goods.footprint(@config))
+  spec size = contents.values().sum(goods => size_in_shop(goods, @config))
   for tag, _ in contents {
     invariant every shop: Name {
-      moved = size - _rest.entry_list().sum(line => line.value.footprint(@config))
+      moved = size - _rest.entry_list().sum(line => size_in_shop(line.value, @config))
       @load(shop)
         == old @load(shop)
           + (if shop == to { moved } else { 0 })

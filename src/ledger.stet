@@ -6,6 +6,7 @@ import ./cages { Cage, Cages, Stage }
 import ./config { Config }
 import ./inventory { Fate, Goods, Inventory, Item, Stay, Valuation, is_redirected }
 import ./names { Name, Price, Tag }
+import ./sizes { size_in_shop }
 
 pub type Event =
   | received(Tag, Goods)
@@ -211,7 +212,7 @@ pub fn Ledger.apply(edit self, event: Event, now: Moment) {
       is_freed = was.place is :sent(from, _)
         and from == shop
         and move is :returned | :left(_) | :went_missing
-      freed = if is_freed { was.goods.footprint(@inventory.config) } else { 0 }
+      freed = if is_freed { size_in_shop(was.goods, @inventory.config) } else { 0 }
       @inventory.load(shop) == old @inventory.load(shop) - freed
     }
   }

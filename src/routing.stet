@@ -1,23 +1,13 @@
 // Decides whether an item is for a shop, and chooses the one that is likeliest to sell it.
 import ./config { Config, Shop }
-import ./inventory { Goods, Inventory, Item }
+import ./inventory { Inventory, Item }
 import ./names { Name, Space, Tag }
 import ./sales { Sales }
+import ./sizes { size_today, spec_at_size_today, spec_size_today }
 
 // This can be negative if the shop's space was cut, or a size raised, after goods were sent to it.
 pub fn free_space(shop: Name, config: Config, inventory: Inventory) -> Int {
   config.shops[shop].space - inventory.load(shop)
-}
-
-// Goods whose category has left the config keep the size that they had.
-pub fn current_size(goods: Goods, config: Config) -> Space {
-  config.categories.get(goods.category)?.size else goods.size
-}
-
-// The item at the size that the config now gives its category, if that's still there.
-pub spec fn resized(item: Item, config: Config) -> Item {
-  category = config.categories.get(item.goods.category) else return item
-  Item { ..item, goods: Goods { ..item.goods, size: category.size } }
 }
 
 pub spec fn can_take(shop: Name, item: Item, config: Config, inventory: Inventory) -> Bool {
@@ -27,7 +17,7 @@ pub spec fn can_take(shop: Name, item: Item, config: Config, inventory: Inventor
 }
 
 pub spec fn has_had_every_chance(item: Item, config: Config) -> Bool {
-  size = resized(item, config).goods.size
+  size = spec_size_today(item.goods, config)
   item.tried.size >= config.chances
     or (not item.tried.is_empty()
       and every name, shop in config.shops { item.tried.has(name) or 0 < shop.space < size })
@@ -40,7 +30,7 @@ pub fn is_out_of_chances(item: Item, config: Config) -> Bool {
   claim if item.tried.is_empty() { not result }
 
   if item.tried.is_empty() { return false }
-  size = current_size(item.goods, config)
+  size = size_today(item.goods, config)
   item.tried.size >= config.chances
     or config.shops.all((name, shop) => item.tried.has(name) or is_too_small(shop, size))
 }
@@ -141,8 +131,9 @@ spec fn has_shop_to_wait_for(item: Item, config: Config) -> Bool {
 
 spec fn can_move_on(item: Item, config: Config, inventory: Inventory) -> Bool {
   item.awaits_scan()
-    and (not waits_for_space(item, config)
-      or any shop, _ in config.shops { can_take(shop, resized(item, config), config, inventory) })
+    and (not waits_for_space(item, config) or any shop, _ in config.shops {
+      can_take(shop, spec_at_size_today(item, config), config, inventory)
+    })
 }
 
 // The items on the depot's shelves that are worth scanning again, earliest donation first. Each
@@ -161,7 +152,7 @@ pub fn worth_fetching(config: Config, inventory: Inventory) -> List<Tag> {
   // A returned item isn't left on the holding shelf with nowhere that it could ever go.
   claim every tag, item in inventory.items {
     if item.place is :holding_shelf and not item.tried.is_empty() {
-      result.has(tag) or has_shop_to_wait_for(resized(item, config), config)
+      result.has(tag) or has_shop_to_wait_for(spec_at_size_today(item, config), config)
     }
   }
 
@@ -197,10 +188,10 @@ pub fn worth_fetching(config: Config, inventory: Inventory) -> List<Tag> {
 
     item = inventory.items[tag]
     if item.place is :holding_shelf and course(item, config) is :sell {
-      size = current_size(item.goods, config)
+      size = size_today(item.goods, config)
       shop =
         shops.first_where(name => free[name] >= size and not item.tried.has(name)) else continue
-      prove can_take(shop, resized(item, config), config, inventory)
+      prove can_take(shop, spec_at_size_today(item, config), config, inventory)
       free[shop] -= size
     }
 

@@ -20,7 +20,7 @@ pub fn Depot.divert(edit self, number: Int, shop: Name, now: Moment) {
   if not @config.shops.has(shop) { fail Refusal.unknown_shop(shop) }
   if not cage.can_divert_to(shop) { fail Refusal.wrong_stage(number) }
 
-  needed = cage.contents.values().sum(goods => goods.footprint(@config))
+  needed = cage.contents.values().sum(goods => size_in_shop(goods, @config))
   free = routing.free_space(shop, @config, @records.ledger.inventory)
   if needed > free { fail Refusal.no_room(shop, number) }
 

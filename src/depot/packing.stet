@@ -50,7 +50,7 @@ fn pack(edit records: Records, tag: Tag, number: Int, now: Moment) {
       records.ledger.inventory.load(shop)
         == old records.ledger.inventory.load(shop)
           + (if shop == cage.shop {
-            was.goods.footprint(records.ledger.inventory.config)
+            size_in_shop(was.goods, records.ledger.inventory.config)
           } else {
             0
           })

@@ -29,7 +29,7 @@ pub fn Depot.scan(edit self, tag: Tag, label: Label?, now: Moment) {
 
   // With no label it keeps its category, and takes the size that the config now gives that.
   claim if succeeds and label is none and old @find(tag) is some(was) {
-    @find(tag)?.goods == routing.resized(was, @config).goods
+    @find(tag)?.goods == spec_at_size_today(was, @config).goods
   }
 
   // It doesn't use up a chance.
@@ -61,7 +61,7 @@ pub fn Depot.take_back(edit self, tag: Tag, now: Moment) {
       and was.place is :sent(shop, _) | :missing(shop) {
     @find(tag) is some(item)
       and item.tried == was.tried + [shop]
-      and item.goods == routing.resized(was, @config).goods
+      and item.goods == spec_at_size_today(was, @config).goods
       and if is_mispriced(was) {
         item.is_unvalued()
       } else {
@@ -147,11 +147,11 @@ fn Depot.resize(edit self, tag: Tag, now: Moment) {
   claim @find(tag)?.place == (old @find(tag))?.place
   claim every shop: Name { @load(shop) == old @load(shop) }
   claim if old @find(tag) is some(was) and was.place is :holding_shelf {
-    succeeds and @find(tag) == routing.resized(was, @config)
+    succeeds and @find(tag) == spec_at_size_today(was, @config)
   }
 
   goods = @item(tag).goods
-  size = routing.current_size(goods, @config)
+  size = size_today(goods, @config)
   if size != goods.size { @relabel(tag, Goods { ..goods, size }, now) }
 }
 
@@ -166,7 +166,8 @@ fn Depot.relabel(edit self, tag: Tag, goods: Goods, now: Moment) {
 
 // Sends an item on from the holding shelf. It stays there if no shop that's new to it has room.
 fn Depot.route(edit self, tag: Tag, now: Moment) {
-  proved require @find(tag) is some(held) and held.goods.size == size_today(held.goods, @config)
+  proved require @find(tag) is some(held)
+    and held.goods.size == spec_size_today(held.goods, @config)
   claim if (old @records.ledger.inventory.items).get(tag) is some(was)
       and was.place is :holding_shelf {
     succeeds

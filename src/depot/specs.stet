@@ -19,20 +19,11 @@ spec fn Depot.is_on_sale_or_missing(self, tag: Tag) -> Bool {
   @is_on_sale(tag) or @find(tag)?.place is some(:missing(_))
 }
 
-spec fn size_today(goods: Goods, config: Config) -> Int {
-  if config.categories.get(goods.category) is some(category) { category.size } else { goods.size }
-}
-
-// What goods in a cage, a van or a shop count for against that shop.
-spec fn size_in_shop(goods: Goods, config: Config) -> Int {
-  max(goods.size, size_today(goods, config))
-}
-
 // The load that every decision goes by has each item at the larger of its packed size and today's.
 pub proof fn load_is_all_goods(depot: Depot, shop: Name) {
   claim depot.load(shop) == depot.records.ledger.inventory.items.values().sum(item => {
     if item.place is :sent(to, _) and to == shop {
-      size_in_shop(item.goods, depot.config)
+      spec_size_in_shop(item.goods, depot.config)
     } else {
       0
     }
@@ -98,7 +89,7 @@ spec fn Depot.can_divert(self, number: Int, shop: Name) -> Bool {
   free = found.space - @load(shop)
   cage.stage is :sealed | :loaded
     and cage.shop != shop
-    and cage.contents.values().sum(goods => size_in_shop(goods, @config)) <= free
+    and cage.contents.values().sum(goods => spec_size_in_shop(goods, @config)) <= free
     and every tag, _ in cage.contents { @find(tag) is some(item) and not item.tried.has(shop) }
 }
 
