@@ -11,6 +11,7 @@ import ./recalls
 import ./records { Entry, Records }
 import ./routing
 import ./sizes { size_in_shop, size_today, spec_at_size_today, spec_size_in_shop, spec_size_today }
+import ./valuing
 
 part depot/scans, depot/packing, depot/diverts, depot/recalling, depot/specs
 
@@ -124,7 +125,7 @@ pub fn Depot.new(take records: Records) -> Depot {
 pub fn Depot.ledger(self) -> read Ledger { @records.ledger }
 pub fn Depot.take_new_entries(edit self) -> List<Entry> { @records.take_new_entries() }
 
-pub fn Depot.item(self, tag: Tag) -> Item {
+pub fn Depot.item(self, tag: Tag) -> read Item {
   @records.ledger.item(tag) else fail Refusal.unknown_item(tag)
 }
 

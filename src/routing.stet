@@ -4,6 +4,7 @@ import ./inventory { Inventory, Item }
 import ./names { Name, Space, Tag }
 import ./sales { Sales }
 import ./sizes { size_today, spec_at_size_today, spec_size_today }
+import ./valuing
 
 // This can be negative if the shop's space was cut, or a size raised, after goods were sent to it.
 pub fn free_space(shop: Name, config: Config, inventory: Inventory) -> Int {
@@ -41,15 +42,11 @@ fn is_too_small(shop: Shop, size: Space) -> Bool { 0 < shop.space < size }
 pub type Course = appraise | auction | recycle | sell
 
 // This is asked each time that an item is sent on, since the config may have been edited since the
-// last. Nothing is recycled that may be worth more. An older journal can have an item that kept the
-// appraiser's price when its category was corrected.
+// last. Nothing is recycled that may be worth more.
 pub fn course(item: Item, config: Config) -> Course {
-  match item.value {
-    some(value) if value.by is :appraiser and value.category != item.goods.category => :appraise
-    some(value) if value.price >= config.auction_from => :auction
-    none if config.categories.get(item.goods.category)?.appraise == true => :appraise
-    else => if is_out_of_chances(item, config) { :recycle } else { :sell }
-  }
+  if valuing.must_set_aside(item, none, config) { return :appraise }
+  if item.value is some(value) and value.price >= config.auction_from { return :auction }
+  if is_out_of_chances(item, config) { :recycle } else { :sell }
 }
 
 // The formula in README.md.

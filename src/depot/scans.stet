@@ -120,26 +120,13 @@ fn Depot.label(edit self, tag: Tag, label: Label, now: Moment) {
   category =
     @config.categories.get(label.category) else fail Refusal.unknown_category(label.category)
   goods = Goods { category: label.category, size: category.size }
-  before = copy @records.ledger.item(tag)?.goods
-  if before is none {
-    record(edit @records, :received(tag, goods), now)
-  } else if before != goods {
-    @relabel(tag, goods, now)
-  }
+  if @records.ledger.item(tag) is none { record(edit @records, :received(tag, goods), now) }
 
-  prove if old @find(tag) is some(was) {
-    @find(tag) is some(item)
-      and if was.goods.category != label.category and was.value?.by == :appraiser {
-        item.is_unvalued()
-      } else {
-        item.place == was.place and item.value == was.value
-      }
-  }
-
-  // Repeating a ring's category mustn't send it to the appraiser a second time.
-  needs_appraisal =
-    label.may_be_valuable or (category.appraise and before?.category != label.category)
-  if needs_appraisal and @item(tag).place is :holding_shelf { @move(tag, :set_aside, now) }
+  // Setting it aside is an event of its own, since older journals have items that were relabeled
+  // and then fetched.
+  must_set_aside = valuing.must_set_aside(@item(tag), label, @config)
+  if @item(tag).goods != goods { relabel(edit @records, tag, goods, now) }
+  if must_set_aside { @move(tag, :set_aside, now) }
 }
 
 fn Depot.resize(edit self, tag: Tag, now: Moment) {
@@ -152,16 +139,12 @@ fn Depot.resize(edit self, tag: Tag, now: Moment) {
 
   goods = @item(tag).goods
   size = size_today(goods, @config)
-  if size != goods.size { @relabel(tag, Goods { ..goods, size }, now) }
+  if size != goods.size { relabel(edit @records, tag, Goods { ..goods, size }, now) }
 }
 
-// The appraiser's price is only for the category that it was asked about. Dropping it is an event
-// of its own, since older journals have items that were relabeled and then fetched.
-fn Depot.relabel(edit self, tag: Tag, goods: Goods, now: Moment) {
-  was = @item(tag)
-  is_price_stale = was.value?.by == :appraiser and was.goods.category != goods.category
-  @records.add(:moved(tag, :relabeled(goods)), now) catch _ { fail Refusal.wrong_place(tag) }
-  if is_price_stale { record(edit @records, :moved(tag, :set_aside), now) }
+// This isn't a method, since the depot's claims may not hold again until the item is set aside.
+fn relabel(edit records: Records, tag: Tag, goods: Goods, now: Moment) {
+  records.add(:moved(tag, :relabeled(goods)), now) catch _ { fail Refusal.wrong_place(tag) }
 }
 
 // Sends an item on from the holding shelf. It stays there if no shop that's new to it has room.

@@ -55,6 +55,7 @@ spec fn calls_for_appraisal(label: Label, before: Item?, config: Config) -> Bool
   }
 }
 
+// This and `lacks_value` are the spec of `valuing.must_set_aside`.
 spec fn has_to_wait(before: Item?, label: Label?, config: Config) -> Bool {
   (before is some(was) and (was.is_unvalued() or is_mispriced(was)))
     or (label is some(said) and calls_for_appraisal(said, before, config))
