@@ -1,7 +1,7 @@
 // The conversation with the volunteers. It uses no ports: it gathers what to save and what to
 // print, for the worker to take. A line that begins with ! is a refusal, and one with * is news.
 import ./appraiser { Outcome }
-import ./depot { Depot, Refusal }
+import ./depot { Depot }
 import ./names { Tag }
 import ./records { Entry }
 import ./report { Report }
@@ -59,11 +59,13 @@ pub fn Desk.seal_overdue(edit self, now: Moment) {
 pub fn Desk.hear_appraiser(edit self, outcome: Outcome, now: Moment) {
   match outcome {
     :valued(tag, price) => {
-      @depot.value(tag, price, :appraiser, now) catch _ {
+      {
+        @depot.value(tag, price, :appraiser, now)
+        @say("* {locate(tag, @depot)}")
+      } catch _ {
         panic("the appraiser only reports on unvalued items")
       }
 
-      @say("* {wording.whereabouts(tag, @depot.ledger())}")
       @gather_entries()
     }
     :failed(tag, reason) => @say("* {tag} isn't valued yet: the appraiser {reason}")
@@ -103,45 +105,61 @@ fn Desk.call_for_items(edit self) {
   @called_for = Set.of(tags)
 }
 
+// Returns the answer, or fails with the depot's refusal.
 fn carry_out(request: Request, edit depot: Depot, now: Moment) -> Text {
-  var missing = List<Tag>()
   match request {
-    :scan(tag, label) => depot.scan(tag, label, now)
-    :take_back(tag) => depot.take_back(tag, now)
-    :pull(tag) => depot.pull(tag, now)
-    :value(tag, price) => depot.value(tag, price, :person, now)
-    :sell(tag) => depot.sell(tag, now)
-    :write_off(tag) => depot.write_off(tag, now)
-    :advance(number, stage) => depot.advance(number, stage, now)
-    :divert(number, shop) => depot.divert(number, shop, now)
-    :locate(tag) => if depot.ledger().item(tag) is none { fail Refusal.unknown_item(tag) }
-    :list(number) => if depot.ledger().cage(number) is none { fail Refusal.unknown_cage(number) }
-    :recall(shop) => depot.recall(shop, now)
-    :check(number) => if not depot.ledger().recalls.has(number) {
-      fail Refusal.unknown_recall(number)
+    :scan(tag, label) => {
+      depot.scan(tag, label, now)
+      wording.destination(tag, depot.ledger())
     }
-    :keep(tag) => depot.keep(tag, now)
-    :close(number) => missing = depot.close(number, now)
-    :status | :help => {}
-  }
-
-  reply_to(request, missing, depot, now)
-}
-
-// `missing` has the items that the request left missing.
-fn reply_to(request: Request, missing: [Tag], depot: Depot, now: Moment) -> Text {
-  ledger = depot.ledger()
-  match request {
-    :scan(tag, _) | :take_back(tag) | :pull(tag) => wording.destination(tag, ledger)
-    :value(tag, _) | :sell(tag) | :write_off(tag) | :keep(tag) | :locate(tag) => {
-      wording.whereabouts(tag, ledger)
+    :take_back(tag) => {
+      depot.take_back(tag, now)
+      wording.destination(tag, depot.ledger())
     }
-    :advance(number, _) => wording.cage_summary(number, ledger.cages.all[number])
-    :divert(number, _) | :list(number) => wording.cage_list(number, ledger.cages.all[number])
-    :recall(_) => wording.recall_list(ledger.recalls.size, ledger)
-    :check(number) => wording.recall_list(number, ledger)
-    :close(number) => wording.closed_recall(number, missing, ledger)
+    :pull(tag) => {
+      depot.pull(tag, now)
+      wording.destination(tag, depot.ledger())
+    }
+    :value(tag, price) => {
+      depot.value(tag, price, :person, now)
+      locate(tag, depot)
+    }
+    :sell(tag) => {
+      depot.sell(tag, now)
+      locate(tag, depot)
+    }
+    :write_off(tag) => {
+      depot.write_off(tag, now)
+      locate(tag, depot)
+    }
+    :locate(tag) => locate(tag, depot)
+    :advance(number, stage) => {
+      depot.advance(number, stage, now)
+      wording.cage_summary(number, depot.cage(number))
+    }
+    :divert(number, shop) => {
+      depot.divert(number, shop, now)
+      wording.cage_list(number, depot.cage(number))
+    }
+    :list(number) => wording.cage_list(number, depot.cage(number))
+    :recall(shop) => {
+      number = depot.recall(shop, now)
+      wording.recall_list(number, depot.still_on_recall(number), depot.ledger())
+    }
+    :check(number) => wording.recall_list(number, depot.still_on_recall(number), depot.ledger())
+    :keep(tag) => {
+      depot.keep(tag, now)
+      locate(tag, depot)
+    }
+    :close(number) => {
+      missing = depot.close(number, now)
+      wording.closed_recall(number, missing, depot.ledger())
+    }
     :status => wording.status(depot, now)
     :help => requests.help
   }
+}
+
+fn locate(tag: Tag, depot: Depot) -> Text {
+  wording.whereabouts(tag, depot.item(tag), depot.ledger())
 }

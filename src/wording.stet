@@ -37,8 +37,7 @@ pub fn call_for(tag: Tag, ledger: Ledger) -> Text {
   "fetch {tag} from the {shelf} shelf, and scan it"
 }
 
-pub fn whereabouts(tag: Tag, ledger: Ledger) -> Text {
-  item = ledger.inventory.items[tag]
+pub fn whereabouts(tag: Tag, item: Item, ledger: Ledger) -> Text {
   history = if item.tried.is_empty() { "" } else { "; unsold at {item.tried.join(", ")}" }
   "{tag} {place_text(item, ledger)}{history}"
 }
@@ -72,8 +71,7 @@ fn recall_summary(number: Int, count: Int, ledger: Ledger) -> Text {
   "recall {number} ({ledger.recalls[number]}) has {items(count)} to come back"
 }
 
-pub fn recall_list(number: Int, ledger: Ledger) -> Text {
-  tags = ledger.inventory.on_recall(number)
+pub fn recall_list(number: Int, tags: [Tag], ledger: Ledger) -> Text {
   recall_summary(number, tags.size, ledger) + rows_by_category(tags, ledger)
 }
 
@@ -109,8 +107,8 @@ pub fn refusal(reason: Refusal, depot: Depot) -> Text {
     :unknown_shop(name) => "{name} isn't a shop; try {depot.config.shops.keys().join(", ")}"
     :unknown_recall(number) => "there is no recall {number}"
     :nothing_due(shop) => "nothing is due back from {shop}"
-    :empty_recall(number) => recall_list(number, depot.ledger())
-    :wrong_place(tag) => whereabouts(tag, depot.ledger())
+    :empty_recall(number) => recall_summary(number, 0, depot.ledger())
+    :wrong_place(tag) => whereabouts(tag, depot.ledger().inventory.items[tag], depot.ledger())
     :wrong_stage(number) => cage_summary(number, depot.ledger().cages.all[number])
     :no_room(shop, number) => "{shop} has no room for cage {number}"
     :already_tried(shop, tag) => "{shop} has already tried {tag}"

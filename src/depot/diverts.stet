@@ -16,7 +16,7 @@ pub fn Depot.divert(edit self, number: Int, shop: Name, now: Moment) {
     @config.shops.get(shop) is some(found) and @load(shop) <= found.space
   }
 
-  cage = @records.ledger.cage(number) else fail Refusal.unknown_cage(number)
+  cage = @cage(number)
   if not @config.shops.has(shop) { fail Refusal.unknown_shop(shop) }
   if not cage.can_divert_to(shop) { fail Refusal.wrong_stage(number) }
 

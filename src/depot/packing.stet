@@ -1,18 +1,22 @@
 // Filling cages, sealing them, and seeing them to their shops.
 part of depot
 
+pub fn Depot.cage(self, number: Int) -> read Cage {
+  @records.ledger.cage(number) else fail Refusal.unknown_cage(number)
+}
+
 pub fn Depot.pull(edit self, tag: Tag, now: Moment) {
   @records.add(:pulled(tag), now) catch _ { fail @refusal_for(tag) }
 }
 
 pub fn Depot.advance(edit self, number: Int, to: Stage, now: Moment) {
-  if @records.ledger.cage(number) is none { fail Refusal.unknown_cage(number) }
+  _ = @cage(number)  // This refuses an unknown one.
   @records.add(:cage_advanced(number, to), now) catch _ { fail Refusal.wrong_stage(number) }
 }
 
 pub fn Depot.seal_overdue(edit self, now: Moment) {
   for number in @records.ledger.cages.open.keys().sorted() {
-    if @cage(number).is_overdue(now, @config.cage_wait()) { @seal(number, now) }
+    if @records.ledger.cages.all[number].is_overdue(now, @config.cage_wait()) { @seal(number, now) }
   }
 }
 
@@ -24,7 +28,10 @@ fn Depot.cage_with_room(edit self, shop: Name, goods: Goods, now: Moment) -> Int
   if @records.ledger.cages.open_for(shop) is some(number) {
     // An empty cage takes anything, since an item whose category has left the config may be over
     // `cage_size`.
-    if goods.size <= @room_in(number) or @cage(number).contents.is_empty() { return number }
+    if goods.size <= @room_in(number) or @records.ledger.cages.all[number].contents.is_empty() {
+      return number
+    }
+
     @seal(number, now)
   }
 
@@ -32,8 +39,9 @@ fn Depot.cage_with_room(edit self, shop: Name, goods: Goods, now: Moment) -> Int
   @records.ledger.cages.all.size
 }
 
-fn Depot.cage(self, number: Int) -> read Cage { @records.ledger.cages.all[number] }
-fn Depot.room_in(self, number: Int) -> Int { @config.cage_size - @cage(number).filled }
+fn Depot.room_in(self, number: Int) -> Int {
+  @config.cage_size - @records.ledger.cages.all[number].filled
+}
 
 fn Depot.seal(edit self, number: Int, now: Moment) {
   claim identical(@records.ledger.inventory, old @records.ledger.inventory)

@@ -1,9 +1,10 @@
 // Calling goods back from a shop. src/recalls.stet says which are due.
 part of depot
 
-// Puts all that's due back from a shop on a new recall, whose number is `recalls.size`.
-pub fn Depot.recall(edit self, shop: Name, now: Moment) {
+// Puts all that's due back from a shop on a new recall, and returns its number.
+pub fn Depot.recall(edit self, shop: Name, now: Moment) -> Int {
   claim if fails { identical(self, old self) }
+  claim if succeeds { result == @records.ledger.recalls.size }
   claim every tag: Tag {
     if @config.shops.has(shop) and old @is_due(tag, shop, now) { succeeds }
   }
@@ -27,7 +28,14 @@ pub fn Depot.recall(edit self, shop: Name, now: Moment) {
   record(edit @records, :recall_opened(shop), now)
   prove identical(@records.ledger.inventory, old @records.ledger.inventory)
   prove @records.ledger.recalls.size == old @records.ledger.recalls.size + 1
-  move_all(edit @records, due, :recalled(@records.ledger.recalls.size), now)
+  number = @records.ledger.recalls.size
+  move_all(edit @records, due, :recalled(number), now)
+  number
+}
+
+pub fn Depot.still_on_recall(self, number: Int) -> List<Tag> {
+  if not @records.ledger.recalls.has(number) { fail Refusal.unknown_recall(number) }
+  @records.ledger.inventory.on_recall(number)
 }
 
 pub fn Depot.keep(edit self, tag: Tag, now: Moment) {
@@ -52,8 +60,7 @@ pub fn Depot.close(edit self, number: Int, now: Moment) -> List<Tag> {
     }
   }
 
-  if not @records.ledger.recalls.has(number) { fail Refusal.unknown_recall(number) }
-  tags = @records.ledger.inventory.on_recall(number)
+  tags = @still_on_recall(number)
   if tags.is_empty() { fail Refusal.empty_recall(number) }
 
   move_all(edit @records, tags, :went_missing, now)
