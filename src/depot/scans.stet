@@ -151,10 +151,9 @@ fn relabel(edit records: Records, tag: Tag, goods: Goods, now: Moment) {
 fn Depot.route(edit self, tag: Tag, now: Moment) {
   proved require @find(tag) is some(held)
     and held.goods.size == spec_size_today(held.goods, @config)
-  claim if (old @records.ledger.inventory.items).get(tag) is some(was)
-      and was.place is :holding_shelf {
+  claim if old @find(tag) is some(was) and was.place is :holding_shelf {
     succeeds
-      and @records.ledger.inventory.items.get(tag) is some(routed)
+      and @find(tag) is some(routed)
       and is_fair(routed.place, was, @config, old @records.ledger.inventory)
   }
 
