@@ -6,7 +6,7 @@ import ./cages { Cage, Stage }
 import ./config { Config }
 import ./inventory { Goods, Inventory, Item, Place, Valuation, Valuer }
 import ./ledger { Event, Ledger, Move, is_diverted }
-import ./names { Name, Price, Tag }
+import ./names { Name, Price, Space, Tag }
 import ./recalls
 import ./records { Entry, Records }
 import ./routing

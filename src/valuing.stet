@@ -6,7 +6,8 @@ import ./names { Name }
 
 // Whether the item has to wait on the side shelf for a new value, and lose any that it has. Pass it
 // as it was before the label. Ask even with no label, since the config may have been edited.
-pub fn must_set_aside(item: Item, label: Label?, config: Config) -> Bool {
+// It's inline because each round asks it of every held item.
+pub inline fn must_set_aside(item: Item, label: Label?, config: Config) -> Bool {
   is_corrected = label is some(said) and said.category != item.goods.category
 
   // The appraiser's price is only for the category that it was asked about. An older journal can

@@ -21,14 +21,14 @@ pub fn Depot.seal_overdue(edit self, now: Moment) {
 }
 
 // A cage that the next item doesn't fit in is full, so it's sealed and another is opened.
-fn Depot.cage_with_room(edit self, shop: Name, goods: Goods, now: Moment) -> Int {
+fn Depot.cage_with_room(edit self, shop: Name, size: Space, now: Moment) -> Int {
   claim @records.ledger.cages.all.get(result)?.shop == shop
   claim identical(@records.ledger.inventory, old @records.ledger.inventory)
 
   if @records.ledger.cages.open_for(shop) is some(number) {
     // An empty cage takes anything, since an item whose category has left the config may be over
     // `cage_size`.
-    if goods.size <= @room_in(number) or @records.ledger.cages.all[number].contents.is_empty() {
+    if size <= @room_in(number) or @records.ledger.cages.all[number].contents.is_empty() {
       return number
     }
 

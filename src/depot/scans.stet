@@ -121,11 +121,11 @@ fn Depot.label(edit self, tag: Tag, label: Label, now: Moment) {
     @config.categories.get(label.category) else fail Refusal.unknown_category(label.category)
   goods = Goods { category: label.category, size: category.size }
   if @records.ledger.item(tag) is none { record(edit @records, :received(tag, goods), now) }
+  before = @item(tag)
+  must_set_aside = valuing.must_set_aside(before, label, @config)
 
-  // Setting it aside is an event of its own, since older journals have items that were relabeled
-  // and then fetched.
-  must_set_aside = valuing.must_set_aside(@item(tag), label, @config)
-  if @item(tag).goods != goods { relabel(edit @records, tag, goods, now) }
+  // These are two events, since older journals have items that were relabeled and then fetched.
+  if before.goods != goods { relabel(edit @records, tag, goods, now) }
   if must_set_aside { @move(tag, :set_aside, now) }
 }
 
@@ -173,7 +173,7 @@ fn Depot.route(edit self, tag: Tag, now: Moment) {
 
   shop =
     routing.best_shop(item, @config, @records.ledger.inventory, @records.sales, now) else return
-  number = @cage_with_room(shop, item.goods, now)
+  number = @cage_with_room(shop, item.goods.size, now)
   pack(edit @records, tag, number, now)
   if @room_in(number) <= 0 { @seal(number, now) }
 }
