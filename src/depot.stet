@@ -156,5 +156,10 @@ fn Depot.refusal_for(self, tag: Tag) -> Refusal {
 
 // Records one of the depot's own decisions.
 fn record(edit records: Records, event: Event, now: Moment) {
+  // The ledger claims this too, but without it here, `divert` takes a long search.
+  claim if event is :cage_diverted(number, shop) {
+    is_diverted(old records.ledger, records.ledger, number, shop)
+  }
+
   records.add(event, now) catch _ { panic("the depot only decides on what's possible") }
 }

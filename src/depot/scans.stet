@@ -144,6 +144,19 @@ fn Depot.resize(edit self, tag: Tag, now: Moment) {
 
 // This isn't a method, since the depot's claims may not hold again until the item is set aside.
 fn relabel(edit records: Records, tag: Tag, goods: Goods, now: Moment) {
+  spec before = old records.ledger.inventory
+  claim succeeds == (before.items.get(tag)?.place is some(:holding_shelf | :side_shelf))
+  claim if fails { identical(records.ledger, old records.ledger) }
+  claim if succeeds and before.items.get(tag) is some(was) {
+    identical(records.ledger.inventory.items.get(tag), some(Item { ..was, goods }))
+  }
+
+  claim every other: Tag {
+    other == tag or records.ledger.inventory.items.get(other) == before.items.get(other)
+  }
+
+  claim every shop: Name { records.ledger.inventory.load(shop) == before.load(shop) }
+
   records.add(:moved(tag, :relabeled(goods)), now) catch _ { fail Refusal.wrong_place(tag) }
 }
 
