@@ -5,22 +5,12 @@ import server/scenarios {
   run_command, set_disk_fault, start_command, wait, write_file,
 }
 import unix { SignalKind }
+import ./end_to_end/harness {
+  at_depot, expect_answer, expect_news, expect_run, says_after, usual, with_appraiser,
+}
 import ./samples
 
-const usual = "--config depot.json --data data"
 const new_journal = "journal: journal wasn't in data, so a new empty one was created there\n"
-
-fn at_depot(scene: fn()) {
-  scenarios.run(main, autostart: false, files: [("depot.json", samples.config_text)], scene)
-}
-
-// Types a line, and expects the answer before anyone could put the item down.
-fn expect_answer(sorter: HostProcess, line: Str, answer: Str) {
-  from = sorter.stdout().size
-  sorter.type_text("{line}\n")
-  wait(50ms)
-  expect sorter.stdout()[from..] == "{answer}\n"
-}
 
 test "scans can be piped in, with any line endings" with scenarios {
   at_depot(() => {
@@ -317,16 +307,6 @@ test "a shop is too small by the size that the config now gives" with scenarios 
 
       """
   })
-}
-
-const with_appraiser = "{usual} --appraiser appraise --appraisal-timeout 1m"
-
-fn says_after(time: Duration, text: Str) -> Script {
-  Script { steps: [:sleep(time), :stdout(text)] }
-}
-
-fn expect_news(sorter: HostProcess, within: Duration, news: Str) {
-  expect becomes_true(within, () => sorter.stdout().contains("* {news}\n"))
 }
 
 test "scans are answered while the appraiser works through the side shelf in order" with scenarios {
@@ -802,11 +782,6 @@ test "a scan is answered in the middle of a long report and an appraisal" with s
     expect_news(sorter, 1s, "sales report year: 1 sold, 149999 already known, 0 refused")
     expect_news(sorter, 30s, "fetch R from the side shelf, and scan it")
   })
-}
-
-fn expect_run(lines: [Str], printed: Str) {
-  run = run_command(usual, input: lines.join("\n"))
-  expect run.exit_code == 0 and run.stdout == "{printed}\n"
 }
 
 test "a cage is sealed when it's full or the next item doesn't fit, but not by a cut to cage_size"

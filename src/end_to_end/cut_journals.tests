@@ -1,16 +1,10 @@
-// These tests cut the journal short between runs of the real main, on a simulated machine.
+// Journals that are cut short between runs.
 import server/scenarios {
   power_loss, read_file_bytes, remove_file, run_command, start_command, wait, write_file,
 }
-import ./main
-import ./samples
+import ./harness { at_depot, usual }
 
-const usual = "--config depot.json --data data"
 const journal_file = "data/journal.0"
-
-fn at_depot(scene: fn()) {
-  scenarios.run(main.main, autostart: false, files: [("depot.json", samples.config_text)], scene)
-}
 
 fn read_journal() -> List<u8> {
   read_file_bytes(journal_file) else panic("the worker has run")

@@ -1,10 +1,6 @@
-// These tests divert cages with the real main, on a simulated machine.
+// Sending a cage to another shop.
 import server/scenarios { run_command, write_file }
-import ./main
-
-const usual = "--config depot.json --data data"
-
-fn at_depot(scene: fn()) { scenarios.run(main.main, autostart: false, scene) }
+import ./harness { at_depot, expect_run, say, usual }
 
 // Books have a size of 1. With no size for a coat, coats are left out.
 fn set_config(spaces: [(Str, Int)], coat: Int?, shelf_days: Int? = none) {
@@ -16,15 +12,6 @@ fn set_config(spaces: [(Str, Int)], coat: Int?, shelf_days: Int? = none) {
     "\{ \"shops\": \{ {shops} }, \"categories\": \{ \"books\": \{}{coats} }{days} }",
   )
 }
-
-// One run of the worker, which returns what it printed.
-fn say(lines: Str) -> Text {
-  run = run_command(usual, input: lines)
-  expect run.exit_code == 0
-  run.stdout
-}
-
-fn expect_run(lines: [Str], printed: Str) { expect say(lines.join("\n")) == "{printed}\n" }
 
 test "a diverted cage is the new shop's in every way, even after a restart" with scenarios {
   at_depot(() => {

@@ -6,9 +6,9 @@ import sim
 import server/scenarios {
   HostProcess, move_clock, power_loss, run_command, start_command, wait, write_file,
 }
-import ./main
+import ./harness { at_depot, usual }
 import ./model { Charity, Kind, Model, Shop, State }
-import ./samples { monday }
+import /src/samples { monday }
 
 // Does something at just this time, and returns what the worker printed in reply.
 fn reply(sorter: HostProcess, line: Str, now: Moment) -> Text {
@@ -22,7 +22,7 @@ fn reply(sorter: HostProcess, line: Str, now: Moment) -> Text {
 fn start_sorter(edit plain: Model) -> HostProcess {
   write_file("depot.json", plain.charity.config_text())
   move_clock(plain.now - Clock.now())
-  sorter = start_command("--config depot.json --data data")
+  sorter = start_command(usual)
   wait(50ms)
   expect sorter.stdout() == plain.start()
   sorter
@@ -32,8 +32,7 @@ fn start_sorter(edit plain: Model) -> HostProcess {
 fn run_appraiser(edit plain: Model) {
   move_clock(plain.now - Clock.now())
   reminders = plain.start()
-  expect run_command("--config depot.json --data data --appraiser appraise").stdout
-    == reminders + plain.appraise_all()
+  expect run_command("{usual} --appraiser appraise").stdout == reminders + plain.appraise_all()
 }
 
 fn stop_sorter(sorter: HostProcess, edit rng: random.Rng) {
@@ -191,7 +190,7 @@ fn expect_same_records(sorter: HostProcess, plain: Model) {
 
 test "weeks at the depot agree with a plain model" (seed: u32) with scenarios {
   sim.set_max_delay(0ms)  // Cages fall due at exact times.
-  scenarios.run(main.main, autostart: false, () => {
+  at_depot(() => {
     for kind in Kind.all {
       Exec.register("appraise", Script { steps: [:stdout("{kind.appraised_at}")] }, [kind.name])
     }

@@ -1,10 +1,7 @@
-// These tests run the real main on a simulated machine.
+// When goods are due back, and what becomes of those that are recalled.
+import time
 import server/scenarios { move_clock, run_command, start_command, wait, write_file }
-import ./main
-
-const usual = "--config depot.json --data data"
-
-fn at_depot(scene: fn()) { scenarios.run(main.main, autostart: false, scene) }
+import ./harness { at_depot, expect_run, say, usual }
 
 fn set_config(shops: Str, categories: Str, shelf_days: Int?) {
   days = if shelf_days is some(count) { ", \"shelf_days\": {count}" } else { "" }
@@ -13,13 +10,6 @@ fn set_config(shops: Str, categories: Str, shelf_days: Int?) {
 
 const north = `"north": { "space": 20 }`
 const books = `"books": {}`
-
-// One run of the worker, which returns what it printed.
-fn say(lines: Str) -> Text {
-  run = run_command(usual, input: lines)
-  expect run.exit_code == 0
-  run.stdout
-}
 
 // Sets the clock to a day of January 2027, in UTC. It's a second into the minute, since
 // `move_clock` can land a millisecond early.
@@ -71,8 +61,6 @@ test "a negative shelf_days is named as the mistake" with scenarios {
     expect refused.exit_code == 2 and refused.stdout == "" and refused.stderr.contains("shelf_days")
   })
 }
-
-fn expect_run(lines: [Str], printed: Str) { expect say(lines.join("\n")) == "{printed}\n" }
 
 const two_shops = `"north": { "space": 20 }, "south": { "space": 10 }`
 const coats_and_toys = `"coats": { "size": 2 }, "toys": { "shelf_days": 14 }`
