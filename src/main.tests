@@ -1,14 +1,14 @@
 // These tests run the real main on a simulated machine.
 import exec { Script }
-import server/scenarios {
-  CommandResult, HostProcess, becomes_true, move_clock, power_loss, read_file, remove_file,
-  run_command, set_disk_fault, start_command, wait, write_file,
-}
 import unix { SignalKind }
-import ./end_to_end/harness {
-  at_depot, expect_answer, expect_news, expect_run, says_after, usual, with_appraiser,
+import server/scenarios {
+  CommandResult, becomes_true, move_clock, power_loss, read_file, remove_file, run_command,
+  set_disk_fault, start_command, wait, write_file,
 }
-import ./samples
+import ./samples { Category, ConfigFile, books, coats, rings, usual_config }
+import ./end_to_end/harness {
+  at_depot, expect_answer, expect_news, expect_run, says_after, set_config, usual, with_appraiser,
+}
 
 const new_journal = "journal: journal wasn't in data, so a new empty one was created there\n"
 
@@ -67,7 +67,11 @@ test "a bad option is refused" with scenarios {
 
 test "a mistake in the config is named" with scenarios {
   at_depot(() => {
-    write_file("depot.json", samples.config_text.replace("chances", "chance"))
+    // A ConfigFile can't misspell a field.
+    write_file(
+      "depot.json",
+      `{ "shops": { "north": { "space": 10 } }, "categories": { "books": {} }, "chance": 2 }`,
+    )
     refused = run_command(usual)
     expect refused.exit_code == 2 and refused.stderr.contains("chance")
   })
@@ -98,18 +102,11 @@ test "a cage's wait runs on across a restart" with scenarios {
   })
 }
 
-fn set_recent_days(days: Int) {
-  write_file(
-    "depot.json",
-    samples.config_text.replace(`"chances"`, "\"recent_days\": {days}, \"chances\""),
-  )
-}
-
 test "a sale counts for the config's recent_days, and a restart doesn't renew it" with scenarios {
   days = each(3, 28, 40)
   (age, shop) = each((days - 1, "south"), (days, "north"))
   at_depot(() => {
-    set_recent_days(days)
+    set_config(ConfigFile { ..usual_config, recent_days: days })
     _ = run_command(usual, input: "scan a books\nscan b books\nseal 2\ndelivered 2\nsold b\npull a")
     move_clock(age * 24h)
     expect run_command(usual, input: "scan a").stdout.ends_with(" ({shop})\n")
@@ -194,11 +191,16 @@ test "a second worker can't use the same journal" with scenarios {
   })
 }
 
+const north_renamed = ConfigFile {
+  ..usual_config,
+  shops: [("northern", 10), ("south", 10), ("west", 4)],
+}
+
 test "a shop can't leave the config while its goods are on their way or on sale" with scenarios {
   journey = each("seal 1", "seal 1\nloaded 1", "seal 1\ndelivered 1")
   at_depot(() => {
     _ = run_command(usual, input: "scan a books\n{journey}")
-    write_file("depot.json", samples.config_text.replace("north", "northern"))
+    set_config(north_renamed)
     expect run_command(usual).exit_code == 2
   })
 }
@@ -206,39 +208,33 @@ test "a shop can't leave the config while its goods are on their way or on sale"
 test "a shop that has goods can be closed, but not renamed" with scenarios {
   at_depot(() => {
     _ = run_command(usual, input: "scan a books")
-    write_file("depot.json", samples.config_text.replace("north", "northern"))
+    set_config(north_renamed)
     expect run_command(usual) == CommandResult {
       exit_code: 2,
       stderr: "sorter: north still has goods, so the config has to list it\n",
     }
 
-    write_file("depot.json", samples.config_text.replace("10", "0"))
+    set_config(ConfigFile { ..usual_config, shops: [("north", 0), ("south", 0), ("west", 4)] })
     expect run_command(usual, input: "scan b coats\nscan c coats").stdout
       == "B -> cage 2 (west)\nC -> holding shelf\n"
   })
 }
 
-// A charity with two shops, whose pianos have a size of 55.
-fn set_sofa_config(north: Int, south: Int, sofa: Int) {
-  write_file(
-    "depot.json",
-    """
-      \{
-        "shops": \{ "north": \{ "space": {north} }, "south": \{ "space": {south} } },
-        "categories": \{ "sofas": \{ "size": {sofa} }, "pianos": \{ "size": 55 } }
-      }
-      """,
-  )
+fn furniture_shops(north: Int, south: Int, sofa: Int) -> ConfigFile {
+  ConfigFile {
+    shops: [("north", north), ("south", south)],
+    categories: [Category { name: "sofas", size: sofa }, Category { name: "pianos", size: 55 }],
+  }
 }
 
 const sofa_to_north = "scan s1 sofas\nseal 1\ndelivered 1\n"
 
 test "a held sofa is called for and scanned at its corrected size" with scenarios {
   at_depot(() => {
-    set_sofa_config(north: 12, south: 10, sofa: 3)
+    set_config(furniture_shops(north: 12, south: 10, sofa: 3))
     _ = run_command(usual, input: "{sofa_to_north}scan s2 sofas\npull s2\n")
     sofa = each(11, 30)
-    set_sofa_config(north: 12, south: 10, sofa: sofa)
+    set_config(furniture_shops(north: 12, south: 10, sofa: sofa))
     expect run_command(usual, input: "scan s2\nstatus\n").stdout == """
       S2 -> holding shelf
       north: {sofa} of 12 space taken
@@ -253,9 +249,9 @@ test "a held sofa is called for and scanned at its corrected size" with scenario
 
 test "scans alone can't overfill a shop after a size is raised" with scenarios {
   at_depot(() => {
-    set_sofa_config(north: 40, south: 0, sofa: 3)
+    set_config(furniture_shops(north: 40, south: 0, sofa: 3))
     _ = run_command(usual, input: sofa_to_north)
-    set_sofa_config(north: 40, south: 0, sofa: 30)
+    set_config(furniture_shops(north: 40, south: 0, sofa: 30))
     expect run_command(usual, input: "scan s2 sofas\n").stdout == "S2 -> holding shelf\n"
   })
 }
@@ -263,7 +259,7 @@ test "scans alone can't overfill a shop after a size is raised" with scenarios {
 test "a returned sofa is recycled if it's too big for the other shop, but a new piano is held"
     with scenarios {
   at_depot(() => {
-    set_sofa_config(north: 50, south: 10, sofa: 30)
+    set_config(furniture_shops(north: 50, south: 10, sofa: 30))
     input = "scan p1 pianos\n{sofa_to_north}return s1\nwhere s1\nscan p1\n"
     expect run_command(usual, input: input).stdout == """
       P1 -> holding shelf
@@ -282,10 +278,10 @@ test "a returned sofa is recycled if it's too big for the other shop, but a new 
 
 test "a closed shop is waited for, until it reopens too small" with scenarios {
   at_depot(() => {
-    set_sofa_config(north: 50, south: 0, sofa: 30)
+    set_config(furniture_shops(north: 50, south: 0, sofa: 30))
     expect run_command(usual, input: "{sofa_to_north}return s1\nscan s1\n").stdout
       .ends_with("S1 -> holding shelf\nS1 -> holding shelf\n")
-    set_sofa_config(north: 50, south: 29, sofa: 30)
+    set_config(furniture_shops(north: 50, south: 29, sofa: 30))
     expect run_command(usual, input: "where s1\nscan s1\n").stdout == """
       * fetch S1 from the holding shelf, and scan it
       S1 is on the holding shelf; unsold at north
@@ -297,9 +293,9 @@ test "a closed shop is waited for, until it reopens too small" with scenarios {
 
 test "a shop is too small by the size that the config now gives" with scenarios {
   at_depot(() => {
-    set_sofa_config(north: 12, south: 10, sofa: 3)
+    set_config(furniture_shops(north: 12, south: 10, sofa: 3))
     _ = run_command(usual, input: "{sofa_to_north}scan s2 sofas\npull s2\n")
-    set_sofa_config(north: 12, south: 10, sofa: 11)
+    set_config(furniture_shops(north: 12, south: 10, sofa: 11))
     expect run_command(usual, input: "scan s2\nreturn s1\n").stdout == """
       S2 -> holding shelf
       S1 -> recycling
@@ -486,10 +482,11 @@ test "a corrected category drops the appraiser's value, but not a person's" with
 test "a held item's corrected category drops the appraiser's value, but not a person's"
     with scenarios {
   at_depot(() => {
-    write_file(
-      "depot.json",
-      `{ "shops": { "north": { "space": 0 } }, "categories": { "books": {}, "sofas": { "size": 30 } } }`,
-    )
+    set_config(ConfigFile {
+      shops: [("north", 0)],
+      categories: [books, Category { name: "sofas", size: 30 }],
+    })
+
     Exec.register("appraise", says_after(1s, "8.50"), ["books"])
     Exec.register("appraise", says_after(1s, "75.00"), ["sofas"])
     input = "scan V1 books valuable\nscan V2 books valuable\nvalue V2 8.50\n"
@@ -548,10 +545,7 @@ test "a report's refused lines are kept, and can be sent in again" with scenario
 
 test "a stalled upload doesn't sell the item whose tag it stopped at" with scenarios {
   at_depot(() => {
-    write_file(
-      "depot.json",
-      `{ "shops": { "north": { "space": 10 } }, "categories": { "books": {} } }`,
-    )
+    set_config(ConfigFile { shops: [("north", 10)], categories: [books] })
     scans = "scan A1 books\nscan A2 books\nscan A3 books\nscan A12 books\n"
     _ = run_command(usual, input: "{scans}seal 1\ndelivered 1\n")
     write_file("data/sales/inbox/monday", "A2\nA1")
@@ -610,7 +604,7 @@ test "a report that's overwritten while it waits its turn isn't read half-writte
 test "a reported sale counts from the day that it's read, and a lost item isn't sold"
     with scenarios {
   at_depot(() => {
-    set_recent_days(1)
+    set_config(ConfigFile { ..usual_config, recent_days: 1 })
     _ = run_command(
       usual,
       input: "scan a books\nscan b books\nseal 2\ndelivered 2\npull a\nwriteoff a",
@@ -787,10 +781,12 @@ test "a scan is answered in the middle of a long report and an appraisal" with s
 test "a cage is sealed when it's full or the next item doesn't fit, but not by a cut to cage_size"
     with scenarios {
   at_depot(() => {
-    write_file(
-      "depot.json",
-      `{"shops": {"north": {"space": 10}, "south": {"space": 10}}, "categories": {"books": {}, "coats": {"size": 3}}, "cage_size": 4}`,
-    )
+    set_config(ConfigFile {
+      shops: [("north", 10), ("south", 10)],
+      categories: [books, coats(3)],
+      cage_size: 4,
+    })
+
     expect_run(
       [
         "scan B1 books", "scan B2 books", "seal 2", "delivered 2", "sold B2", "scan B3 books",
@@ -818,10 +814,12 @@ test "a cage is sealed when it's full or the next item doesn't fit, but not by a
         """,
     )
 
-    write_file(
-      "depot.json",
-      `{"shops": {"north": {"space": 10}, "south": {"space": 10}}, "categories": {"books": {}, "coats": {"size": 3}}, "cage_size": 3}`,
-    )
+    set_config(ConfigFile {
+      shops: [("north", 10), ("south", 10)],
+      categories: [books, coats(3)],
+      cage_size: 3,
+    })
+
     expect_run(["list 4", "delivered 3", "loaded 3", "status"], """
       * cage 1 (north) is sealed, with 2 items
           B1  books
@@ -841,10 +839,7 @@ test "a cage is sealed when it's full or the next item doesn't fit, but not by a
       holding shelf: 0 items
       """)
 
-    write_file(
-      "depot.json",
-      `{"shops": {"north": {"space": 10}}, "categories": {"books": {}, "coats": {"size": 3}}, "cage_size": 3}`,
-    )
+    set_config(ConfigFile { shops: [("north", 10)], categories: [books, coats(3)], cage_size: 3 })
     refused = run_command(usual, input: "status\n")
     expect refused.exit_code == 2 and refused.stdout == "" and refused.stderr.contains("south")
   })
@@ -853,10 +848,7 @@ test "a cage is sealed when it's full or the next item doesn't fit, but not by a
 test "the appraiser's answer sends an item to auction or a shop, or leaves it for a person"
     with scenarios {
   at_depot(() => {
-    write_file(
-      "depot.json",
-      `{"shops": {"north": {"space": 10}}, "categories": {"rings": {"appraise": true}}}`,
-    )
+    set_config(ConfigFile { shops: [("north", 10)], categories: [rings] })
     Exec.register("appraise", says_after(1s, "50\n"), ["R1"])
     Exec.register("appraise", says_after(1s, "49.99\n"), ["R2"])
     Exec.register("appraise", Script { code: 3, steps: [:stdout("80\n")] }, ["R3"])
@@ -897,10 +889,7 @@ test "the appraiser's answer sends an item to auction or a shop, or leaves it fo
 
 test "odd lines are understood or refused, whether they're typed or in a report" with scenarios {
   at_depot(() => {
-    write_file(
-      "depot.json",
-      `{"shops": {"north": {"space": 10}}, "categories": {"books": {}, "coats": {"size": 3}}}`,
-    )
+    set_config(ConfigFile { shops: [("north", 10)], categories: [books, coats(3)] })
     expect_run(
       [
         "hello", "", "scan A1 hats", "scan A1", "scan -A1 books", "  SCAN a1 Books\r",

@@ -1,21 +1,11 @@
 // Sending a cage to another shop.
-import server/scenarios { run_command, write_file }
-import ./harness { at_depot, expect_run, say, usual }
-
-// Books have a size of 1. With no size for a coat, coats are left out.
-fn set_config(spaces: [(Str, Int)], coat: Int?, shelf_days: Int? = none) {
-  shops = spaces.map(((shop, space)) => "\"{shop}\": \{ \"space\": {space} }").join(", ")
-  coats = if coat is some(size) { ", \"coats\": \{ \"size\": {size} }" } else { "" }
-  days = if shelf_days is some(count) { ", \"shelf_days\": {count}" } else { "" }
-  write_file(
-    "depot.json",
-    "\{ \"shops\": \{ {shops} }, \"categories\": \{ \"books\": \{}{coats} }{days} }",
-  )
-}
+import server/scenarios { run_command }
+import /src/samples { ConfigFile, books, coats }
+import ./harness { at_depot, expect_run, say, set_config, usual }
 
 test "a diverted cage is the new shop's in every way, even after a restart" with scenarios {
   at_depot(() => {
-    set_config([("north", 20), ("south", 0)], coat: 2)
+    set_config(ConfigFile { shops: [("north", 20), ("south", 0)], categories: [books, coats(2)] })
     expect_run(
       [
         "scan B1 books", "scan A1 coats", "divert 9 west", "divert 1 west", "divert 1 south",
@@ -41,7 +31,7 @@ test "a diverted cage is the new shop's in every way, even after a restart" with
         """,
     )
 
-    set_config([("north", 0), ("south", 10)], coat: 2)
+    set_config(ConfigFile { shops: [("north", 0), ("south", 10)], categories: [books, coats(2)] })
     expect_run(["scan B2 books", "divert 1 SOUTH", "where A1", "scan B3 books", "status"], """
       * cage 1 (north) is sealed, with 2 items
           A1  coats
@@ -60,7 +50,12 @@ test "a diverted cage is the new shop's in every way, even after a restart" with
       holding shelf: 0 items
       """)
 
-    set_config([("north", 20), ("south", 10)], coat: 2, shelf_days: 0)
+    set_config(ConfigFile {
+      shops: [("north", 20), ("south", 10)],
+      categories: [books, coats(2)],
+      shelf_days: 0,
+    })
+
     expect_run(
       [
         "delivered 1", "divert 1 north", "where B1", "recall north", "recall south", "sold A1",
@@ -92,7 +87,11 @@ test "a diverted cage is the new shop's in every way, even after a restart" with
 
 test "a cage on a van can be diverted once there's room, and diverted again" with scenarios {
   at_depot(() => {
-    set_config([("north", 6), ("south", 3), ("east", 3)], coat: 2)
+    set_config(ConfigFile {
+      shops: [("north", 6), ("south", 3), ("east", 3)],
+      categories: [books, coats(2)],
+    })
+
     expect_run(
       [
         "scan A1 coats", "scan A2 coats", "scan A3 coats", "scan B1 books", "seal 1", "loaded 1",
@@ -137,7 +136,7 @@ test "a cage on a van can be diverted once there's room, and diverted again" wit
 
 test "a held item is called for when a divert frees its space" with scenarios {
   at_depot(() => {
-    set_config([("north", 6), ("south", 2)], coat: 6)
+    set_config(ConfigFile { shops: [("north", 6), ("south", 2)], categories: [books, coats(6)] })
     expect_run(["scan B1 books", "scan A1 coats", "seal 1", "divert 1 south"], """
       B1 -> cage 1 (north)
       A1 -> holding shelf
@@ -153,7 +152,11 @@ test "a held item is called for when a divert frees its space" with scenarios {
 
 test "the goods have to fit both at their packed sizes and at today's" with scenarios {
   at_depot(() => {
-    set_config([("north", 4), ("south", 0), ("east", 0)], coat: 2)
+    set_config(ConfigFile {
+      shops: [("north", 4), ("south", 0), ("east", 0)],
+      categories: [books, coats(2)],
+    })
+
     expect_run(["scan A1 coats", "scan A2 coats", "seal 1"], """
       A1 -> cage 1 (north)
       A2 -> cage 1 (north)
@@ -163,7 +166,11 @@ test "the goods have to fit both at their packed sizes and at today's" with scen
           A2  coats
       """)
 
-    set_config([("north", 4), ("south", 5), ("east", 6)], coat: 3)
+    set_config(ConfigFile {
+      shops: [("north", 4), ("south", 5), ("east", 6)],
+      categories: [books, coats(3)],
+    })
+
     expect_run(["divert 1 south", "divert 1 east", "status"], """
       * cage 1 (north) is sealed, with 2 items
           A1  coats
@@ -180,7 +187,11 @@ test "the goods have to fit both at their packed sizes and at today's" with scen
       holding shelf: 0 items
       """)
 
-    set_config([("north", 4), ("south", 3), ("east", 6)], coat: 1)
+    set_config(ConfigFile {
+      shops: [("north", 4), ("south", 3), ("east", 6)],
+      categories: [books, coats(1)],
+    })
+
     expect_run(["divert 1 south", "divert 1 north", "status"], """
       * cage 1 (east) is sealed, with 2 items
           A1  coats
@@ -201,9 +212,9 @@ test "the goods have to fit both at their packed sizes and at today's" with scen
 
 test "goods that were packed too small count at their corrected size" with scenarios {
   at_depot(() => {
-    set_config([("north", 10), ("south", 0)], coat: 3)
+    set_config(ConfigFile { shops: [("north", 10), ("south", 0)], categories: [books, coats(3)] })
     _ = say("scan S1 coats\nseal 1\nscan S2 coats\nseal 2")
-    set_config([("north", 10), ("south", 40)], coat: 30)
+    set_config(ConfigFile { shops: [("north", 10), ("south", 40)], categories: [books, coats(30)] })
     expect_run(
       [
         "status", "divert 1 south", "divert 2 south", "scan S3 coats", "scan B1 books", "status",
@@ -242,13 +253,25 @@ test "goods that were packed too small count at their corrected size" with scena
 
 test "a cage isn't diverted to a shop that has tried one of its items" with scenarios {
   at_depot(() => {
-    set_config([("north", 9), ("south", 0), ("east", 0)], coat: 2)
+    set_config(ConfigFile {
+      shops: [("north", 9), ("south", 0), ("east", 0)],
+      categories: [books, coats(2)],
+    })
+
     _ = say("scan C books\nscan B books\nseal 1\ndelivered 1")
-    set_config([("north", 0), ("south", 9), ("east", 0)], coat: 2)
+    set_config(ConfigFile {
+      shops: [("north", 0), ("south", 9), ("east", 0)],
+      categories: [books, coats(2)],
+    })
+
     _ = say("scan A coats\nreturn C\nreturn B\nseal 2\nloaded 2")
     expect_run(["divert 2 north"], "! not done: north has no room for cage 2")
 
-    set_config([("north", 9), ("south", 0), ("east", 9)], coat: 2)
+    set_config(ConfigFile {
+      shops: [("north", 9), ("south", 0), ("east", 9)],
+      categories: [books, coats(2)],
+    })
+
     expect_run(["divert 2 north", "where A", "divert 2 east", "divert 2 north", "where B"], """
       ! not done: north has already tried B
       A is in cage 2 (south), which is on a van
@@ -264,7 +287,7 @@ test "a cage isn't diverted to a shop that has tried one of its items" with scen
 
 // Cage 1 is on a van to north, with a coat that was packed at a size of 2.
 fn load_coat() {
-  set_config([("north", 9), ("south", 0)], coat: 2)
+  set_config(ConfigFile { shops: [("north", 9), ("south", 0)], categories: [books, coats(2)] })
   _ = say("scan A coats\nseal 1\nloaded 1")
 }
 
@@ -275,7 +298,7 @@ test "goods whose category has left the config need the room that they were pack
   (space, answer) = each((1, "! not done: south has no room for cage 1"), (2, diverted_coat))
   at_depot(() => {
     load_coat()
-    set_config([("north", 9), ("south", space)], coat: none)
+    set_config(ConfigFile { shops: [("north", 9), ("south", space)], categories: [books] })
     expect_run(["divert 1 south"], answer)
   })
 }
@@ -283,11 +306,11 @@ test "goods whose category has left the config need the room that they were pack
 test "a shop can leave the config once its cage is diverted, but the new one can't" with scenarios {
   at_depot(() => {
     load_coat()
-    set_config([("north", 0), ("south", 2)], coat: 2)
+    set_config(ConfigFile { shops: [("north", 0), ("south", 2)], categories: [books, coats(2)] })
     expect_run(["divert 1 south"], diverted_coat)
-    set_config([("north", 9)], coat: 2)
+    set_config(ConfigFile { shops: [("north", 9)], categories: [books, coats(2)] })
     expect run_command(usual).exit_code == 2
-    set_config([("south", 2)], coat: 2)
+    set_config(ConfigFile { shops: [("south", 2)], categories: [books, coats(2)] })
     expect_run(["list 1"], diverted_coat)
   })
 }
@@ -295,7 +318,7 @@ test "a shop can leave the config once its cage is diverted, but the new one can
 test "whatever fails, a divert is saved whole, or else neither saved nor printed" with scenarios {
   at_depot(() => {
     load_coat()
-    set_config([("north", 9), ("south", 9)], coat: 2)
+    set_config(ConfigFile { shops: [("north", 9), ("south", 9)], categories: [books, coats(2)] })
     before = say("status")
     told = simulate(() => run_command(usual, input: "divert 1 south\n")).stdout
     if told == "" and say("status") == before { return }
@@ -311,7 +334,7 @@ test "whatever fails, a divert is saved whole, or else neither saved nor printed
 
 test "help lists divert" with scenarios {
   at_depot(() => {
-    set_config([("north", 9)], coat: 2)
+    set_config(ConfigFile { shops: [("north", 9)], categories: [books, coats(2)] })
     expect say("help").contains("\ndivert CAGE SHOP ")
   })
 }

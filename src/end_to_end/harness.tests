@@ -1,15 +1,17 @@
 // What the tests in this folder share. They run the real main on a simulated machine.
 import exec { Script }
-import server/scenarios { HostProcess, becomes_true, run_command, wait }
+import server/scenarios { HostProcess, becomes_true, run_command, wait, write_file }
 import /src/main
-import /src/samples
+import /src/samples { ConfigFile, usual_config }
 
 pub const usual = "--config depot.json --data data"
 pub const with_appraiser = "{usual} --appraiser appraise --appraisal-timeout 1m"
 
 pub fn at_depot(scene: fn()) {
-  scenarios.run(main.main, autostart: false, files: [("depot.json", samples.config_text)], scene)
+  scenarios.run(main.main, autostart: false, files: [("depot.json", usual_config.text())], scene)
 }
+
+pub fn set_config(config: ConfigFile) { write_file("depot.json", config.text()) }
 
 // One run of the worker, which returns what it printed.
 pub fn say(lines: Str) -> Text {

@@ -1,5 +1,6 @@
 // A slow, plain depot, written from README.md and NOTES.md. It keeps no totals, and calls none of
 // the program's code.
+import /src/samples { Category, ConfigFile }
 
 pub table Kind | appraised_at: Int {
   books        | 8
@@ -22,28 +23,22 @@ pub data Charity {
   own_shelf_days: Map<Kind, Int> = Map.of_pairs([(Kind.books, 0)]),
 }
 
-fn shelf_days_field(days: Int?) -> Text {
-  if days is some(count) { ", \"shelf_days\": {count}" } else { "" }
-}
-
-pub fn Charity.config_text(self) -> Text {
-  shops = @spaces.map((shop, space) => "\"{shop.name}\": \{ \"space\": {space} }")
-  categories = @sizes.map((kind, size) => {
-    days = shelf_days_field(@own_shelf_days.get(kind))
-    "\"{kind.name}\": \{ \"size\": {size}, \"appraise\": {@appraised.has(kind)}{days} }"
-  })
-
-  """
-    \{
-      "shops": \{ {shops.join(", ")} },
-      "categories": \{ {categories.join(", ")} },
-      "cage_size": {@cage_size},
-      "cage_wait_minutes": {@cage_wait_minutes},
-      "chances": {@chances},
-      "recent_days": {@recent_days},
-      "auction_from": {@auction_from}{shelf_days_field(@shelf_days)}
-    }
-    """
+pub fn Charity.config_file(self) -> ConfigFile {
+  ConfigFile {
+    shops: @spaces.map((shop, space) => (copy shop.name, space)),
+    categories: @sizes.map((kind, size) => Category {
+      name: kind.name,
+      size,
+      appraise: @appraised.has(kind),
+      shelf_days: @own_shelf_days.get(kind),
+    }),
+    cage_size: @cage_size,
+    cage_wait_minutes: @cage_wait_minutes,
+    chances: @chances,
+    recent_days: @recent_days,
+    auction_from: @auction_from,
+    shelf_days: @shelf_days,
+  }
 }
 
 pub type State = held | unvalued | valued(Int) | in_cage(Int) | missing(Shop) | ended(Text)

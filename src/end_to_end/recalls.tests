@@ -1,15 +1,11 @@
 // When goods are due back, and what becomes of those that are recalled.
 import time
 import server/scenarios { move_clock, run_command, start_command, wait, write_file }
-import ./harness { at_depot, expect_run, say, usual }
+import /src/samples { Category, ConfigFile, books, coats }
+import ./harness { at_depot, expect_run, say, set_config, usual }
 
-fn set_config(shops: Str, categories: Str, shelf_days: Int?) {
-  days = if shelf_days is some(count) { ", \"shelf_days\": {count}" } else { "" }
-  write_file("depot.json", "\{ \"shops\": \{ {shops} }, \"categories\": \{ {categories} }{days} }")
-}
-
-const north = `"north": { "space": 20 }`
-const books = `"books": {}`
+const one_shop = ConfigFile { shops: [("north", 20)], categories: [books] }
+const two_shops = ConfigFile { shops: [("north", 20), ("south", 10)], categories: [books] }
 
 // Sets the clock to a day of January 2027, in UTC. It's a second into the minute, since
 // `move_clock` can land a millisecond early.
@@ -21,10 +17,10 @@ fn set_clock(day: Int, hour: Int, minute: Int = 0) {
 test "delivered on the 1st with 14 days, an item is due from the 15th" with scenarios {
   (hour, minute) = each((0, 0), (23, 59))
   at_depot(() => {
-    set_config(north, books, none)
+    set_config(one_shop)
     set_clock(1, hour, minute)
     _ = say("scan a books\nseal 1\ndelivered 1")
-    set_config(north, books, 14)
+    set_config(ConfigFile { ..one_shop, shelf_days: 14 })
     set_clock(14, 23, 59)
     expect say("status").starts_with("north: 1 of 20 space taken\n")
     set_clock(15, 0)
@@ -34,7 +30,7 @@ test "delivered on the 1st with 14 days, an item is due from the 15th" with scen
 
 test "days in a cage or a van don't count" with scenarios {
   at_depot(() => {
-    set_config(north, books, 1)
+    set_config(ConfigFile { ..one_shop, shelf_days: 1 })
     set_clock(1, 9)
     _ = say("scan a books\nseal 1\nloaded 1")
     set_clock(20, 9)
@@ -46,7 +42,7 @@ test "nothing is due with no shelf_days, a huge one, or a delivery that's dated 
     with scenarios {
   (days, today) = each((none, 31), (some(Int.max_value()), 31), (some(0), 9))
   at_depot(() => {
-    set_config(north, books, days)
+    set_config(ConfigFile { ..one_shop, shelf_days: days })
     set_clock(10, 9)
     _ = say("scan a books\nseal 1\ndelivered 1")
     set_clock(today, 9)
@@ -56,18 +52,18 @@ test "nothing is due with no shelf_days, a huge one, or a delivery that's dated 
 
 test "a negative shelf_days is named as the mistake" with scenarios {
   at_depot(() => {
-    set_config(north, books, -1)
+    set_config(ConfigFile { ..one_shop, shelf_days: -1 })
     refused = run_command(usual, input: "status\n")
     expect refused.exit_code == 2 and refused.stdout == "" and refused.stderr.contains("shelf_days")
   })
 }
 
-const two_shops = `"north": { "space": 20 }, "south": { "space": 10 }`
-const coats_and_toys = `"coats": { "size": 2 }, "toys": { "shelf_days": 14 }`
+const toys = Category { name: "toys", shelf_days: 14 }
+const mixed_goods = ConfigFile { ..two_shops, categories: [books, coats(2), toys] }
 
 // Recall 1 has A1, B1 and B2, and recall 2 has B3. T1 is on sale at north too.
 fn recall_twice() {
-  set_config(`"north": { "space": 20 }, "south": { "space": 0 }`, "{books}, {coats_and_toys}", none)
+  set_config(ConfigFile { ..mixed_goods, shops: [("north", 20), ("south", 0)] })
   _ = say("scan B2 books\nscan A1 coats\nscan B1 books\nscan T1 toys\nseal 1\ndelivered 1")
   expect_run(["scan B3 books", "recall north", "recall west", "check 1"], """
     B3 -> cage 2 (north)
@@ -76,7 +72,7 @@ fn recall_twice() {
     ! not done: there is no recall 1
     """)
 
-  set_config(two_shops, "{books}, {coats_and_toys}", 0)
+  set_config(ConfigFile { ..mixed_goods, shelf_days: 0 })
   expect_run(["status", "recall south", "recall NORTH", "recall north", "where B1"], """
     north: 6 of 20 space taken, 3 items due back
     south: 0 of 10 space taken
@@ -111,7 +107,7 @@ test "a recall lists what's due, and keeps it through a restart and a longer she
     with scenarios {
   at_depot(() => {
     recall_twice()
-    set_config(two_shops, "{books}, {coats_and_toys}", each(none, some(14)))
+    set_config(ConfigFile { ..mixed_goods, shelf_days: each(none, some(14)) })
     expect_run(["return B1", "sold B3", "writeoff A1", "return T1", "check 1", "check 2"], """
       B1 -> cage 3 (south)
       B3 was sold
@@ -134,7 +130,7 @@ test "only a recall that has been made can be checked" with scenarios {
 
 test "whatever fails, a recall is saved whole, or else neither saved nor printed" with scenarios {
   at_depot(() => {
-    set_config(north, books, 0)
+    set_config(ConfigFile { ..one_shop, shelf_days: 0 })
     _ = say("scan a books\nscan b books\nseal 1\ndelivered 1")
     told = simulate(() => run_command(usual, input: "recall north\n")).stdout
     found = say("check 1")
@@ -147,7 +143,7 @@ const none_due = "! not done: nothing is due back from north"
 
 // A is on recall 1, since the 15th. South can take it next.
 fn recall_a() {
-  set_config(two_shops, books, 14)
+  set_config(ConfigFile { ..two_shops, shelf_days: 14 })
   set_clock(1, 9)
   _ = say("scan a books\nseal 1\ndelivered 1")
   set_clock(15, 9)
@@ -193,7 +189,7 @@ test "an item's days start afresh in its next shop, even if it was kept in the l
 test "what never came back is missing, and goes to another shop when it turns up" with scenarios {
   at_depot(() => {
     recall_twice()
-    set_config(two_shops, "{books}, {coats_and_toys}", 14)
+    set_config(ConfigFile { ..mixed_goods, shelf_days: 14 })
     expect_run(
       [
         "check 1", "return B1", "keep A1", "keep A1", "sold B3", "check 2", "close 2",
@@ -225,7 +221,12 @@ test "what never came back is missing, and goes to another shop when it turns up
         """,
     )
 
-    set_config(two_shops, `"books": { "shelf_days": 0 }, ` + coats_and_toys, 14)
+    set_config(ConfigFile {
+      ..two_shops,
+      categories: [Category { ..books, shelf_days: 0 }, coats(2), toys],
+      shelf_days: 14,
+    })
+
     expect_run(
       [
         "return B2", "seal 3", "delivered 3", "recall south", "where B2", "writeoff B1",
@@ -256,7 +257,7 @@ test "what never came back is missing, and goes to another shop when it turns up
 
 test "an item's space is freed when it goes missing, and not again when it's sold" with scenarios {
   at_depot(() => {
-    set_config(`"north": { "space": 2 }`, books, 0)
+    set_config(ConfigFile { shops: [("north", 2)], categories: [books], shelf_days: 0 })
     expect_run(
       [
         "scan B1 books", "scan B2 books", "seal 1", "delivered 1", "scan B3 books", "recall north",
@@ -309,7 +310,12 @@ test "nothing else changes a missing item" with scenarios {
   at_depot(() => {
     recall_a()
     _ = say("close 1")
-    set_config(two_shops, `"books": { "size": 2 }, "coats": {}`, 0)
+    set_config(ConfigFile {
+      ..two_shops,
+      categories: [Category { ..books, size: 2 }, Category { name: "coats" }],
+      shelf_days: 0,
+    })
+
     expect_run([line, "recall north", "close 2", "where a"], """
       ! not done: A is missing from north
       {none_due}
@@ -328,11 +334,11 @@ test "a shop can leave the config with an item missing, but not with one on a re
   )
   at_depot(() => {
     recall_a()
-    set_config(`"south": { "space": 10 }`, books, 14)
+    set_config(ConfigFile { shops: [("south", 10)], categories: [books], shelf_days: 14 })
     expect run_command(usual).exit_code == 2
-    set_config(two_shops, books, 14)
+    set_config(ConfigFile { ..two_shops, shelf_days: 14 })
     _ = say("close 1")
-    set_config(`"south": { "space": 10 }`, books, 14)
+    set_config(ConfigFile { shops: [("south", 10)], categories: [books], shelf_days: 14 })
     expect_run([line, "check 1"], "{answer}\nrecall 1 (north) has 0 items to come back")
   })
 }
@@ -344,14 +350,14 @@ test "a missing item's sale counts for its shop" with scenarios {
     _ = say("close 1\n{line}")
 
     // Both shops are empty, and a tie goes to south.
-    set_config(`"south": { "space": 10 }, ` + north, books, 14)
+    set_config(ConfigFile { ..two_shops, shops: [("south", 10), ("north", 20)], shelf_days: 14 })
     expect_run(["scan b books"], "B -> cage 2 ({shop})")
   })
 }
 
 test "a recall can be closed in the middle of a report that sells from it" with scenarios {
   at_depot(() => {
-    set_config(north, books, 0)
+    set_config(ConfigFile { ..one_shop, shelf_days: 0 })
     _ = say("scan a books\nscan b books\nscan c books\nseal 1\ndelivered 1\nrecall north")
     _ = say("scan d books")
     write_file("data/sales/working/year", "A\n".repeat(150_000) + "B\n")

@@ -3,12 +3,10 @@
 import exec { Script }
 import random
 import sim
-import server/scenarios {
-  HostProcess, move_clock, power_loss, run_command, start_command, wait, write_file,
-}
-import ./harness { at_depot, usual }
-import ./model { Charity, Kind, Model, Shop, State }
+import server/scenarios { HostProcess, move_clock, power_loss, run_command, start_command, wait }
 import /src/samples { monday }
+import ./harness { at_depot, set_config, usual }
+import ./model { Charity, Kind, Model, Shop, State }
 
 // Does something at just this time, and returns what the worker printed in reply.
 fn reply(sorter: HostProcess, line: Str, now: Moment) -> Text {
@@ -20,7 +18,7 @@ fn reply(sorter: HostProcess, line: Str, now: Moment) -> Text {
 }
 
 fn start_sorter(edit plain: Model) -> HostProcess {
-  write_file("depot.json", plain.charity.config_text())
+  set_config(plain.charity.config_file())
   move_clock(plain.now - Clock.now())
   sorter = start_command(usual)
   wait(50ms)
