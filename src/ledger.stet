@@ -324,11 +324,14 @@ fn Ledger.divert(edit self, number: Int, shop: Name) {
     cage.contents.has(tag) == (item.place is :sent(_, packed_in) and packed_in == number)
   }
 
+  // `tried_by` speaks of a list of tags, and the ledger's claims speak of every item.
   prove every tag, item in @inventory.items {
     if cage.contents.has(tag) { not item.tried.has(shop) }
   }
 
   @inventory.redirect(cage.contents, number, cage.shop, shop)
+
+  // Only this cage's items now name a shop that isn't their cage's.
   prove every _, item in @inventory.items {
     if item.place is :sent(to, packed_in) {
       if packed_in == number { to == shop } else { @cages.all.get(packed_in)?.shop == to }
@@ -336,6 +339,8 @@ fn Ledger.divert(edit self, number: Int, shop: Name) {
   }
 
   @cages.divert(number, shop)
+
+  // So changing the cage restores the claim that every item is bound for its cage's shop.
   prove every _, item in @inventory.items {
     if item.place is :sent(to, packed_in) { @cages.all.get(packed_in)?.shop == to }
   }

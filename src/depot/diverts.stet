@@ -29,11 +29,12 @@ pub fn Depot.divert(edit self, number: Int, shop: Name, now: Moment) {
     fail Refusal.already_tried(shop, tag)
   }
 
+  // The checks above add up to the spec's, which is easiest to see before anything changes.
   prove @can_divert(number, shop)
   record(edit @records, :cage_diverted(number, shop), now)
-  prove is_diverted(old @records.ledger, @records.ledger, number, shop)
 
-  // These two steps lead to the depot's own claims, which otherwise take a long search.
+  // These steps lead from the ledger's claim to the depot's, which otherwise take a long search.
+  prove is_diverted(old @records.ledger, @records.ledger, number, shop)
   prove every other: Name { other == shop or @load(other) <= old @load(other) }
   prove every tag, item in @records.ledger.inventory.items {
     old @find(tag) is some(was)

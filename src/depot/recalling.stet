@@ -26,7 +26,11 @@ pub fn Depot.recall(edit self, shop: Name, now: Moment) -> Int {
   if due.is_empty() { fail Refusal.nothing_due(shop) }
 
   record(edit @records, :recall_opened(shop), now)
+
+  // Opening it has touched no item, so `move_all` starts from those that the claims call `old`.
   prove identical(@records.ledger.inventory, old @records.ledger.inventory)
+
+  // The depot claims that an item only joins a recall that's new.
   prove @records.ledger.recalls.size == old @records.ledger.recalls.size + 1
   number = @records.ledger.recalls.size
   move_all(edit @records, due, :recalled(number), now)

@@ -43,6 +43,8 @@ pub fn Depot.scan(edit self, tag: Tag, label: Label?, now: Moment) {
     :side_shelf if @item(tag).is_unvalued() => {}
     :side_shelf => {
       @move(tag, :fetched, now)
+
+      // No load has changed, so a place that `route` finds fair was fair before the scan too.
       prove every shop: Name { @load(shop) == old @load(shop) }
       @route(tag, now)
     }
@@ -77,12 +79,15 @@ pub fn Depot.take_back(edit self, tag: Tag, now: Moment) {
   prove @find(tag) is some(item)
     and every shop: Name { item.tried.has(shop) or @load(shop) == old @load(shop) }
 
+  // So the same shops can take it as before the return.
   prove @find(tag) is some(item) and every shop: Name {
     routing.can_take(shop, item, @config, @records.ledger.inventory)
       == routing.can_take(shop, item, @config, old @records.ledger.inventory)
   }
 
   @route(tag, now)
+
+  // It isn't back in its old cage, where the depot claims that it would keep its old size.
   prove @find(tag)?.place != (old @find(tag))?.place
 }
 
