@@ -254,7 +254,7 @@ fn with_size(category: Name, size: Int) -> Config {
   config
 }
 
-test "an item frees the space that it was sent with, and is sent on at its new size" {
+test "an item frees all the space that it counted for, and is sent on at today's size" {
   var depot = new_depot()
   _ = depot.donate("A", "coats")
   depot.pull_or_deliver()

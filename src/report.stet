@@ -32,13 +32,14 @@ pub fn Report.is_done(self) -> Bool { @unread.is_empty() }
 pub fn Report.apply(edit self, max_lines: Int, edit depot: Depot, now: Moment) {
   for _ in 0..max_lines {
     line = @unread.pop_front() else return
-    @apply_line(line, edit depot, now)
+    is_last = @unread.is_empty()
+    @apply_line(line, is_last, edit depot, now)
   }
 }
 
-fn Report.apply_line(edit self, line: Str, edit depot: Depot, now: Moment) {
+fn Report.apply_line(edit self, line: Str, is_last: Bool, edit depot: Depot, now: Moment) {
   tag = read_tag(line) else return @refuse(line, "this isn't a tag")
-  if @is_done() and @ends_in_tag and begins_longer_tag(tag, depot) {
+  if is_last and @ends_in_tag and begins_longer_tag(tag, depot) {
     // It's all comment, so that trying the refused lines again doesn't sell the item.
     return @refused.push("# {tag} may have been cut short\n")
   }

@@ -150,7 +150,8 @@ test "a held item is called for when a divert frees its space" with scenarios {
   })
 }
 
-test "the goods have to fit both at their packed sizes and at today's" with scenarios {
+test "diverted goods need room for today's size, but never for less than they were packed at"
+    with scenarios {
   at_depot(() => {
     set_config(ConfigFile {
       shops: [("north", 4), ("south", 0), ("east", 0)],

@@ -380,8 +380,8 @@ fn Model.resize(edit self, index: Int) { @things[index].size = @size_today(@thin
 
 fn Model.route(edit self, index: Int) {
   thing = @things[index]
-  @things[index].state = @diversion(thing) else :held
-  if @diversion(thing) is not none { return }
+  @things[index].state = @instead_of_shop(thing) else :held
+  if @instead_of_shop(thing) is not none { return }
 
   shop = @choose(thing) else return
   if @open_cage(shop) is some(open)
@@ -399,7 +399,7 @@ fn Model.route(edit self, index: Int) {
 }
 
 // Where an item has to go in place of a shop.
-fn Model.diversion(self, thing: Thing) -> State? {
+fn Model.instead_of_shop(self, thing: Thing) -> State? {
   if thing.worth is some(pounds) and pounds >= @charity.auction_from {
     return :ended("went to auction")
   }
@@ -423,7 +423,7 @@ fn Model.seal(edit self, cage: Int) {
 fn Model.worth_fetching(self) -> List<Thing> {
   var free = Map.of(@charity.spaces.keys(), shop => (shop, @free(shop))), wanted = List<Thing>()
   for thing in @things {
-    if thing.state is :valued(_) or (thing.state is :held and @diversion(thing) is not none) {
+    if thing.state is :valued(_) or (thing.state is :held and @instead_of_shop(thing) is not none) {
       wanted.push(thing)
     } else if thing.state is :held {
       size = @size_today(thing)
