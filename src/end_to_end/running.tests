@@ -3,9 +3,35 @@ import unix { SignalKind }
 import server/scenarios {
   CommandResult, run_command, set_disk_fault, start_command, wait, write_file,
 }
-import ./harness { at_depot, expect_run, usual }
+import ./harness { at_depot, expect_run, say, says_after, usual, with_appraiser }
 
 const new_journal = "journal: journal wasn't in data, so a new empty one was created there\n"
+
+const example_config: [u8] = embed "../../example/depot.json"
+
+test "README.md's example runs as shown" with scenarios {
+  at_depot(() => {
+    write_file("depot.json", example_config)
+    expect_run(["scan B1 books", "scan R1 jewellery", "seal 1", "delivered 1", "return B1"], """
+      B1 -> cage 1 (high-street)
+      R1 -> side shelf
+      cage 1 (high-street) is sealed, with 1 item
+      * cage 1 (high-street) is sealed, with 1 item
+          B1  books
+      cage 1 (high-street) is delivered, with 1 item
+      B1 -> cage 2 (riverside)
+      """)
+
+    Exec.register("appraise", says_after(20s, "75.00\n"))
+    expect run_command(with_appraiser).stdout + say("scan R1") == """
+      * R1 is on the side shelf, valued at 75.00
+      * fetch R1 from the side shelf, and scan it
+      * fetch R1 from the side shelf, and scan it
+      R1 -> auction
+
+      """
+  })
+}
 
 test "scans can be piped in, with any line endings" with scenarios {
   at_depot(() => {
