@@ -86,6 +86,7 @@ pub type Inventory {
 
 pub fn Inventory.new(take config: Config) -> Inventory {
   claim result.items.is_empty()
+  claim identical(result.config.value, old config)
 
   Inventory { config: Frozen.of(config) }
 }
